@@ -1,0 +1,19 @@
+# Notes
+
+## Open questions
+- **What if a cut is only shown to be wrong later?** The spec rejects a cut that exceeds a cost
+  already observed, but a new cost can also fall below a cut that was already accepted. The lower
+  bound may rest on that cut, and it may not fall. So the new report is rejected, with a reason that
+  names the earlier cut, and the caller has to mend their solver and start a new planner.
+- **May a failure come with a cut?** The spec doesn't say. Without one, failing sets can only be
+  ruled out one at a time, so a failure may carry a cut that is positive only where the scenario
+  fails. It is checked against the other reports as any cut is.
+
+## Rules that must always hold
+1. I'm never asked about a set of commitments that I've already evaluated in every scenario.
+2. I'm never recommended commitments that failed a scenario, or weren't tried in all of them.
+3. The lower bound never falls.
+4. A cut that exceeds a cost that I've reported is rejected, and a rejected report changes nothing.
+5. If my cuts are valid, no commitments cost less than the lower bound. So the gap is never
+   understated, and the search never ends while something better is left.
+6. I'm recommended the cheapest set that I've fully evaluated, with the costs that I reported.
