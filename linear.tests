@@ -1,0 +1,27 @@
+import ./helpers { all_sets }
+
+fn linear_of(numbers: [Int; 4]) -> Linear {
+  Linear { constant: numbers[0], slopes: numbers[1..].map(slope => i128(slope)) }
+}
+
+expect linear_of([10, 1, -20, 300]).at([true, true, false]) == -9
+expect Linear.flat(2, 7).at([true, false]) == 7
+expect Linear.flat(0, 7).at([]) == 7
+
+test "adding a multiple adds that multiple of each value" (a: [Int; 4], b: [Int; 4], factor: i32) {
+  var total = linear_of(a)
+  total.add_scaled(linear_of(b), factor)
+  for set in all_sets(3) {
+    expect total.at(set) == linear_of(a).at(set) + linear_of(b).at(set) * factor
+  }
+}
+
+test "a region's least value is that of its best set" (numbers: [Int; 4], region: [Choice; 3]) {
+  linear = linear_of(numbers)
+  var inside = all_sets(3)
+  for i, choice in region {
+    inside.retain(set => choice is :undecided or set[i] == (choice is :yes))
+  }
+
+  expect inside.map(set => linear.at(set)).min() == linear.least_in(region)
+}
