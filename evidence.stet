@@ -1,0 +1,125 @@
+// What has been reported about one scenario, and the checks that keep those reports consistent.
+import ./cut { Cut, widen }
+import ./linear { Linear }
+
+// What a solver found for one set of commitments in one scenario.
+pub type Outcome =
+  // The follow-up cost, and a cut that exceeds this scenario's follow-up cost for no set.
+  | solved(Int, Cut)
+  // No follow-up is possible. If there's a cut, it's positive for this set, and every set for which
+  // it's positive fails this scenario too.
+  | failed(Cut?)
+
+// A cut's value for some commitments, which is above their reported cost.
+pub data Excess { commitments: List<Bool>, cost: Int, cut_value: i128 }
+
+// Why a report can't be right.
+pub type Reason =
+  | no_such_scenario
+  | wrong_number_of_commitments
+  | wrong_number_of_slopes
+  | answer_changed
+  | cut_exceeds_cost(Excess)
+  | earlier_cut_exceeds_cost(Excess)
+  | failure_cut_allows_failed_set
+  | failure_cut_excludes_solved_set(List<Bool>)
+  | earlier_failure_cut_excludes_set
+
+Reason is Shown {
+  fn text(self) -> Text {
+    match self {
+      :no_such_scenario => "there's no such scenario"
+      :wrong_number_of_commitments => "the set needs a yes or a no for each commitment"
+      :wrong_number_of_slopes => "the cut needs one slope for each commitment"
+      :answer_changed => "a different answer was already reported for these commitments"
+      :cut_exceeds_cost(excess) => "the cut {describe(excess)}"
+      :earlier_cut_exceeds_cost(excess) => "an earlier cut {describe(excess)}"
+      :failure_cut_allows_failed_set => "the failure's cut isn't positive for the set that failed"
+      :failure_cut_excludes_solved_set(set) => "the failure's cut rules out {set}, which was solved"
+      :earlier_failure_cut_excludes_set => "an earlier failure's cut rules out these commitments"
+    }
+  }
+}
+
+fn describe(excess: Excess) -> Text {
+  "gives {excess.cut_value} for {excess.commitments}, above its reported cost of {excess.cost}"
+}
+
+pub type Evidence {
+  // The number of commitments.
+  pub readonly size: Size,
+  pub readonly costs: Map<List<Bool>, Int> = Map(),
+  pub readonly failures: Set<List<Bool>> = Set(),
+  pub readonly cuts: List<Linear>,
+  pub readonly failure_cuts: List<Linear> = [],
+}
+
+// The first cut says only that a cost is an Int, so there's an estimate from the start, and nothing
+// assumes that costs are positive.
+pub fn Evidence.new(size: Size) -> Evidence {
+  Evidence { size, cuts: [Linear.flat(size, Int.min_value())] }
+}
+
+// Keeps an outcome, unless it contradicts itself or an earlier one.
+pub fn Evidence.record(edit self, set: [Bool], outcome: Outcome) fails Reason {
+  if set.size != @size { fail :wrong_number_of_commitments }
+
+  match outcome {
+    :solved(cost, cut) => @record_cost(set, cost, widen(cut))
+    :failed(cut) => @record_failure(set, cut.map(widen))
+  }
+}
+
+fn Evidence.record_cost(edit self, set: [Bool], cost: Int, take cut: Linear) fails Reason {
+  if cut.slopes.size != @size { fail :wrong_number_of_slopes }
+  if @failures.has(set) { fail :answer_changed }
+  if @costs.get(set) is some(earlier) and earlier != cost { fail :answer_changed }
+  if @rules_out(set) { fail :earlier_failure_cut_excludes_set }
+
+  if excess_over(cut, set, cost) is some(excess) { fail :cut_exceeds_cost(excess) }
+  for other, other_cost in @costs {
+    if excess_over(cut, other, other_cost) is some(excess) { fail :cut_exceeds_cost(excess) }
+  }
+
+  for earlier in @cuts {
+    if excess_over(earlier, set, cost) is some(excess) { fail :earlier_cut_exceeds_cost(excess) }
+  }
+
+  @costs[set] = cost
+  @cuts.push_unique(cut)
+}
+
+fn excess_over(cut: Linear, set: [Bool], cost: Int) -> Excess? {
+  cut_value = cut.at(set)
+  if cut_value > cost { Excess { commitments: set, cost, cut_value } } else { none }
+}
+
+fn Evidence.record_failure(edit self, set: [Bool], failure_cut: Linear?) fails Reason {
+  if @costs.has(set) { fail :answer_changed }
+
+  if failure_cut is some(cut) {
+    if cut.slopes.size != @size { fail :wrong_number_of_slopes }
+
+    // This catches a cut with its signs reversed, which would rule out the sets that work.
+    if cut.at(set) <= 0 { fail :failure_cut_allows_failed_set }
+    for other, _ in @costs {
+      if cut.at(other) > 0 { fail :failure_cut_excludes_solved_set(other) }
+    }
+
+    @failure_cuts.push_unique(cut)
+  }
+
+  @failures.add(set)
+}
+
+// Whether a set is known to fail this scenario.
+pub fn Evidence.rules_out(self, set: [Bool]) -> Bool {
+  @failures.has(set) or @failure_cuts.any(cut => cut.at(set) > 0)
+}
+
+// Returns the least follow-up cost that the cuts allow a set.
+pub fn Evidence.estimate(self, set: [Bool]) -> i128 {
+  var highest = @cuts[0].at(set)
+  for cut in @cuts[1..] { highest = max(highest, cut.at(set)) }
+  highest
+}
