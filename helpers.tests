@@ -1,4 +1,111 @@
+// Small random problems whose true costs are known. Nothing here calls the package's code.
+import random
+import ./cut { Cut }
+import ./evidence { Outcome }
+import ./model { Objective, Problem }
+
 // Returns every set of this many commitments.
 pub fn all_sets(size: Size) -> List<List<Bool>> {
   List.filled_by(1 << size, bits => List.filled_by(size, i => (bits >> i) & 1 == 1))
+}
+
+// Tiny numbers make ties, huge ones are beyond a float's precision, and mixed ones are badly
+// scaled.
+pub type Magnitude = tiny | ordinary | huge | mixed
+pub type Goal = average | weighted | worst_case
+pub type CommitmentCount = Int where 0 <= it <= 7
+pub type ScenarioCount = Int where 1 <= it <= 4
+
+pub data Shape {
+  seed: u64,
+  size: CommitmentCount,
+  scenario_count: ScenarioCount,
+  magnitude: Magnitude,
+  goal: Goal,
+}
+
+// A set's cost is its highest plane plus any surcharge, which no cut reveals. It fails if a wall is
+// positive there, or if it's one of the holes, which come with no cut.
+type Future {
+  planes: List<Cut>,
+  surcharges: Map<List<Bool>, Int>,
+  walls: List<Cut>,
+  holes: List<List<Bool>>,
+}
+
+pub type World { pub problem: Problem, pub sets: List<List<Bool>>, futures: List<Future> }
+
+pub fn World.new(shape: Shape) -> World {
+  var rng = random.new(shape.seed)
+  objective: Objective = match shape.goal {
+    :average => :average
+    :worst_case => :worst_case
+    :weighted => :weighted_average(random_weights(edit rng, shape))
+  }
+
+  upfront_costs = random_cut(edit rng, shape).slopes
+  World {
+    problem: Problem { upfront_costs, scenario_count: shape.scenario_count, objective },
+    sets: all_sets(shape.size),
+    futures: List.filled_by(shape.scenario_count, _ => random_future(edit rng, shape)),
+  }
+}
+
+fn random_weights(edit rng: random.Rng, shape: Shape) -> List<u32> {
+  most = if shape.magnitude is :huge { 0xffff_ffff } else { 5 }
+  List.filled_by(shape.scenario_count, i => u32(rng.between(Int(i == 0), most)))
+}
+
+fn random_future(edit rng: random.Rng, shape: Shape) -> Future {
+  var future = Future { planes: [], surcharges: Map(), walls: [], holes: [] }
+  for _ in 0..rng.between(1, 12) { future.planes.push(random_cut(edit rng, shape)) }
+  if rng.chance(0.3) { future.walls.push(random_cut(edit rng, shape)) }
+  for set in all_sets(shape.size) {
+    if rng.chance(0.1) { future.holes.push(set) }
+    if rng.chance(0.3) {
+      future.surcharges[set] = random_number(edit rng, shape.magnitude).abs()
+    }
+  }
+
+  future
+}
+
+fn random_cut(edit rng: random.Rng, shape: Shape) -> Cut {
+  constant = random_number(edit rng, shape.magnitude)
+  Cut {
+    constant,
+    slopes: List.filled_by(shape.size, _ => random_number(edit rng, shape.magnitude)),
+  }
+}
+
+fn random_number(edit rng: random.Rng, magnitude: Magnitude) -> Int {
+  limit = match magnitude {
+    :tiny => 2
+    :ordinary => 1000
+    :huge => 1_000_000_000_000_000_000
+    :mixed => 1 << rng.below(60)
+  }
+
+  rng.between(-limit, limit)
+}
+
+pub fn value_of(cut: Cut, set: [Bool]) -> i128 {
+  var total = i128(cut.constant)
+  for i, is_made in set {
+    total += if is_made { cut.slopes[i] } else { 0 }
+  }
+
+  total
+}
+
+// An honest solver.
+pub fn World.outcome(self, set: [Bool], scenario: Size) -> Outcome {
+  future = @futures[scenario]
+  for wall in future.walls {
+    if value_of(wall, set) > 0 { return :failed(wall) }
+  }
+
+  if future.holes.has(set) { return :failed(none) }
+  plane = future.planes.max_by(each => value_of(each, set)) else panic("a future has a plane")
+  :solved(Int(value_of(plane, set)) + (future.surcharges.get(set) else 0), plane)
 }
