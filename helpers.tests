@@ -109,3 +109,38 @@ pub fn World.outcome(self, set: [Bool], scenario: Size) -> Outcome {
   plane = future.planes.max_by(each => value_of(each, set)) else panic("a future has a plane")
   :solved(Int(value_of(plane, set)) + (future.surcharges.get(set) else 0), plane)
 }
+
+// Returns a set's follow-up costs, unless it fails a scenario.
+pub fn World.costs(self, set: [Bool]) -> List<Int>? {
+  var costs = List<Int>()
+  for scenario in 0..@futures.size {
+    :solved(cost, _) = @outcome(set, scenario) else return none
+    costs.push(cost)
+  }
+
+  costs
+}
+
+pub fn World.total_weight(self) -> Int {
+  match @problem.objective {
+    :average => @futures.size
+    :weighted_average(weights) => weights.sum(weight => Int(weight))
+    :worst_case => 1
+  }
+}
+
+pub fn World.upfront_cost(self, set: [Bool]) -> i128 {
+  value_of(Cut { constant: 0, slopes: @problem.upfront_costs }, set)
+}
+
+// Returns a set's overall cost times the total weight, unless it fails a scenario.
+pub fn World.true_total(self, set: [Bool]) -> i128? {
+  totals = (try @costs(set)).map(cost => @upfront_cost(set) + cost)
+  match @problem.objective {
+    :average => totals.sum()
+    :weighted_average(weights) => List.filled_by(totals.size, i => totals[i] * weights[i]).sum()
+    :worst_case => totals.max()
+  }
+}
+
+pub fn World.least_total(self) -> i128? { @sets.filter_map(set => @true_total(set)).min() }

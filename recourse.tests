@@ -1,0 +1,125 @@
+import random
+import ./helpers { Shape, World }
+
+fn planner_for(upfront_costs: [Int], objective: Objective = :average) -> Planner {
+  Planner.new(Problem { upfront_costs, scenario_count: 2, objective })
+}
+
+fn solved(cost: Int, constant: Int, slopes: [Int]) -> Outcome {
+  :solved(cost, Cut { constant, slopes })
+}
+
+fn Planner.recommended(self) -> Recommendation {
+  @propose().best else panic("nothing is recommended")
+}
+
+test "insurance pays in the worst case, but not on average" {
+  (objective, is_bought, cost) =
+    each((Objective.average, false, 50), (Objective.worst_case, true, 60))
+  var planner = planner_for([60], objective)
+  while planner.propose().proposal is some(proposal) {
+    loss = if proposal.commitments[0] { 0 } else { 100 }
+    planner.report(proposal.commitments, 0, solved(0, 0, [0]))
+    planner.report(proposal.commitments, 1, solved(loss, 100, [-100]))
+  }
+
+  best = planner.recommended()
+  expect best.commitments == [is_bought] and best.cost == cost and best.gap == 0
+}
+
+test "a partly evaluated set is proposed for its other scenarios, and isn't recommended" {
+  var planner = planner_for([5])
+  planner.report([false], 0, solved(1, 1, [0]))
+  proposal = Proposal { commitments: [false], scenarios: [1] }
+  expect planner.propose() == Progress { proposal, best: none }
+}
+
+test "a set that fails a scenario of no weight isn't recommended" {
+  var planner = planner_for([], :weighted_average([1, 0]))
+  planner.report([], 0, solved(1, 1, []))
+  planner.report([], 1, :failed(none))
+  expect planner.propose() == Progress { proposal: none, best: none }
+}
+
+test "a cut is checked against the costs of a set that failed elsewhere" {
+  var planner = planner_for([5])
+  planner.report([false], 0, solved(1, 0, [0]))
+  planner.report([false], 1, :failed(none))
+  expect planner.report([true], 0, solved(2, 2, [0])) fails Rejected {
+    scenario: 0,
+    reason: :cut_exceeds_cost(_),
+    ..,
+  }
+
+  // Another scenario's costs don't limit it.
+  planner.report([true], 1, solved(2, 2, [0]))
+}
+
+test "a gap of less than one unit isn't rounded away" {
+  var planner = planner_for([0])
+  planner.report([false], 0, solved(-1, -1, [0]))
+  planner.report([false], 1, solved(-2, -2, [-1]))
+  best = planner.recommended()
+  expect best.cost == -2 and best.lower_bound == -2 and best.gap == 1
+  expect planner.propose().proposal is not none
+}
+
+test "of two sets that cost the same, the first to be fully evaluated is kept" {
+  var planner = planner_for([0])
+  first = each(false, true)
+  for is_made in [first, not first] {
+    for scenario in 0..2 { planner.report([is_made], scenario, solved(3, 0, [0])) }
+  }
+
+  expect planner.recommended().commitments == [first]
+}
+
+// Checks a recommendation against the true costs of the sets that were fully evaluated.
+fn expect_honest(best: Recommendation, world: World, evaluated: [List<Bool>]) {
+  total = world.true_total(best.commitments) else panic("a failing set was recommended")
+  least = world.least_total() else panic("some set works")
+  expect evaluated.has(best.commitments)
+  expect evaluated.filter_map(set => world.true_total(set)).min() == total
+  expect world.costs(best.commitments) == best.scenario_costs
+  expect best.upfront_cost == world.upfront_cost(best.commitments)
+  expect best.cost == total.floor_div(world.total_weight())
+  expect best.lower_bound * world.total_weight() <= least
+  expect best.gap * world.total_weight() >= total - least
+  expect 0 <= best.gap - (best.cost - best.lower_bound) <= 1
+}
+
+test "the rules hold after each report, in any order, and the end is optimal" (shape: Shape) {
+  world = World.new(shape)
+  var planner = Planner.new(world.problem), rng = random.new(shape.seed)
+  var reported = Map<List<Bool>, Set<Size>>(), evaluated = List<List<Bool>>()
+  var lower_bound = i128.min_value()
+  loop {
+    progress = planner.propose()
+    if progress.best is some(best) {
+      expect_honest(best, world, evaluated)
+      expect best.lower_bound >= lower_bound
+      expect (best.gap == 0) == (progress.proposal is none)
+      lower_bound = best.lower_bound
+    } else {
+      expect evaluated.all(set => world.costs(set) is none)
+    }
+
+    proposal = progress.proposal else {
+      expect (progress.best is none) == (world.least_total() is none)
+      return
+    }
+
+    expect not evaluated.has(proposal.commitments)
+
+    // Some reports weren't asked for, and may repeat an earlier one.
+    (set, scenario) = if rng.chance(0.2) {
+      (world.sets[rng.below(world.sets.size)], Size(rng.below(shape.scenario_count)))
+    } else {
+      (proposal.commitments, proposal.scenarios[rng.below(proposal.scenarios.size)])
+    }
+
+    planner.report(set, scenario, world.outcome(set, scenario))
+    reported.get_or_insert(set, Set()).add(scenario)
+    if reported[set].size == shape.scenario_count { evaluated.push_unique(set) }
+  }
+}
