@@ -97,3 +97,29 @@ fn Planner.recommendation_of(self, best: Candidate, least_score: i128) -> Recomm
     gap: (best.score - least_score + @model.scale - 1).floor_div(@model.scale),
   }
 }
+
+// Evaluates one proposal after another, by calling the solver with its commitments and a scenario.
+// It stops when the search is over, when the gap is at most max_gap, or after max_proposals. If it
+// stops early or fails, the planner keeps what it has learned, and another call carries on.
+pub fn Planner.solve<E>(
+  edit self,
+  solver: fn([Bool], Size) -> Outcome fails E,
+  max_gap: Int = 0,
+  max_proposals: Size? = none,
+) -> Progress fails Rejected | E {
+  var evaluated = 0
+  loop {
+    progress = @propose()
+    proposal = progress.proposal else return progress
+    if progress.best is some(best) and best.gap <= max_gap { return progress }
+    if max_proposals is some(limit) and evaluated >= limit { return progress }
+
+    for scenario in proposal.scenarios {
+      outcome = solver(proposal.commitments, scenario)
+      @report(proposal.commitments, scenario, outcome)
+      if outcome is :failed(_) { break }
+    }
+
+    evaluated += 1
+  }
+}

@@ -123,3 +123,68 @@ test "the rules hold after each report, in any order, and the end is optimal" (s
     if reported[set].size == shape.scenario_count { evaluated.push_unique(set) }
   }
 }
+
+test "solve finds the optimum, and asks nothing twice or after a failure" (shape: Shape) {
+  world = World.new(shape)
+  var planner = Planner.new(world.problem)
+  var asked = Set<(List<Bool>, Size)>(), failed = Set<List<Bool>>()
+  progress = planner.solve((set, scenario) => {
+    expect not asked.has((set, scenario)) and not failed.has(set)
+    asked.add((set, scenario))
+    outcome = world.outcome(set, scenario)
+    if outcome is :failed(_) { failed.add(set) }
+    outcome
+  })
+
+  expect progress.proposal is none
+  best = progress.best else {
+    expect world.least_total() is none
+    return
+  }
+
+  expect_honest(best, world, world.sets)
+}
+
+// Each of three commitments saves 10. The cut only says that no cost is negative.
+fn vague_solver(set: [Bool], _scenario: Size) -> Outcome {
+  solved(10 * set.count(is_made => not is_made), 0, [0, 0, 0])
+}
+
+test "solve stops at the gap that it was given" {
+  var planner = planner_for([1, 2, 4])
+  progress = planner.solve(vague_solver, max_gap: 9)
+  expect progress.best?.gap == 9 and progress.best?.cost == 13
+  expect planner.solve(vague_solver).best?.cost == 7
+}
+
+test "solve stops after the number of proposals that it was given" {
+  var planner = planner_for([1, 2, 4]), calls = 0
+  limit = Size(each(0..4))
+  progress = planner.solve(max_proposals: limit, solver: (set, scenario) => {
+    calls += 1
+    vague_solver(set, scenario)
+  })
+
+  expect calls == 2 * limit and progress.proposal is not none
+}
+
+data SolverDown {}
+
+test "a solver's failure is passed on, and the next call carries on from there" {
+  var planner = planner_for([1, 2, 4])
+  expect planner.solve((set, scenario) => {
+    if scenario == 1 { fail SolverDown {} }
+    vague_solver(set, scenario)
+  }) fails SolverDown {}
+
+  expect planner.propose().proposal is some(proposal) and proposal.scenarios == [1]
+  expect planner.solve(vague_solver).best?.cost == 7
+}
+
+test "solve stops at an invalid cut" {
+  var planner = planner_for([1])
+  expect planner.solve((_, _) => solved(1, 2, [0])) fails Rejected {
+    reason: :cut_exceeds_cost(_),
+    ..,
+  }
+}
