@@ -1,0 +1,75 @@
+// Decides which sets the search may skip, in exact arithmetic.
+//
+// The search wants sets that meet every constraint. Those also meet any sum of positive multiples
+// of the constraints, so it doesn't matter how the multiples were chosen.
+import ./linear { Choice, Linear }
+import ./relaxation { Multiplier }
+
+// An estimate is at most every set's estimated score. A wall is positive only for sets that fail.
+pub type Kind = estimate | wall
+pub data Constraint { kind: Kind, linear: Linear }
+
+// Multipliers are scaled to whole numbers that are as large, and so as precise, as these allow. The
+// first fits in an Int and the second in an i128, with room to spare for rounding.
+const largest_factor = 1e18
+const largest_total = 1e37
+
+// Returns a function that's at most 0 for every set that clears the walls, and whose estimates are
+// below the ceiling. With no ceiling, the estimates rule nothing out.
+pub fn combine(
+  size: Size,
+  constraints: [Constraint],
+  multipliers: [Multiplier],
+  ceiling: i128?,
+) -> Linear {
+  scale = whole_number_scale(constraints, multipliers, ceiling)
+  var total = Linear.flat(size, 0)
+  for multiplier in multipliers {
+    constraint = constraints[multiplier.id]
+    limit = constraint.limit(ceiling) else continue
+
+    // A weight that isn't finite is bad advice. Leaving it out only makes the result weaker.
+    factor = (multiplier.weight * scale).to_int(0, Int.max_value()) else continue
+    total.add_scaled(constraint.linear, factor)
+    total.constant -= limit * factor
+  }
+
+  total
+}
+
+// The most that this constraint's function can be for a set that the search wants.
+fn Constraint.limit(self, ceiling: i128?) -> i128? {
+  match @kind {
+    :estimate => (try ceiling) - 1
+    :wall => 0
+  }
+}
+
+fn whole_number_scale(constraints: [Constraint], multipliers: [Multiplier], ceiling: i128?) -> F64 {
+  var weights = 0.0, total = 0.0
+  for multiplier in multipliers {
+    constraint = constraints[multiplier.id]
+    limit = constraint.limit(ceiling) else continue
+    var magnitude = limit.abs() + constraint.linear.constant.abs()
+    for slope in constraint.linear.slopes { magnitude += slope.abs() }
+    total += multiplier.weight * F64(magnitude)
+    weights += multiplier.weight
+  }
+
+  1.0 / (weights / largest_factor + total / largest_total)
+}
+
+// Shrinks a region, but keeps each of its sets for which a function is at most 0. Returns false if
+// there are none.
+pub fn narrow(edit region: [Choice], linear: Linear) -> Bool {
+  room = -linear.least_in(region)
+  if room < 0 { return false }
+
+  for i, slope in linear.slopes {
+    if region[i] is :undecided and slope.abs() > room {
+      region[i] = if slope > 0 { :no } else { :yes }
+    }
+  }
+
+  true
+}
