@@ -32,6 +32,8 @@ InvalidProblem is Shown {
   }
 }
 
+pub data CutId { scenario: Size, position: Size }
+
 pub type Model {
   pub readonly upfront: Linear,
 
@@ -108,14 +110,30 @@ pub fn Model.estimate(self, set: [Bool]) -> i128 {
   @score(set, @scenarios.map(evidence => evidence.estimate(set)))
 }
 
-pub fn Model.score(self, set: [Bool], costs: [i128]) -> i128 {
+fn Model.score(self, set: [Bool], costs: [i128]) -> i128 {
   @upfront.at(set) * @scale + @follow_up_score(costs)
 }
 
-pub fn Model.follow_up_score(self, costs: [i128]) -> i128 {
+fn Model.follow_up_score(self, costs: [i128]) -> i128 {
   weights = @weights else return costs.max() else panic("a model has a scenario")
 
   var total = i128(0)
   for scenario, cost in costs { total += cost * weights[scenario] }
+  total
+}
+
+// Combines one cut from each scenario, given by its position, into a function that's at most every
+// set's estimate. For the worst case, only one scenario's cut counts.
+pub fn Model.underestimate(self, cuts: [Size], worst_scenario: Size) -> Linear {
+  var total = Linear.flat(@size(), 0)
+  total.add_scaled(@upfront, @scale)
+  if @weights is some(weights) {
+    for scenario, evidence in @scenarios {
+      total.add_scaled(evidence.cuts[cuts[scenario]], weights[scenario])
+    }
+  } else {
+    total.add_scaled(@scenarios[worst_scenario].cuts[cuts[worst_scenario]], 1)
+  }
+
   total
 }

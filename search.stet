@@ -1,6 +1,19 @@
 // Finds the open set with the least estimate, by branch and bound.
-import ./linear { Choice }
+//
+// A linear relaxation in floats says where to look and which cuts to combine, but only exact
+// arithmetic rules a set out. The relaxation is given sums of one cut from each scenario, as it
+// needs them, so its size doesn't depend on the number of scenarios.
+import ./linear { Choice, Linear }
 import ./model { Model }
+import ./pruning { Constraint }
+import ./relaxation { Answer, Relaxation, tolerance }
+import ./sketch { Sketch, plane_of }
+
+// A region is split after this many constraints have been added for it, even if more would help.
+const max_refinements = 50
+
+// A point that's this close to a corner is tried as a set.
+const nearly_whole = 1e-6
 
 pub data Candidate { set: List<Bool>, score: i128 }
 
@@ -8,27 +21,104 @@ type Search {
   // Only a set that scores less than this is wanted. It falls as better ones are found.
   ceiling: i128?,
   best: Candidate? = none,
+
+  // What the relaxation has been given on the way to this region. Its ids are positions here.
+  constraints: List<Constraint>,
+
+  // The relaxation's scores are measured from this.
+  origin: i128,
+  sketch: Sketch,
 }
 
 // Returns the open set with the least estimate, unless there's none below the ceiling.
 pub fn most_promising(model: Model, ceiling: i128?) -> Candidate? {
-  var search = Search { ceiling }
-  search.explore(model, List.filled(model.size(), Choice.undecided))
+  sketch = Sketch.new(model)
+  first = estimate_near(model, sketch, List.filled(model.size(), 0.5))
+  origin = first.constant
+  relaxation = Relaxation.new(0, plane_of(first, origin))
+  var search = Search {
+    ceiling,
+    constraints: [Constraint { kind: :estimate, linear: first }],
+    origin,
+    sketch,
+  }
+
+  search.explore(model, List.filled(model.size(), Choice.undecided), relaxation)
   search.best
 }
 
-fn Search.explore(edit self, model: Model, take region: List<Choice>) {
-  if @ceiling is some(ceiling) and least_estimate(model, region) >= ceiling { return }
+fn estimate_near(model: Model, sketch: Sketch, point: [F64]) -> Linear {
+  highest = sketch.highest_cuts(point)
+  model.underestimate(highest.cuts, highest.worst_scenario)
+}
 
-  branch = region.find(:undecided) else {
-    @consider(model, region.map(choice => choice is :yes))
-    return
+// Splits the region on one choice after another. The half that's nearer the relaxation's point is
+// explored first, and the loop carries on with the other.
+fn Search.explore(edit self, model: Model, take region: List<Choice>, take relaxation: Relaxation) {
+  inherited = @constraints.size
+  while @narrow(model, edit region, edit relaxation) {
+    point = relaxation.point()
+    branch = most_fractional(region, point) else {
+      @consider(model, region.map(choice => choice is :yes))
+      break
+    }
+
+    if distance_from_whole(point[branch]) < nearly_whole {
+      @consider(model, point.map(value => value > 0.5))
+    }
+
+    relaxation.drop_loose_planes()
+    is_nearer_yes = point[branch] > 0.5
+    region[branch] = if is_nearer_yes { :yes } else { :no }
+    @explore(model, copy region, copy relaxation)
+    region[branch] = if is_nearer_yes { :no } else { :yes }
   }
 
-  for choice in [Choice.no, Choice.yes] {
-    region[branch] = choice
-    @explore(model, region)
+  @constraints.truncate(inherited)
+}
+
+// Solves the relaxation, and shrinks the region by what that shows. Returns false if the region has
+// no set that's wanted.
+fn Search.narrow(
+  edit self,
+  model: Model,
+  edit region: [Choice],
+  edit relaxation: Relaxation,
+) -> Bool {
+  for _ in 0..max_refinements {
+    answer = relaxation.solve(region)
+
+    // If no point clears the walls, any weight on an estimate is a rounding error.
+    ceiling = if answer.is_feasible { @ceiling } else { none }
+    combined = pruning.combine(region.size, @constraints, answer.multipliers, ceiling)
+    if not pruning.narrow(edit region, combined) { return false }
+    if not answer.is_feasible or not @refine(model, edit relaxation) { break }
   }
+
+  true
+}
+
+// Gives the relaxation a constraint that its point breaks. Returns false if none is worth adding.
+fn Search.refine(edit self, model: Model, edit relaxation: Relaxation) -> Bool {
+  point = relaxation.point()
+  if @sketch.most_violated_wall(point) is some(id) {
+    linear = model.scenarios[id.scenario].failure_cuts[id.position]
+    relaxation.add_wall(@constraints.size, plane_of(linear))
+    @constraints.push(Constraint { kind: :wall, linear })
+    return true
+  }
+
+  linear = estimate_near(model, @sketch, point)
+  plane = plane_of(linear, @origin)
+  value = plane.at(point)
+  if value - relaxation.score() <= tolerance * plane.steepness() { return false }
+
+  // If the point is really below the ceiling, no constraint could rule the region out.
+  if @ceiling is some(ceiling) and value <= F64(ceiling - 1 - @origin) { return false }
+
+  relaxation.add_estimate(@constraints.size, plane)
+  @constraints.push(Constraint { kind: :estimate, linear })
+  true
 }
 
 fn Search.consider(edit self, model: Model, set: [Bool]) {
@@ -39,10 +129,18 @@ fn Search.consider(edit self, model: Model, set: [Bool]) {
   @best = Candidate { set, score }
 }
 
-fn least_estimate(model: Model, region: [Choice]) -> i128 {
-  costs = model.scenarios.map(evidence => {
-    evidence.cuts.map(cut => cut.least_in(region)).max() else panic("a scenario has a cut")
-  })
+fn most_fractional(region: [Choice], point: [F64]) -> Size? {
+  var found: Size? = none
+  for i, choice in region {
+    if choice is not :undecided { continue }
+    if found is some(other) and distance_from_whole(point[other]) >= distance_from_whole(point[i]) {
+      continue
+    }
 
-  model.upfront.least_in(region) * model.scale + model.follow_up_score(costs)
+    found = i
+  }
+
+  found
 }
+
+fn distance_from_whole(fraction: F64) -> F64 { min(fraction, 1.0 - fraction) }
