@@ -1,6 +1,6 @@
 // What has been reported about one scenario, and the checks that keep those reports consistent.
 import ./cut { Cut, widen }
-import ./linear { Linear }
+import ./linear { Choice, Linear, contains }
 
 // What a solver found for one set of commitments in one scenario.
 pub type Outcome =
@@ -122,4 +122,14 @@ pub fn Evidence.estimate(self, set: [Bool]) -> i128 {
   var highest = @cuts[0].at(set)
   for cut in @cuts[1..] { highest = max(highest, cut.at(set)) }
   highest
+}
+
+// Whether every cut gives two commitments the same slope.
+pub fn Evidence.are_twins(self, a: Size, b: Size) -> Bool {
+  @cuts.all(cut => cut.slopes[a] == cut.slopes[b])
+    and @failure_cuts.all(cut => cut.slopes[a] == cut.slopes[b])
+}
+
+pub fn Evidence.has_report_in(self, region: [Choice]) -> Bool {
+  @costs.any((set, _) => contains(region, set)) or @failures.any(set => contains(region, set))
 }

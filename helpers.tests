@@ -22,6 +22,9 @@ pub data Shape {
   scenario_count: ScenarioCount,
   magnitude: Magnitude,
   goal: Goal,
+
+  // Whether every cut gives the even-numbered commitments one slope.
+  has_twins: Bool,
 }
 
 // A set's cost is its highest plane plus any surcharge, which no cut reveals. It fails if a wall is
@@ -71,11 +74,12 @@ fn random_future(edit rng: random.Rng, shape: Shape) -> Future {
 }
 
 fn random_cut(edit rng: random.Rng, shape: Shape) -> Cut {
-  constant = random_number(edit rng, shape.magnitude)
-  Cut {
-    constant,
-    slopes: List.filled_by(shape.size, _ => random_number(edit rng, shape.magnitude)),
+  var slopes = List.filled_by(shape.size, _ => random_number(edit rng, shape.magnitude))
+  if shape.has_twins {
+    for i in 0..shape.size by 2 { slopes[i] = slopes[0] }
   }
+
+  Cut { constant: random_number(edit rng, shape.magnitude), slopes }
 }
 
 fn random_number(edit rng: random.Rng, magnitude: Magnitude) -> Int {

@@ -7,6 +7,16 @@ pub data Linear { constant: i128, slopes: List<i128> }
 // its decided choices.
 pub type Choice = no | yes | undecided
 
+pub fn contains(region: [Choice], set: [Bool]) -> Bool {
+  require set.size == region.size
+
+  for i, choice in region {
+    if choice is not :undecided and set[i] != (choice is :yes) { return false }
+  }
+
+  true
+}
+
 pub fn Linear.flat(size: Size, constant: i128) -> Linear {
   Linear { constant, slopes: List.filled(size, i128(0)) }
 }

@@ -4,7 +4,7 @@
 // scale. That keeps an average exact.
 import ./cut { Cut, widen }
 import ./evidence { Evidence, Outcome, Reason }
-import ./linear { Linear }
+import ./linear { Choice, Linear }
 
 // How the scenarios' follow-up costs become one cost.
 pub type Objective =
@@ -136,4 +136,13 @@ pub fn Model.underestimate(self, cuts: [Size], worst_scenario: Size) -> Linear {
   }
 
   total
+}
+
+// Whether neither the upfront costs nor any cut tells two commitments apart.
+pub fn Model.are_twins(self, a: Size, b: Size) -> Bool {
+  @upfront.slopes[a] == @upfront.slopes[b] and @scenarios.all(evidence => evidence.are_twins(a, b))
+}
+
+pub fn Model.has_report_in(self, region: [Choice]) -> Bool {
+  @scenarios.any(evidence => evidence.has_report_in(region))
 }

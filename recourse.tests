@@ -188,3 +188,23 @@ test "solve stops at an invalid cut" {
     ..,
   }
 }
+
+test "sixty identical capacities don't need a search of their arrangements" {
+  // Each unit costs 70 and covers 100 of the demand, and each unit of demand that's left costs 1.
+  var planner = planner_for(List.filled(60, 70), :worst_case)
+  progress = planner.solve((set, scenario) => {
+    demand = [1000, 2950][scenario]
+    shortfall = demand - 100 * set.count(is_made => is_made)
+    if shortfall <= 0 { return solved(0, 0, List.filled(60, 0)) }
+    solved(shortfall, demand, List.filled(60, -100))
+  })
+
+  expect progress.best?.cost == 29 * 70 + 50 and progress.proposal is none
+}
+
+test "a set that failed doesn't take its mirror image with it" {
+  var planner = planner_for([1, 1])
+  first = each(false, true)
+  for set in [[false, false], [first, not first]] { planner.report(set, 0, :failed(none)) }
+  expect planner.propose().proposal?.commitments == some([not first, first])
+}

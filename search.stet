@@ -71,10 +71,25 @@ fn Search.explore(edit self, model: Model, take region: List<Choice>, take relax
     is_nearer_yes = point[branch] > 0.5
     region[branch] = if is_nearer_yes { :yes } else { :no }
     @explore(model, copy region, copy relaxation)
-    region[branch] = if is_nearer_yes { :no } else { :yes }
+    for i in branch_and_twins(model, region, branch) {
+      region[i] = if is_nearer_yes { :no } else { :yes }
+    }
   }
 
   @constraints.truncate(inherited)
+}
+
+// Given the half of a region that has been explored, returns the commitments that can now be
+// decided the other way. Besides the branch, those are its twins: a set that treats a twin as that
+// half treats the branch has a mirror image there, which is just as good unless it's been reported.
+// Without this, a row of identical capacities would take exponential time.
+fn branch_and_twins(model: Model, explored: [Choice], branch: Size) -> List<Size> {
+  var found: List<Size> = [branch]
+  for i, choice in explored {
+    if choice is :undecided and model.are_twins(branch, i) { found.push(i) }
+  }
+
+  if found.size > 1 and model.has_report_in(explored) { [branch] } else { found }
 }
 
 // Solves the relaxation, and shrinks the region by what that shows. Returns false if the region has
