@@ -9,3 +9,19 @@ pub data Cut { constant: Int, slopes: List<Int> }
 pub fn widen(cut: Cut) -> Linear {
   Linear { constant: cut.constant, slopes: cut.slopes.map(slope => i128(slope)) }
 }
+
+// Makes a cut from the floats that a linear programming solver gives. Round the costs themselves to
+// the nearest whole number, and the cut stays valid if the solver's error is under a quarter of a
+// unit. Returns none if a number isn't finite, or doesn't fit in an Int.
+pub fn Cut.from_floats(constant: F64, slopes: [F64]) -> Cut? {
+  // The numbers may rise by a quarter of a unit in all, so that 2.9999999 can become 3.
+  allowance = 0.25 / F64(slopes.size + 1)
+  var cut = Cut { constant: try round_down(constant, allowance), slopes: [] }
+  for slope in slopes { cut.slopes.push(try round_down(slope, allowance)) }
+  cut
+}
+
+fn round_down(number: F64, allowance: F64) -> Int? {
+  whole = if number.ceil() - number <= allowance { number.ceil() } else { number.floor() }
+  whole.to_int()
+}
