@@ -1,4 +1,5 @@
 // Exact linear functions of a set of yes-or-no commitments.
+part lemmas/linear
 
 // Its value for a set is the constant, plus the slope of each commitment that the set makes.
 pub data Linear { constant: i128, slopes: List<i128> }
@@ -7,25 +8,41 @@ pub data Linear { constant: i128, slopes: List<i128> }
 // its decided choices.
 pub type Choice = no | yes | undecided
 
+pub fn choice_of(is_made: Bool) -> Choice {
+  if is_made { :yes } else { :no }
+}
+
 pub fn contains(region: [Choice], set: [Bool]) -> Bool {
   require set.size == region.size
+  claim result == is_inside(set, region)
 
   for i, choice in region {
-    if choice is not :undecided and set[i] != (choice is :yes) { return false }
+    if choice == choice_of(not set[i]) { return false }
   }
 
   true
 }
 
 pub fn Linear.flat(size: Size, constant: i128) -> Linear {
-  Linear { constant, slopes: List.filled(size, i128(0)) }
+  claim result.slopes.size == size
+  claim every set: List<Bool> { result.value(set) == constant }
+
+  flat = Linear { constant, slopes: List.filled(size, i128(0)) }
+  prove every set: List<Bool> { flat.value(set) == constant } by {
+    zeros_add_nothing(flat.slopes, set, size)
+  }
+
+  flat
 }
 
 pub fn Linear.at(self, set: [Bool]) -> i128 {
   require set.size == @slopes.size
+  claim result == @value(set)
 
   var total = @constant
   for i, slope in @slopes {
+    invariant total == @constant + chosen_total(@slopes, set, i)
+
     if set[i] { total += slope }
   }
 
@@ -34,17 +51,33 @@ pub fn Linear.at(self, set: [Bool]) -> i128 {
 
 pub fn Linear.add_scaled(edit self, other: Linear, factor: Int) {
   require other.slopes.size == @slopes.size
+  claim @slopes.size == old @slopes.size
+  claim every set: List<Bool> {
+    @value(set) == (old self).value(set) + other.value(set) * factor
+  } by {
+    totals_are_linear(@slopes, old @slopes, other.slopes, factor, set, @slopes.size)
+  }
 
   @constant += other.constant * factor
-  for i, slope in other.slopes { @slopes[i] += slope * factor }
+  for i, slope in other.slopes {
+    invariant @slopes.size == other.slopes.size
+    invariant every j in 0..@slopes.size {
+      @slopes[j] == (old @slopes)[j] + if j < i { other.slopes[j] * factor } else { 0 }
+    }
+
+    @slopes[i] += slope * factor
+  }
 }
 
 // Returns the least value that any set in the region has.
 pub fn Linear.least_in(self, region: [Choice]) -> i128 {
   require region.size == @slopes.size
+  claim result == @least_value(region)
 
   var total = @constant
   for i, slope in @slopes {
+    invariant total == @constant + least_total(@slopes, region, i)
+
     total += match region[i] {
       :no => 0
       :yes => slope
@@ -53,4 +86,42 @@ pub fn Linear.least_in(self, region: [Choice]) -> i128 {
   }
 
   total
+}
+
+// The terms that claims use.
+
+pub spec fn Linear.value(self, set: [Bool]) -> Int {
+  opaque
+  @constant + chosen_total(@slopes, set, @slopes.size)
+}
+
+pub spec fn Linear.least_value(self, region: [Choice]) -> Int {
+  opaque
+  @constant + least_total(@slopes, region, @slopes.size)
+}
+
+pub spec fn is_inside(set: [Bool], region: [Choice]) -> Bool {
+  set.size == region.size
+    and every i in 0..set.size { region[i] is :undecided or set[i] == (region[i] is :yes) }
+}
+
+// The set with two of its commitments exchanged.
+pub spec fn mirrored(set: [Bool], a: Int, b: Int) -> [Bool] {
+  require 0 <= a < set.size, 0 <= b < set.size
+
+  set.with_item_at(a, set[b]).with_item_at(b, set[a])
+}
+
+// Adds up those of the first few slopes whose commitments are made.
+spec fn chosen_total(slopes: [i128], set: [Bool], count: Int) -> Int {
+  if count <= 0 or count > slopes.size { return 0 }
+  chosen_total(slopes, set, count - 1)
+    + if count <= set.size and set[count - 1] { slopes[count - 1] } else { 0 }
+}
+
+spec fn least_total(slopes: [i128], region: [Choice], count: Int) -> Int {
+  if count <= 0 or count > slopes.size or count > region.size { return 0 }
+  (slope, choice) = (slopes[count - 1], region[count - 1])
+  is_made = choice is :yes or (choice is :undecided and slope < 0)
+  least_total(slopes, region, count - 1) + if is_made { slope } else { 0 }
 }

@@ -208,3 +208,9 @@ test "a set that failed doesn't take its mirror image with it" {
   for set in [[false, false], [first, not first]] { planner.report(set, 0, :failed(none)) }
   expect planner.propose().proposal?.commitments == some([not first, first])
 }
+
+test "the next best of a thousand commitments is found when the cheapest set fails" {
+  var planner = planner_for(List.filled_by(1000, i => 1 + (i - 700).abs()))
+  planner.report(List.filled(1000, false), 0, :failed(none))
+  expect planner.propose().proposal?.commitments == List.filled_by(1000, i => i == 700)
+}

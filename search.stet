@@ -3,10 +3,10 @@
 // A linear relaxation in floats says where to look and which cuts to combine, but only exact
 // arithmetic rules a set out. The relaxation is given sums of one cut from each scenario, as it
 // needs them, so its size doesn't depend on the number of scenarios.
-import ./linear { Choice, Linear }
+import ./linear { Choice, Linear, choice_of }
 import ./model { Model }
 import ./pruning { Constraint }
-import ./relaxation { Answer, Relaxation, tolerance }
+import ./relaxation { Relaxation, tolerance }
 import ./sketch { Sketch, plane_of }
 
 // A region is split after this many constraints have been added for it, even if more would help.
@@ -52,8 +52,8 @@ fn estimate_near(model: Model, sketch: Sketch, point: [F64]) -> Linear {
   model.underestimate(highest.cuts, highest.worst_scenario)
 }
 
-// Splits the region on one choice after another. The half that's nearer the relaxation's point is
-// explored first, and the loop carries on with the other.
+// Splits the region on one choice after another. It recurses into one half, and the loop carries on
+// with the other.
 fn Search.explore(edit self, model: Model, take region: List<Choice>, take relaxation: Relaxation) {
   inherited = @constraints.size
   while @narrow(model, edit region, edit relaxation) {
@@ -63,17 +63,17 @@ fn Search.explore(edit self, model: Model, take region: List<Choice>, take relax
       break
     }
 
-    if distance_from_whole(point[branch]) < nearly_whole {
-      @consider(model, point.map(value => value > 0.5))
-    }
+    is_corner = distance_from_whole(point[branch]) < nearly_whole
+    if is_corner { @consider(model, point.map(value => value > 0.5)) }
 
+    // The half that's nearer the point goes first, as it's likelier to lower the ceiling. But a
+    // corner has just been tried, and following it would recurse once for each commitment.
+    is_made = (point[branch] > 0.5) != is_corner
+    var half = copy region
+    half[branch] = choice_of(is_made)
     relaxation.drop_loose_planes()
-    is_nearer_yes = point[branch] > 0.5
-    region[branch] = if is_nearer_yes { :yes } else { :no }
-    @explore(model, copy region, copy relaxation)
-    for i in branch_and_twins(model, region, branch) {
-      region[i] = if is_nearer_yes { :no } else { :yes }
-    }
+    @explore(model, half, copy relaxation)
+    for i in branch_and_twins(model, half, branch) { region[i] = choice_of(not is_made) }
   }
 
   @constraints.truncate(inherited)
