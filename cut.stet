@@ -1,12 +1,19 @@
 // The cuts that a caller's solver supplies.
-import ./linear { Linear }
+import ./linear { Linear, chosen_total }
 
 // Its value for a set of commitments is the constant, plus the slope of each one that the set
 // makes.
 pub data Cut { constant: Int, slopes: List<Int> }
 
+pub spec fn Cut.value(self, set: [Bool]) -> Int {
+  @constant + chosen_total(@slopes, set, @slopes.size)
+}
+
 // Sums of Ints may not fit in an Int, so the package works with wider numbers.
 pub fn widen(cut: Cut) -> Linear {
+  claim result.slopes == cut.slopes
+  claim every set: List<Bool> { result.value(set) == cut.value(set) }
+
   Linear { constant: cut.constant, slopes: cut.slopes.map(slope => i128(slope)) }
 }
 

@@ -1,6 +1,8 @@
 // What has been reported about one scenario, and the checks that keep those reports consistent.
+part lemmas/evidence
+
 import ./cut { Cut, widen }
-import ./linear { Choice, Linear, contains }
+import ./linear { Choice, Linear, contains, is_inside, mirrored }
 
 // What a solver found for one set of commitments in one scenario.
 pub type Outcome =
@@ -53,15 +55,51 @@ pub type Evidence {
   pub readonly cuts: List<Linear>,
   pub readonly failure_cuts: List<Linear> = [],
 }
+  claim @cuts.size > 0
+  claim every cut in @cuts { cut.slopes.size == @size }
+  claim every cut in @failure_cuts { cut.slopes.size == @size }
+  claim every set, _ in @costs { set.size == @size }
+
+  // No cut that was kept exceeds a reported cost, whichever came first.
+  claim every set, cost in @costs {
+    every cut in @cuts { cut.value(set) <= cost }
+  }
+
+  // No set both has a cost and fails.
+  claim every set, _ in @costs { not @is_known_to_fail(set) }
 
 // The first cut says only that a cost is an Int, so there's an estimate from the start, and nothing
 // assumes that costs are positive.
 pub fn Evidence.new(size: Size) -> Evidence {
+  claim result.size == size and result.costs.is_empty()
+  claim every set: List<Bool> {
+    every cost: Int { result.admits(set, cost) }
+  }
+
   Evidence { size, cuts: [Linear.flat(size, Int.min_value())] }
 }
 
 // Keeps an outcome, unless it contradicts itself or an earlier one.
 pub fn Evidence.record(edit self, set: [Bool], outcome: Outcome) fails Reason {
+  claim succeeds == (old self).is_consistent_with(set, outcome)
+  claim if fails { identical(self, old self) }
+  claim if succeeds { @has_recorded(set, outcome) }
+  claim @extends(old self)
+
+  // It learns nothing but what the outcome says.
+  claim every other, cost in @costs {
+    (old @costs).has(other)
+      or (other == set and outcome is :solved(reported, _) and reported == cost)
+  }
+
+  claim every other: List<Bool> {
+    every cost: Int {
+      if (old self).admits(other, cost) and outcome.admits(set, other, cost) {
+        @admits(other, cost)
+      }
+    }
+  }
+
   if set.size != @size { fail :wrong_number_of_commitments }
 
   match outcome {
@@ -114,22 +152,102 @@ fn Evidence.record_failure(edit self, set: [Bool], failure_cut: Linear?) fails R
 
 // Whether a set is known to fail this scenario.
 pub fn Evidence.rules_out(self, set: [Bool]) -> Bool {
+  claim result == @is_known_to_fail(set)
+
   @failures.has(set) or @failure_cuts.any(cut => cut.at(set) > 0)
 }
 
 // Returns the least follow-up cost that the cuts allow a set.
 pub fn Evidence.estimate(self, set: [Bool]) -> i128 {
+  claim result == @least_cost(set)
+
   var highest = @cuts[0].at(set)
-  for cut in @cuts[1..] { highest = max(highest, cut.at(set)) }
+  for at in 1..@cuts.size {
+    invariant highest == highest_value(@cuts, set, at)
+
+    highest = max(highest, @cuts[at].at(set))
+  }
+
   highest
 }
 
 // Whether every cut gives two commitments the same slope.
 pub fn Evidence.are_twins(self, a: Size, b: Size) -> Bool {
+  claim result == @treats_alike(a, b)
+
   @cuts.all(cut => cut.slopes[a] == cut.slopes[b])
     and @failure_cuts.all(cut => cut.slopes[a] == cut.slopes[b])
 }
 
 pub fn Evidence.has_report_in(self, region: [Choice]) -> Bool {
+  claim every set: List<Bool> {
+    if is_inside(set, region) and (@costs.has(set) or @failures.has(set)) { result }
+  }
+
   @costs.any((set, _) => contains(region, set)) or @failures.any(set => contains(region, set))
+}
+
+// The terms that claims use.
+
+pub spec fn Evidence.is_known_to_fail(self, set: [Bool]) -> Bool {
+  @failures.has(set) or any cut in @failure_cuts { cut.value(set) > 0 }
+}
+
+pub spec fn Evidence.least_cost(self, set: [Bool]) -> Int {
+  opaque
+
+  claim every cut in @cuts { cut.value(set) <= result }
+  claim if @cuts.size > 0 {
+    any cut in @cuts { cut.value(set) == result }
+  }
+
+  highest_value(@cuts, set, @cuts.size)
+}
+
+// Whether an outcome has the right sizes, and contradicts neither itself nor an earlier report.
+pub spec fn Evidence.is_consistent_with(self, set: [Bool], outcome: Outcome) -> Bool {
+  set.size == @size and match outcome {
+    :solved(cost, cut) => cut.slopes.size == @size
+      and @admits(set, cost)
+      and cut.value(set) <= cost
+      and every other, other_cost in @costs { cut.value(other) <= other_cost }
+    :failed(none) => not @costs.has(set)
+    :failed(some(cut)) => cut.slopes.size == @size
+      and cut.value(set) > 0
+      and every other, _ in @costs { cut.value(other) <= 0 }
+  }
+}
+
+// Whether a set could have this cost, for all that's been reported.
+pub spec fn Evidence.admits(self, set: [Bool], cost: Int) -> Bool {
+  not @is_known_to_fail(set)
+    and (every cut in @cuts { cut.value(set) <= cost })
+    and (not @costs.has(set) or @costs[set] == cost)
+}
+
+// Whether another set could have this cost, given this outcome for the reported set.
+pub spec fn Outcome.admits(self, reported: [Bool], other: [Bool], cost: Int) -> Bool {
+  match self {
+    :solved(its_cost, cut) => cut.value(other) <= cost and (other != reported or its_cost == cost)
+    :failed(none) => other != reported
+    :failed(some(cut)) => other != reported and cut.value(other) <= 0
+  }
+}
+
+pub spec fn Evidence.has_recorded(self, set: [Bool], outcome: Outcome) -> Bool {
+  if outcome is :solved(cost, _) { @costs.get(set) == cost } else { @failures.has(set) }
+}
+
+// Whether everything that was known earlier is still known.
+pub spec fn Evidence.extends(self, earlier: Evidence) -> Bool {
+  @size == earlier.size
+    and earlier.cuts.is_prefix_of(@cuts)
+    and earlier.failure_cuts.is_prefix_of(@failure_cuts)
+    and (every set, cost in earlier.costs { @costs.get(set) == cost })
+    and every set in earlier.failures { @failures.has(set) }
+}
+
+pub spec fn Evidence.treats_alike(self, a: Int, b: Int) -> Bool {
+  (every cut in @cuts { cut.slopes.get(a) == cut.slopes.get(b) })
+    and every cut in @failure_cuts { cut.slopes.get(a) == cut.slopes.get(b) }
 }

@@ -113,7 +113,7 @@ pub spec fn mirrored(set: [Bool], a: Int, b: Int) -> [Bool] {
 }
 
 // Adds up those of the first few slopes whose commitments are made.
-spec fn chosen_total(slopes: [i128], set: [Bool], count: Int) -> Int {
+pub spec fn chosen_total(slopes: [Int], set: [Bool], count: Int) -> Int {
   if count <= 0 or count > slopes.size { return 0 }
   chosen_total(slopes, set, count - 1)
     + if count <= set.size and set[count - 1] { slopes[count - 1] } else { 0 }
