@@ -2,9 +2,11 @@
 //
 // Sets of commitments are compared by their score, which is their overall cost times the model's
 // scale. That keeps an average exact.
+part lemmas/model
+
 import ./cut { Cut, widen }
 import ./evidence { Evidence, Outcome, Reason }
-import ./linear { Choice, Linear }
+import ./linear { Choice, Linear, is_inside, mirrored }
 
 // How the scenarios' follow-up costs become one cost.
 pub type Objective =
@@ -42,8 +44,28 @@ pub type Model {
   pub readonly scale: Int,
   pub readonly scenarios: List<Evidence>,
 }
+  claim @scenarios.size > 0 and @scale > 0
+  claim every known in @scenarios { known.size == @upfront.slopes.size }
+  claim if @weights is some(given) {
+    given.size == @scenarios.size and @scale == given.sum()
+  } else {
+    @scale == 1
+  }
 
 pub fn Model.new(problem: Problem) -> Model fails InvalidProblem {
+  claim if succeeds { result.is_for(problem) }
+  claim if succeeds {
+    every set: List<Bool> { not result.is_evaluated(set) }
+  }
+
+  claim if succeeds {
+    every known in result.scenarios {
+      every set: List<Bool> {
+        every cost: Int { known.admits(set, cost) }
+      }
+    }
+  }
+
   count = problem.scenario_count
   if count < 1 { fail :no_scenarios }
 
@@ -72,18 +94,41 @@ pub fn Model.new(problem: Problem) -> Model fails InvalidProblem {
 pub fn Model.size(self) -> Size { @upfront.slopes.size }
 
 pub fn Model.record(edit self, set: [Bool], scenario: Int, outcome: Outcome) fails Reason {
+  claim succeeds == (old self).is_consistent_with(set, scenario, outcome)
+  claim if fails { identical(self, old self) }
+  claim if succeeds { @scenarios[scenario].has_recorded(set, outcome) }
+  claim @extends(old self)
+  claim every other: List<Bool> {
+    if @is_evaluated(other) { other == set or (old self).is_evaluated(other) }
+  }
+
+  claim every other: List<Bool> {
+    every costs: List<Int> {
+      if succeeds
+          and (old self).admits(other, costs)
+          and outcome.admits(set, other, costs[scenario]) {
+        @admits(other, costs)
+      }
+    }
+  }
+
   if not (0 <= scenario < @scenarios.size) { fail :no_such_scenario }
   @scenarios[scenario].record(set, outcome)
 }
 
 // Whether a set is still worth asking about: it lacks a report, and isn't known to fail.
 pub fn Model.is_open(self, set: [Bool]) -> Bool {
+  claim if set.size == @size() { result == @is_unsettled(set) }
+
   @scenarios.any(evidence => not evidence.costs.has(set))
     and not @scenarios.any(evidence => evidence.rules_out(set))
 }
 
 // Returns the scenarios that have no cost for a set.
 pub fn Model.unsolved_scenarios(self, set: [Bool]) -> List<Size> {
+  claim every scenario in result { scenario < @scenarios.size }
+  claim every scenario, known in @scenarios { result.has(scenario) == not known.costs.has(set) }
+
   var unsolved = List<Size>()
   for scenario, evidence in @scenarios {
     if not evidence.costs.has(set) { unsolved.push(scenario) }
@@ -94,6 +139,9 @@ pub fn Model.unsolved_scenarios(self, set: [Bool]) -> List<Size> {
 
 // Returns a set's follow-up cost in each scenario, if it has been solved in all of them.
 pub fn Model.reported_costs(self, set: [Bool]) -> List<Int>? {
+  claim (result is not none) == @is_evaluated(set)
+  claim if result is some(found) { found == @known_costs(set) }
+
   var costs = List<Int>()
   for evidence in @scenarios { costs.push(try evidence.costs.get(set)) }
   costs
@@ -101,34 +149,60 @@ pub fn Model.reported_costs(self, set: [Bool]) -> List<Int>? {
 
 // Returns a set's score, if it has been solved in every scenario.
 pub fn Model.reported_score(self, set: [Bool]) -> i128? {
+  claim (result is not none) == @is_evaluated(set)
+  claim if result is some(score) { score == @exact_score(set, @known_costs(set)) }
+
   costs = try @reported_costs(set)
   @score(set, costs.map(cost => i128(cost)))
 }
 
 // Returns the least score that the cuts allow a set.
 pub fn Model.estimate(self, set: [Bool]) -> i128 {
+  claim result == @least_score(set)
+
   @score(set, @scenarios.map(evidence => evidence.estimate(set)))
 }
 
 fn Model.score(self, set: [Bool], costs: [i128]) -> i128 {
+  require costs.size == @scenarios.size
+  claim result == @exact_score(set, costs)
+
   @upfront.at(set) * @scale + @follow_up_score(costs)
 }
 
 fn Model.follow_up_score(self, costs: [i128]) -> i128 {
-  weights = @weights else return costs.max() else panic("a model has a scenario")
+  require costs.size == @scenarios.size
+  claim result == combined(@weights, costs, costs.size)
 
   var total = i128(0)
-  for scenario, cost in costs { total += cost * weights[scenario] }
+  for scenario, cost in costs {
+    invariant total == combined(@weights, costs, scenario)
+
+    total = match @weights {
+      some(weights) => total + cost * weights[scenario]
+      none => if scenario == 0 { cost } else { max(total, cost) }
+    }
+  }
+
   total
 }
 
 // Combines one cut from each scenario, given by its position, into a function that's at most every
 // set's estimate. For the worst case, only one scenario's cut counts.
 pub fn Model.underestimate(self, cuts: [Size], worst_scenario: Size) -> Linear {
+  claim result.slopes.size == @size()
+  claim every set: List<Bool> { result.value(set) <= @least_score(set) }
+
   var total = Linear.flat(@size(), 0)
   total.add_scaled(@upfront, @scale)
   if @weights is some(weights) {
     for scenario, evidence in @scenarios {
+      invariant total.slopes.size == @size()
+      invariant every set: List<Bool> {
+        total.value(set)
+          <= @upfront.value(set) * @scale + combined(@weights, @least_costs(set), scenario)
+      }
+
       total.add_scaled(evidence.cuts[cuts[scenario]], weights[scenario])
     }
   } else {
@@ -140,9 +214,105 @@ pub fn Model.underestimate(self, cuts: [Size], worst_scenario: Size) -> Linear {
 
 // Whether neither the upfront costs nor any cut tells two commitments apart.
 pub fn Model.are_twins(self, a: Size, b: Size) -> Bool {
+  claim result == @treats_alike(a, b)
+
   @upfront.slopes[a] == @upfront.slopes[b] and @scenarios.all(evidence => evidence.are_twins(a, b))
 }
 
 pub fn Model.has_report_in(self, region: [Choice]) -> Bool {
+  claim every set: List<Bool> {
+    if is_inside(set, region) and @is_reported(set) { result }
+  }
+
   @scenarios.any(evidence => evidence.has_report_in(region))
+}
+
+// The terms that claims use.
+
+pub spec fn Model.is_for(self, problem: Problem) -> Bool {
+  @upfront.constant == 0
+    and @upfront.slopes == problem.upfront_costs
+    and @scenarios.size == problem.scenario_count
+    and match problem.objective {
+      :average => @weights is some(weights) and every weight in weights { weight == 1 }
+      :weighted_average(given) => @weights == given
+      :worst_case => @weights is none
+    }
+}
+
+// The score of a set that has these follow-up costs.
+pub spec fn Model.exact_score(self, set: [Bool], costs: [Int]) -> Int {
+  @upfront.value(set) * @scale + combined(@weights, costs, costs.size)
+}
+
+// The weighted sum of the first few costs, or with no weights, the greatest of them.
+spec fn combined(weights: List<u32>?, costs: [Int], count: Int) -> Int {
+  claim if weights is none and count <= costs.size {
+    every i in 0..count { costs[i] <= result }
+  }
+
+  if count <= 0 or count > costs.size { return 0 }
+  (rest, last) = (combined(weights, costs, count - 1), costs[count - 1])
+  if weights is some(given) { return rest + last * (given.get(count - 1) else 0) }
+  if count == 1 { last } else { max(rest, last) }
+}
+
+pub spec fn Model.least_costs(self, set: [Bool]) -> [Int] {
+  @scenarios.map(known => known.least_cost(set))
+}
+
+pub spec fn Model.least_score(self, set: [Bool]) -> Int {
+  opaque
+  @exact_score(set, @least_costs(set))
+}
+
+// This is only meaningful for an evaluated set.
+pub spec fn Model.known_costs(self, set: [Bool]) -> [Int] {
+  @scenarios.map(known => known.costs.get(set) else 0)
+}
+
+// The least that a set could score: its real score if that's known, and otherwise its estimate.
+pub spec fn Model.best_case(self, set: [Bool]) -> Int {
+  if @is_evaluated(set) { @exact_score(set, @known_costs(set)) } else { @least_score(set) }
+}
+
+pub spec fn Model.is_evaluated(self, set: [Bool]) -> Bool {
+  every known in @scenarios { known.costs.has(set) }
+}
+
+pub spec fn Model.may_work(self, set: [Bool]) -> Bool {
+  set.size == @upfront.slopes.size and every known in @scenarios { not known.is_known_to_fail(set) }
+}
+
+pub spec fn Model.is_unsettled(self, set: [Bool]) -> Bool {
+  @may_work(set) and not @is_evaluated(set)
+}
+
+pub spec fn Model.is_reported(self, set: [Bool]) -> Bool {
+  any known in @scenarios { known.costs.has(set) or known.failures.has(set) }
+}
+
+pub spec fn Model.is_consistent_with(self, set: [Bool], scenario: Int, outcome: Outcome) -> Bool {
+  0 <= scenario < @scenarios.size and @scenarios[scenario].is_consistent_with(set, outcome)
+}
+
+// Whether a set could have these follow-up costs, for all that's been reported.
+pub spec fn Model.admits(self, set: [Bool], costs: [Int]) -> Bool {
+  set.size == @upfront.slopes.size
+    and costs.size == @scenarios.size
+    and every scenario, known in @scenarios { known.admits(set, costs[scenario]) }
+}
+
+// Whether the problem is the same, and everything that was known earlier is still known.
+pub spec fn Model.extends(self, earlier: Model) -> Bool {
+  @upfront == earlier.upfront
+    and @weights == earlier.weights
+    and @scale == earlier.scale
+    and @scenarios.size == earlier.scenarios.size
+    and every scenario, known in @scenarios { known.extends(earlier.scenarios[scenario]) }
+}
+
+pub spec fn Model.treats_alike(self, a: Int, b: Int) -> Bool {
+  @upfront.slopes.get(a) == @upfront.slopes.get(b)
+    and every known in @scenarios { known.treats_alike(a, b) }
 }
