@@ -2,12 +2,23 @@
 //
 // The search wants sets that meet every constraint. Those also meet any sum of positive multiples
 // of the constraints, so it doesn't matter how the multiples were chosen.
-import ./linear { Choice, Linear }
+import ./linear { Choice, Linear, is_inside }
 import ./relaxation { Multiplier }
 
 // An estimate is at most every set's estimated score. A wall is positive only for sets that fail.
 pub type Kind = estimate | wall
 pub data Constraint { kind: Kind, linear: Linear }
+
+pub spec fn Constraint.is_met_by(self, set: [Bool], ceiling: i128?) -> Bool {
+  match @kind {
+    :estimate => if ceiling is some(limit) { @linear.value(set) < limit } else { true }
+    :wall => @linear.value(set) <= 0
+  }
+}
+
+pub spec fn meets_all(set: [Bool], constraints: [Constraint], ceiling: i128?) -> Bool {
+  every each in constraints { each.is_met_by(set, ceiling) }
+}
 
 // Multipliers are scaled to whole numbers that are as large, and so as precise, as these allow. The
 // first fits in an Int and the second in an i128, with room to spare for rounding.
@@ -22,9 +33,19 @@ pub fn combine(
   multipliers: [Multiplier],
   ceiling: i128?,
 ) -> Linear {
+  claim result.slopes.size == size
+  claim every set: List<Bool> {
+    if meets_all(set, constraints, ceiling) { result.value(set) <= 0 }
+  }
+
   scale = whole_number_scale(constraints, multipliers, ceiling)
   var total = Linear.flat(size, 0)
   for multiplier in multipliers {
+    invariant total.slopes.size == size
+    invariant every set: List<Bool> {
+      if meets_all(set, constraints, ceiling) { total.value(set) <= 0 }
+    }
+
     constraint = constraints[multiplier.id]
     limit = constraint.limit(ceiling) else continue
 
@@ -61,14 +82,28 @@ fn whole_number_scale(constraints: [Constraint], multipliers: [Multiplier], ceil
 
 // Shrinks a region, but keeps each of its sets for which a function is at most 0. Returns false if
 // there are none.
-pub fn narrow(edit region: [Choice], linear: Linear) -> Bool {
-  room = -linear.least_in(region)
+pub fn narrow(edit region: [Choice], function: Linear) -> Bool {
+  spec whole = old region
+  claim every i in 0..region.size { whole[i] is :undecided or region[i] == whole[i] }
+  claim every set: List<Bool> {
+    if is_inside(set, whole) and function.value(set) <= 0 { result and is_inside(set, region) }
+  } by {
+    linear.least_value_is_least(function, whole, set)
+  }
+
+  room = -function.least_in(region)
   if room < 0 { return false }
 
-  for i, slope in linear.slopes {
-    if region[i] is :undecided and slope.abs() > room {
-      region[i] = if slope > 0 { :no } else { :yes }
+  for i, slope in function.slopes {
+    invariant every j, its_slope in function.slopes {
+      region[j] == whole[j]
+        or (j < i
+          and whole[j] is :undecided
+          and max(its_slope, -its_slope) > room
+          and (region[j] is :yes) == (its_slope < 0))
     }
+
+    if region[i] is :undecided and slope.abs() > room { region[i] = linear.choice_of(slope < 0) }
   }
 
   true

@@ -3,8 +3,10 @@
 // A linear relaxation in floats says where to look and which cuts to combine, but only exact
 // arithmetic rules a set out. The relaxation is given sums of one cut from each scenario, as it
 // needs them, so its size doesn't depend on the number of scenarios.
-import ./linear { Choice, Linear, choice_of }
-import ./model { Model }
+part lemmas/search
+
+import ./linear { Choice, Linear, choice_of, is_inside, mirrored }
+import ./model { Model, mirror_is_as_good }
 import ./pruning { Constraint }
 import ./relaxation { Relaxation, tolerance }
 import ./sketch { Sketch, plane_of }
@@ -16,6 +18,11 @@ const max_refinements = 50
 const nearly_whole = 1e-6
 
 pub data Candidate { set: List<Bool>, score: i128 }
+
+pub spec fn is_wanted(model: Model, set: [Bool], ceiling: i128?) -> Bool {
+  model.is_unsettled(set)
+    and if ceiling is some(limit) { model.least_score(set) < limit } else { true }
+}
 
 type Search {
   // Only a set that scores less than this is wanted. It falls as better ones are found.
@@ -32,6 +39,16 @@ type Search {
 
 // Returns the open set with the least estimate, unless there's none below the ceiling.
 pub fn most_promising(model: Model, ceiling: i128?) -> Candidate? {
+  claim if result is some(found) {
+    is_wanted(model, found.set, ceiling) and found.score == model.least_score(found.set)
+  }
+
+  claim every set: List<Bool> {
+    if is_wanted(model, set, ceiling) {
+      result is some(found) and found.score <= model.least_score(set)
+    }
+  }
+
   sketch = Sketch.new(model)
   first = estimate_near(model, sketch, List.filled(model.size(), 0.5))
   origin = first.constant
@@ -48,6 +65,8 @@ pub fn most_promising(model: Model, ceiling: i128?) -> Candidate? {
 }
 
 fn estimate_near(model: Model, sketch: Sketch, point: [F64]) -> Linear {
+  claim every set: List<Bool> { result.value(set) <= model.least_score(set) }
+
   highest = sketch.highest_cuts(point)
   model.underestimate(highest.cuts, highest.worst_scenario)
 }
@@ -55,11 +74,26 @@ fn estimate_near(model: Model, sketch: Sketch, point: [F64]) -> Linear {
 // Splits the region on one choice after another. It recurses into one half, and the loop carries on
 // with the other.
 fn Search.explore(edit self, model: Model, take region: List<Choice>, take relaxation: Relaxation) {
+  proved require are_valid(@constraints, model) and region.size == model.size()
+  claim are_valid(@constraints, model) and @follows(old self, model)
+  claim every set: List<Bool> {
+    if is_inside(set, old region) { not is_wanted(model, set, @ceiling) }
+  }
+
   inherited = @constraints.size
   while @narrow(model, edit region, edit relaxation) {
+    invariant are_valid(@constraints, model) and @follows(old self, model)
+    invariant region.size == model.size()
+    invariant keeps_wanted(model, old region, region, @ceiling)
+
     point = relaxation.point()
     branch = most_fractional(region, point) else {
-      @consider(model, region.map(choice => choice is :yes))
+      only = region.map(choice => choice is :yes)
+      prove every set: List<Bool> {
+        if is_inside(set, region) { set == only }
+      }
+
+      @consider(model, only)
       break
     }
 
@@ -72,24 +106,43 @@ fn Search.explore(edit self, model: Model, take region: List<Choice>, take relax
     var half = copy region
     half[branch] = choice_of(is_made)
     relaxation.drop_loose_planes()
+
+    // allow(may-not-terminate): each level decides at least one more commitment.
     @explore(model, half, copy relaxation)
-    for i in branch_and_twins(model, half, branch) { region[i] = choice_of(not is_made) }
+    exclude_half(model, edit region, half, branch, is_made)
   }
 
   @constraints.truncate(inherited)
 }
 
-// Given the half of a region that has been explored, returns the commitments that can now be
-// decided the other way. Besides the branch, those are its twins: a set that treats a twin as that
-// half treats the branch has a mirror image there, which is just as good unless it's been reported.
-// Without this, a row of identical capacities would take exponential time.
-fn branch_and_twins(model: Model, explored: [Choice], branch: Size) -> List<Size> {
-  var found: List<Size> = [branch]
-  for i, choice in explored {
-    if choice is :undecided and model.are_twins(branch, i) { found.push(i) }
+// Leaves out of a region the half that has been explored, in which the branch is decided one way.
+// Its twins can be decided the other way too: a set that decides a twin as that half decides the
+// branch has a mirror image there, which is just as good unless it's been reported. Without this, a
+// row of identical capacities would take exponential time.
+fn exclude_half(model: Model, edit region: [Choice], half: [Choice], branch: Size, is_made: Bool) {
+  proved require region.size == model.size() and branch < region.size
+  proved require half == region.with_item_at(branch, choice_of(is_made))
+  spec whole = old region
+  claim every set: List<Bool> {
+    if model.is_unsettled(set) and is_inside(set, whole) and not is_inside(set, region) {
+      has_equal_in(half, set, model)
+    }
+  } by {
+    excluded_set_has_an_equal(model, whole, region, branch, is_made, set)
   }
 
-  if found.size > 1 and model.has_report_in(explored) { [branch] } else { found }
+  region[branch] = choice_of(not is_made)
+  var twins = List<Size>()
+  for i, choice in half {
+    if choice is :undecided and model.are_twins(branch, i) { twins.push(i) }
+  }
+
+  if twins.is_empty() or model.has_report_in(half) { return }
+  for twin in twins {
+    invariant decides_only_twins(model, whole, region, branch, is_made)
+
+    region[twin] = choice_of(not is_made)
+  }
 }
 
 // Solves the relaxation, and shrinks the region by what that shows. Returns false if the region has
@@ -100,7 +153,18 @@ fn Search.narrow(
   edit region: [Choice],
   edit relaxation: Relaxation,
 ) -> Bool {
+  proved require are_valid(@constraints, model)
+  claim are_valid(@constraints, model) and @ceiling == old @ceiling and @best == old @best
+  claim every set: List<Bool> {
+    if is_inside(set, old region) and is_wanted(model, set, @ceiling) {
+      result and is_inside(set, region)
+    }
+  }
+
   for _ in 0..max_refinements {
+    invariant are_valid(@constraints, model) and @ceiling == old @ceiling and @best == old @best
+    invariant keeps_wanted(model, old region, region, @ceiling)
+
     answer = relaxation.solve(region)
 
     // If no point clears the walls, any weight on an estimate is a rounding error.
@@ -115,6 +179,9 @@ fn Search.narrow(
 
 // Gives the relaxation a constraint that its point breaks. Returns false if none is worth adding.
 fn Search.refine(edit self, model: Model, edit relaxation: Relaxation) -> Bool {
+  proved require are_valid(@constraints, model)
+  claim are_valid(@constraints, model) and @ceiling == old @ceiling and @best == old @best
+
   point = relaxation.point()
   if @sketch.most_violated_wall(point) is some(id) {
     linear = model.scenarios[id.scenario].failure_cuts[id.position]
@@ -137,6 +204,10 @@ fn Search.refine(edit self, model: Model, edit relaxation: Relaxation) -> Bool {
 }
 
 fn Search.consider(edit self, model: Model, set: [Bool]) {
+  require set.size == model.size()
+  claim @constraints == old @constraints and @follows(old self, model)
+  claim not is_wanted(model, set, @ceiling)
+
   if not model.is_open(set) { return }
   score = model.estimate(set)
   if @ceiling is some(ceiling) and score >= ceiling { return }
@@ -145,6 +216,12 @@ fn Search.consider(edit self, model: Model, set: [Bool]) {
 }
 
 fn most_fractional(region: [Choice], point: [F64]) -> Size? {
+  claim if result is some(i) {
+    i < region.size and region[i] is :undecided
+  } else {
+    not region.has(:undecided)
+  }
+
   var found: Size? = none
   for i, choice in region {
     if choice is not :undecided { continue }

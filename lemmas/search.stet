@@ -1,0 +1,85 @@
+part of search
+
+spec fn are_valid(constraints: [Constraint], model: Model) -> Bool {
+  every constraint in constraints {
+    every set: List<Bool> {
+      match constraint.kind {
+        :estimate => constraint.linear.value(set) <= model.least_score(set)
+        :wall => constraint.linear.value(set) <= 0 or not model.may_work(set)
+      }
+    }
+  }
+}
+
+// Whether the search has found nothing since an earlier state, or else something better.
+spec fn Search.follows(self, earlier: Search, model: Model) -> Bool {
+  if @best == earlier.best and @ceiling == earlier.ceiling { return true }
+  found = @best else return false
+  is_wanted(model, found.set, earlier.ceiling)
+    and found.score == model.least_score(found.set)
+    and @ceiling == found.score
+}
+
+spec fn keeps_wanted(model: Model, whole: [Choice], rest: [Choice], ceiling: i128?) -> Bool {
+  every set: List<Bool> {
+    if is_inside(set, whole) and is_wanted(model, set, ceiling) { is_inside(set, rest) }
+  }
+}
+
+spec fn has_equal_in(region: [Choice], set: [Bool], model: Model) -> Bool {
+  any other: List<Bool> {
+    is_inside(other, region)
+      and model.is_unsettled(other)
+      and model.least_score(other) == model.least_score(set)
+  }
+}
+
+spec fn decides_only_twins(
+  model: Model,
+  whole: [Choice],
+  rest: [Choice],
+  branch: Int,
+  is_made: Bool,
+) -> Bool {
+  if rest.size != whole.size or not (0 <= branch < whole.size) { return false }
+  half = whole.with_item_at(branch, choice_of(is_made))
+  every i in 0..whole.size {
+    if rest[i] != whole[i] {
+      rest[i] == choice_of(not is_made)
+        and (i == branch
+          or (whole[i] is :undecided
+            and model.treats_alike(branch, i)
+            and has_no_report(model, half)))
+    }
+  }
+}
+
+spec fn has_no_report(model: Model, region: [Choice]) -> Bool {
+  every set: List<Bool> { not (is_inside(set, region) and model.is_reported(set)) }
+}
+
+proof fn excluded_set_has_an_equal(
+  model: Model,
+  whole: [Choice],
+  rest: [Choice],
+  branch: Int,
+  is_made: Bool,
+  set: List<Bool>,
+) {
+  require decides_only_twins(model, whole, rest, branch, is_made)
+  require model.is_unsettled(set), is_inside(set, whole), not is_inside(set, rest)
+
+  spec half = whole.with_item_at(branch, choice_of(is_made))
+  claim has_equal_in(half, set, model)
+
+  if set[branch] == is_made {
+    prove is_inside(set, half)
+  } else {
+    prove every twin in 0..set.size {
+      if rest[twin] != whole[twin] and set[twin] == is_made { has_equal_in(half, set, model) }
+    } by {
+      prove is_inside(mirrored(set, branch, twin), half)
+      mirror_is_as_good(model, set, branch, twin)
+    }
+  }
+}
