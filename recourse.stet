@@ -9,7 +9,7 @@ pub module
 
 import ./cut
 import ./evidence
-import ./model { Model }
+import ./model { Model, evaluations_last }
 import ./search { Candidate }
 
 pub type Cut = cut.Cut
@@ -54,7 +54,13 @@ pub data Recommendation {
 // are none, every set fails some scenario.
 pub data Progress { proposal: Proposal?, best: Recommendation? }
 
-pub type Planner { model: Model, best: Candidate? = none }
+pub type Planner { internal readonly model: Model, best: Candidate? = none }
+  claim if @best is some(best) {
+    @model.is_evaluated(best.set) and best.score == @model.best_case(best.set)
+  }
+  claim every set: List<Bool> {
+    if @model.is_evaluated(set) { @best is some(best) and best.score <= @model.best_case(set) }
+  }
 
 pub fn Planner.new(problem: Problem) -> Planner fails InvalidProblem {
   Planner { model: Model.new(problem) }
@@ -64,8 +70,29 @@ pub fn Planner.new(problem: Problem) -> Planner fails InvalidProblem {
 // about a proposal, so you can begin with a plan that you already have.
 pub fn Planner.report(edit self, commitments: [Bool], scenario: Int, outcome: Outcome)
     fails Rejected {
+  claim succeeds == (old @model).is_consistent_with(commitments, scenario, outcome)
+  claim if fails { identical(self, old self) }
+  claim if succeeds {
+    @model.scenarios[scenario].has_recorded(commitments, outcome)
+  }
+
+  claim @model.extends(old @model)
+
+  // A cut that exceeds a cost already observed is rejected.
+  claim if succeeds and outcome is :solved(_, new_cut) {
+    every set, cost in @model.scenarios[scenario].costs { new_cut.value(set) <= cost }
+  }
+
   @model.record(commitments, scenario, outcome) catch reason {
     fail Rejected { commitments, scenario, reason }
+  }
+
+  prove every set: List<Bool> {
+    if (old @model).is_evaluated(set) {
+      @model.is_evaluated(set) and @model.best_case(set) == (old @model).best_case(set)
+    }
+  } by {
+    evaluations_last(old @model, @model, set)
   }
 
   score = @model.reported_score(commitments) else return
@@ -76,6 +103,40 @@ pub fn Planner.report(edit self, commitments: [Bool], scenario: Int, outcome: Ou
 // Searches the cuts for the commitments that could cost least. This is the slow call, and it gives
 // the same answer until there's another report.
 pub fn Planner.propose(self) -> Progress {
+  // A proposal is neither fully evaluated nor known to fail, and has the least estimate of such
+  // sets.
+  claim if result.proposal is some(proposal) {
+    @model.is_unsettled(proposal.commitments) and every set: List<Bool> {
+      if @model.is_unsettled(set) {
+        @model.least_score(proposal.commitments) <= @model.least_score(set)
+      }
+    }
+  }
+
+  // What's recommended was solved in every scenario, at these costs, and failed in none.
+  claim if result.best is some(best) {
+    best.scenario_costs.size == @model.scenarios.size
+      and every scenario, known in @model.scenarios {
+        known.costs.get(best.commitments) == best.scenario_costs[scenario]
+          and not known.is_known_to_fail(best.commitments)
+      }
+  }
+
+  // It's the cheapest of the sets that are fully evaluated.
+  claim every set: List<Bool> {
+    if @model.is_evaluated(set) {
+      result.best is some(best) and @model.best_case(best.commitments) <= @model.best_case(set)
+    }
+  }
+
+  claim if result.best is some(best) { best.has_right_bounds(@model) }
+  claim if result.best is some(best) { (best.gap == 0) == (result.proposal is none) }
+
+  // The planner gives up only if every set fails.
+  claim if result.proposal is none and result.best is none {
+    every set: List<Bool> { not @model.may_work(set) }
+  }
+
   next = search.most_promising(@model, @best?.score)
   Progress {
     proposal: next.map(candidate => @proposal_of(candidate.set)),
@@ -121,5 +182,18 @@ pub fn Planner.solve<E>(
     }
 
     evaluated += 1
+  }
+}
+
+// Whether the cost, the lower bound and the gap come from a set that no other set could beat.
+internal spec fn Recommendation.has_right_bounds(self, known: Model) -> Bool {
+  score = known.best_case(@commitments)
+  @cost == score.floor_div(known.scale) and any lowest: List<Bool> {
+    known.may_work(lowest)
+      and (every set: List<Bool> {
+        if known.may_work(set) { known.best_case(lowest) <= known.best_case(set) }
+      })
+      and @lower_bound == known.best_case(lowest).floor_div(known.scale)
+      and @gap == (score - known.best_case(lowest)).ceil_div(known.scale)
   }
 }
