@@ -251,6 +251,14 @@ spec fn combined(weights: List<u32>?, costs: [Int], count: Int) -> Int {
     every i in 0..count { costs[i] <= result }
   }
 
+  claim if weights is none and 0 < count <= costs.size {
+    any i in 0..count { costs[i] == result }
+  }
+
+  claim if weights is some(given) and 0 <= count <= costs.size and given.size == costs.size {
+    result == range_list(0, count).sum(i => costs[i] * given[i])
+  }
+
   if count <= 0 or count > costs.size { return 0 }
   (rest, last) = (combined(weights, costs, count - 1), costs[count - 1])
   if weights is some(given) { return rest + last * (given.get(count - 1) else 0) }

@@ -130,6 +130,7 @@ pub fn Planner.propose(self) -> Progress {
   }
 
   claim if result.best is some(best) { best.has_right_bounds(@model) }
+  claim if result.best is some(best) { best.lower_bound <= best.cost and best.gap >= 0 }
   claim if result.best is some(best) { (best.gap == 0) == (result.proposal is none) }
 
   // The planner gives up only if every set fails.

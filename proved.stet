@@ -1,0 +1,129 @@
+// The package's promises about whole runs of a planner. This file is only here for its proofs.
+import ./model { best_case_is_a_lower_bound, best_case_never_falls, evaluations_last }
+import ./recourse { Outcome, Planner, Problem, Progress }
+
+pub data Report { commitments: List<Bool>, scenario: Int, outcome: Outcome }
+
+// Makes any reports at all, and carries on past those that are rejected.
+fn report_all(edit planner: Planner, reports: [Report]) {
+  claim planner.model.extends(old planner.model)
+  claim every set: List<Bool> {
+    every costs: List<Int> {
+      if (old planner.model).admits(set, costs) and are_true_of(reports, set, costs) {
+        planner.model.admits(set, costs)
+      }
+    }
+  }
+
+  for report in reports {
+    invariant planner.model.extends(old planner.model)
+    invariant every set: List<Bool> {
+      every costs: List<Int> {
+        if (old planner.model).admits(set, costs) and are_true_of(reports, set, costs) {
+          planner.model.admits(set, costs)
+        }
+      }
+    }
+
+    planner.report(report.commitments, report.scenario, report.outcome) catch _ { continue }
+  }
+}
+
+// Whether no report is wrong about a set that works in every scenario, at these follow-up costs.
+spec fn are_true_of(reports: [Report], set: [Bool], costs: [Int]) -> Bool {
+  every report in reports {
+    if 0 <= report.scenario < costs.size {
+      report.outcome.admits(report.commitments, set, costs[report.scenario])
+    }
+  }
+}
+
+// A fully evaluated set is never proposed again.
+pub fn evaluated_set_stays_settled(edit planner: Planner, reports: [Report]) -> Progress {
+  claim if result.proposal is some(proposal) {
+    not (old planner.model).is_evaluated(proposal.commitments)
+  }
+
+  report_all(edit planner, reports)
+  planner.propose()
+}
+
+// A set that has failed a scenario is never recommended, or even proposed.
+pub fn failed_set_stays_out(edit planner: Planner, failure: Report, later: [Report]) -> Progress {
+  require failure.outcome is :failed(_)
+  claim if succeeds and result.best is some(best) { best.commitments != failure.commitments }
+  claim if succeeds and result.proposal is some(next) { next.commitments != failure.commitments }
+
+  planner.report(failure.commitments, failure.scenario, failure.outcome)
+  report_all(edit planner, later)
+  planner.propose()
+}
+
+// The lower bound never falls and the best cost never rises, even if the cuts are invalid.
+pub fn bounds_only_close_in(edit planner: Planner, reports: [Report]) -> (Progress, Progress) {
+  claim if result.0.best is some(earlier) {
+    result.1.best is some(later)
+      and earlier.lower_bound <= later.lower_bound <= later.cost <= earlier.cost
+  }
+
+  first = planner.propose()
+  report_all(edit planner, reports)
+  spec (was, now) = (old planner.model, planner.model)
+  prove every set: List<Bool> {
+    if now.may_work(set) {
+      was.may_work(set) and was.best_case(set) <= now.best_case(set)
+    }
+  } by {
+    best_case_never_falls(was, now, set)
+  }
+
+  prove every set: List<Bool> {
+    if was.is_evaluated(set) {
+      now.is_evaluated(set) and was.best_case(set) == now.best_case(set)
+    }
+  } by {
+    evaluations_last(was, now, set)
+  }
+
+  second = planner.propose()
+  if first.best is some(earlier) and second.best is some(later) {
+    spec (low, high) = (now.best_case(later.commitments), was.best_case(earlier.commitments))
+    prove was.is_evaluated(earlier.commitments)
+    proof rounding_keeps_order(low, high, now.scale)
+  }
+
+  (first, second)
+}
+
+proof fn rounding_keeps_order(low: Int, high: Int, scale: Int) {
+  require low <= high, scale > 0
+  claim low.floor_div(scale) <= high.floor_div(scale)
+}
+
+// Take any rival set that really works. If no report is wrong about it, then it doesn't beat the
+// lower bound or save more than the gap, and the search doesn't end with anything worse.
+pub fn no_better_set_is_missed(
+  problem: Problem,
+  reports: [Report],
+  rival: List<Bool>,
+  costs: List<Int>,
+) -> (Planner, Progress) {
+  proved require rival.size == problem.upfront_costs.size and costs.size == problem.scenario_count
+  proved require are_true_of(reports, rival, costs)
+  claim if succeeds { result.0.model.is_for(problem) }
+  claim if succeeds { result.1.best is not none or result.1.proposal is not none }
+  claim if succeeds and result.1.best is some(best) {
+    known = result.0.model
+    rival_score = known.exact_score(rival, costs)
+    best.lower_bound * known.scale <= rival_score
+      and known.exact_score(best.commitments, best.scenario_costs) - rival_score
+        <= best.gap * known.scale
+  }
+
+  var planner = Planner.new(problem)
+  prove planner.model.admits(rival, costs)
+  report_all(edit planner, reports)
+  proof best_case_is_a_lower_bound(planner.model, rival, costs)
+  progress = planner.propose()
+  (planner, progress)
+}
