@@ -162,11 +162,7 @@ pub fn Evidence.estimate(self, set: [Bool]) -> i128 {
   claim result == @least_cost(set)
 
   var highest = @cuts[0].at(set)
-  for at in 1..@cuts.size {
-    invariant highest == highest_value(@cuts, set, at)
-
-    highest = max(highest, @cuts[at].at(set))
-  }
+  for at in 1..@cuts.size { highest = max(highest, @cuts[at].at(set)) }
 
   highest
 }

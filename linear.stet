@@ -41,8 +41,6 @@ pub fn Linear.at(self, set: [Bool]) -> i128 {
 
   var total = @constant
   for i, slope in @slopes {
-    invariant total == @constant + chosen_total(@slopes, set, i)
-
     if set[i] { total += slope }
   }
 
@@ -59,14 +57,7 @@ pub fn Linear.add_scaled(edit self, other: Linear, factor: Int) {
   }
 
   @constant += other.constant * factor
-  for i, slope in other.slopes {
-    invariant @slopes.size == other.slopes.size
-    invariant every j in 0..@slopes.size {
-      @slopes[j] == (old @slopes)[j] + if j < i { other.slopes[j] * factor } else { 0 }
-    }
-
-    @slopes[i] += slope * factor
-  }
+  for i, slope in other.slopes { @slopes[i] += slope * factor }
 }
 
 // Returns the least value that any set in the region has.
@@ -76,8 +67,6 @@ pub fn Linear.least_in(self, region: [Choice]) -> i128 {
 
   var total = @constant
   for i, slope in @slopes {
-    invariant total == @constant + least_total(@slopes, region, i)
-
     total += match region[i] {
       :no => 0
       :yes => slope

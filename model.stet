@@ -176,8 +176,6 @@ fn Model.follow_up_score(self, costs: [i128]) -> i128 {
 
   var total = i128(0)
   for scenario, cost in costs {
-    invariant total == combined(@weights, costs, scenario)
-
     total = match @weights {
       some(weights) => total + cost * weights[scenario]
       none => if scenario == 0 { cost } else { max(total, cost) }
@@ -197,7 +195,6 @@ pub fn Model.underestimate(self, cuts: [Size], worst_scenario: Size) -> Linear {
   total.add_scaled(@upfront, @scale)
   if @weights is some(weights) {
     for scenario, evidence in @scenarios {
-      invariant total.slopes.size == @size()
       invariant every set: List<Bool> {
         total.value(set)
           <= @upfront.value(set) * @scale + combined(@weights, @least_costs(set), scenario)

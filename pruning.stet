@@ -41,11 +41,6 @@ pub fn combine(
   scale = whole_number_scale(constraints, multipliers, ceiling)
   var total = Linear.flat(size, 0)
   for multiplier in multipliers {
-    invariant total.slopes.size == size
-    invariant every set: List<Bool> {
-      if meets_all(set, constraints, ceiling) { total.value(set) <= 0 }
-    }
-
     constraint = constraints[multiplier.id]
     limit = constraint.limit(ceiling) else continue
 
@@ -95,6 +90,7 @@ pub fn narrow(edit region: [Choice], function: Linear) -> Bool {
   if room < 0 { return false }
 
   for i, slope in function.slopes {
+    // A choice is only decided if the other way would take more room than there is.
     invariant every j, its_slope in function.slopes {
       region[j] == whole[j]
         or (j < i

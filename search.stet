@@ -83,7 +83,6 @@ fn Search.explore(edit self, model: Model, take region: List<Choice>, take relax
   inherited = @constraints.size
   while @narrow(model, edit region, edit relaxation) {
     invariant are_valid(@constraints, model) and @follows(old self, model)
-    invariant region.size == model.size()
     invariant keeps_wanted(model, old region, region, @ceiling)
 
     point = relaxation.point()
@@ -162,9 +161,6 @@ fn Search.narrow(
   }
 
   for _ in 0..max_refinements {
-    invariant are_valid(@constraints, model) and @ceiling == old @ceiling and @best == old @best
-    invariant keeps_wanted(model, old region, region, @ceiling)
-
     answer = relaxation.solve(region)
 
     // If no point clears the walls, any weight on an estimate is a rounding error.

@@ -32,6 +32,7 @@ pub proof fn least_value_is_least(linear: Linear, region: [Choice], set: [Bool])
     }
   }
 
+  // This follows by induction on the number of commitments.
   least_total_is_least(linear.slopes, region, set, region.size)
 }
 
@@ -54,6 +55,7 @@ pub proof fn mirror_has_same_value(linear: Linear, set: [Bool], a: Int, b: Int) 
   require linear.slopes[a] == linear.slopes[b]
   claim linear.value(mirrored(set, a, b)) == linear.value(set)
 
+  // An exchange is two changes, which cancel out.
   total_after_change(linear.slopes, set, a, set[b], set.size)
   total_after_change(linear.slopes, set.with_item_at(a, set[b]), b, set[a], set.size)
 }

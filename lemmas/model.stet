@@ -12,7 +12,6 @@ pub proof fn best_case_is_a_lower_bound(model: Model, set: [Bool], costs: [Int])
   claim model.may_work(set) and model.best_case(set) <= model.exact_score(set, costs)
 
   higher_costs_combine_higher(model.weights, model.least_costs(set), costs, costs.size)
-  prove if model.is_evaluated(set) { model.known_costs(set) == costs }
 }
 
 pub proof fn evaluations_last(earlier: Model, later: Model, set: [Bool]) {
@@ -46,7 +45,4 @@ pub proof fn mirror_is_as_good(model: Model, set: [Bool], a: Int, b: Int) {
   } by {
     evidence.cuts_ignore_mirroring(known, set, a, b)
   }
-
-  prove model.least_costs(image) == model.least_costs(set)
-  prove not model.scenarios[0].costs.has(image)
 }

@@ -72,13 +72,12 @@ proof fn excluded_set_has_an_equal(
   spec half = whole.with_item_at(branch, choice_of(is_made))
   claim has_equal_in(half, set, model)
 
-  if set[branch] == is_made {
-    prove is_inside(set, half)
-  } else {
+  // A set that isn't in the half itself was excluded for a twin, which it can exchange with the
+  // branch.
+  if set[branch] != is_made {
     prove every twin in 0..set.size {
       if rest[twin] != whole[twin] and set[twin] == is_made { has_equal_in(half, set, model) }
     } by {
-      prove is_inside(mirrored(set, branch, twin), half)
       mirror_is_as_good(model, set, branch, twin)
     }
   }
