@@ -4,7 +4,10 @@
 - **What if a cut is only shown to be wrong later?** The spec rejects a cut that exceeds a cost
   already observed, but a new cost can also fall below a cut that was already accepted. The lower
   bound may rest on that cut, and it may not fall. So the new report is rejected, with a reason that
-  names the earlier cut, and the caller has to mend their solver and start a new planner.
+  blames an earlier cut. The caller has to mend their solver and start a new planner, to which
+  they can repeat their good reports.
+- **What if a set is reported as solved in a scenario, and later as failing it?** One of the two is
+  wrong. The second is rejected and the first stands, so that set can still be recommended.
 - **May a failure come with a cut?** The spec doesn't say. Without one, failing sets can only be
   ruled out one at a time, so a failure may carry a cut that is positive only where the scenario
   fails. It is checked against the other reports as any cut is.
@@ -17,3 +20,13 @@
 5. If my cuts are valid, no commitments cost less than the lower bound. So the gap is never
    understated, and the search never ends while something better is left.
 6. I'm recommended the cheapest set that I've fully evaluated, with the costs that I reported.
+
+## Other rules
+- Of two fully evaluated sets that cost the same, the one that was completed first is recommended.
+- A set whose estimate only ties with the best cost isn't proposed.
+- A partly evaluated set may be proposed again, for just the scenarios that it lacks.
+- An answer may be repeated, to add another cut, but a different answer is rejected.
+- Once a set fails a scenario, `solve` doesn't ask about its other scenarios.
+- A scenario with a weight of 0 adds no cost, but a set still mustn't fail it.
+- A problem needs a scenario, and a weighted one needs a weight above 0. It may have no commitments.
+- There's no lower bound or gap until some set has been solved in every scenario.
