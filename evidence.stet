@@ -87,11 +87,7 @@ pub fn Evidence.record(edit self, set: [Bool], outcome: Outcome) fails Reason {
   claim @extends(old self)
 
   // It learns nothing but what the outcome says.
-  claim every other, cost in @costs {
-    (old @costs).has(other)
-      or (other == set and outcome is :solved(reported, _) and reported == cost)
-  }
-
+  claim @adds_only(old self, set, outcome)
   claim every other: List<Bool> {
     every cost: Int {
       if (old self).admits(other, cost) and outcome.admits(set, other, cost) {
@@ -230,8 +226,37 @@ pub spec fn Outcome.admits(self, reported: [Bool], other: [Bool], cost: Int) -> 
   }
 }
 
+// Whether this outcome for the reported set says that another set fails.
+pub spec fn Outcome.excludes(self, reported: [Bool], other: [Bool]) -> Bool {
+  self is :failed(given) and (other == reported or (given is some(cut) and cut.value(other) > 0))
+}
+
+// Whether all that an outcome says is known: its answer, and its cut's value for every set.
 pub spec fn Evidence.has_recorded(self, set: [Bool], outcome: Outcome) -> Bool {
-  if outcome is :solved(cost, _) { @costs.get(set) == cost } else { @failures.has(set) }
+  match outcome {
+    :solved(cost, cut) => @costs.get(set) == cost
+      and every other: List<Bool> { cut.value(other) <= @least_cost(other) }
+    :failed(_) => @failures.has(set) and every other: List<Bool> {
+      if outcome.excludes(set, other) { @is_known_to_fail(other) }
+    }
+  }
+}
+
+// Whether each cost, estimate and failure was either known earlier, or comes from this outcome.
+pub spec fn Evidence.adds_only(self, earlier: Evidence, set: [Bool], outcome: Outcome) -> Bool {
+  (every other, cost in @costs {
+    earlier.costs.has(other)
+      or (other == set and outcome is :solved(reported, _) and reported == cost)
+  })
+    and (every other: List<Bool> {
+      @least_cost(other) == earlier.least_cost(other)
+        or (outcome is :solved(_, cut) and @least_cost(other) == cut.value(other))
+    })
+    and every other: List<Bool> {
+      if @is_known_to_fail(other) {
+        earlier.is_known_to_fail(other) or outcome.excludes(set, other)
+      }
+    }
 }
 
 // Whether everything that was known earlier is still known.

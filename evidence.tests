@@ -1,3 +1,5 @@
+import ./helpers { all_sets }
+
 const neither = [false, false]
 const first = [true, false]
 const both = [true, true]
@@ -90,4 +92,37 @@ test "sets and cuts of the wrong size are rejected" {
 test "a rejection says which cost the cut exceeds" {
   reason = Reason.cut_exceeds_cost(Excess { commitments: first, cost: 4, cut_value: 5 })
   expect "{reason}" == "the cut gives 5 for [true, false], above its reported cost of 4"
+}
+
+test "the first and the last of hundreds of cuts all count" {
+  // Each cut is the only one that's tight for its own set.
+  sets = all_sets(9)
+  var evidence = Evidence.new(9)
+  for at, set in sets {
+    own = positive_only_at(set)
+    outcome = solved(at + 1, own.constant * (at + 1), own.slopes.map(slope => slope * (at + 1)))
+    evidence.record(set, outcome)
+  }
+
+  for at, set in sets { expect evidence.estimate(set) == at + 1 }
+}
+
+test "the first and the last of hundreds of failure cuts all count" {
+  // Each cut rules out the set that failed, and one more that's never reported.
+  var evidence = Evidence.new(9)
+  for set in all_sets(8) {
+    own = positive_only_at(set)
+    expect not evidence.rules_out(set + [true])
+    evidence.record(set + [false], failed(own.constant, own.slopes + [0]))
+  }
+
+  for set in all_sets(8) { expect evidence.rules_out(set + [true]) }
+}
+
+// Returns a cut that is 1 for this set, and at most 0 for every other.
+fn positive_only_at(set: [Bool]) -> Cut {
+  Cut {
+    constant: 1 - set.count(is_made => is_made),
+    slopes: set.map(is_made => if is_made { 1 } else { -1 }),
+  }
 }

@@ -98,6 +98,7 @@ pub fn Model.record(edit self, set: [Bool], scenario: Int, outcome: Outcome) fai
   claim if fails { identical(self, old self) }
   claim if succeeds { @scenarios[scenario].has_recorded(set, outcome) }
   claim @extends(old self)
+  claim @adds_only(old self, set, scenario, outcome)
   claim every other: List<Bool> {
     if @is_evaluated(other) { other == set or (old self).is_evaluated(other) }
   }
@@ -315,6 +316,23 @@ pub spec fn Model.extends(self, earlier: Model) -> Bool {
     and @scale == earlier.scale
     and @scenarios.size == earlier.scenarios.size
     and every scenario, known in @scenarios { known.extends(earlier.scenarios[scenario]) }
+}
+
+// Whether nothing has been learned but what an outcome says, and that only of its own scenario.
+pub spec fn Model.adds_only(
+  self,
+  earlier: Model,
+  set: [Bool],
+  scenario: Int,
+  outcome: Outcome,
+) -> Bool {
+  @scenarios.size == earlier.scenarios.size and every at, known in @scenarios {
+    if at == scenario {
+      known.adds_only(earlier.scenarios[at], set, outcome)
+    } else {
+      identical(known, earlier.scenarios[at])
+    }
+  }
 }
 
 pub spec fn Model.treats_alike(self, a: Int, b: Int) -> Bool {

@@ -72,10 +72,13 @@ pub fn Planner.report(edit self, commitments: [Bool], scenario: Int, outcome: Ou
     fails Rejected {
   claim succeeds == (old @model).is_consistent_with(commitments, scenario, outcome)
   claim if fails { identical(self, old self) }
+
+  // The answer and its cut are kept, nothing else is learned, and nothing is forgotten.
   claim if succeeds {
     @model.scenarios[scenario].has_recorded(commitments, outcome)
   }
 
+  claim @model.adds_only(old @model, commitments, scenario, outcome)
   claim @model.extends(old @model)
 
   // A cut that exceeds a cost already observed is rejected.
