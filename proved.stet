@@ -1,5 +1,6 @@
 // The package's promises about whole runs of a planner. This file is only here for its proofs.
-import ./model { best_case_is_a_lower_bound, best_case_never_falls, evaluations_last }
+import ./evidence { Evidence, records_last }
+import ./model { Model, best_case_is_a_lower_bound, best_case_never_falls, evaluations_last }
 import ./recourse { Outcome, Planner, Problem, Progress }
 
 pub data Report { commitments: List<Bool>, scenario: Int, outcome: Outcome }
@@ -38,6 +39,121 @@ spec fn are_true_of(reports: [Report], set: [Bool], costs: [Int]) -> Bool {
   }
 }
 
+// The other claims speak of what a planner knows. That is all that its accepted reports say,
+// however many there are, and no more.
+pub fn knows_just_what_it_accepted(problem: Problem, reports: [Report]) -> (Planner, List<Report>) {
+  claim if succeeds { has_kept(result.0.model, result.1) }
+  claim if succeeds { knows_only(result.0.model, result.1) }
+
+  var planner = Planner.new(problem), accepted = List<Report>()
+  for report in reports {
+    invariant has_kept(planner.model, accepted)
+    invariant knows_only(planner.model, accepted)
+
+    spec was = planner.model
+    planner.report(report.commitments, report.scenario, report.outcome) catch _ { continue }
+    prove every each in accepted {
+      planner.model.scenarios[each.scenario].has_recorded(each.commitments, each.outcome)
+    } by {
+      records_last(
+        was.scenarios[each.scenario],
+        planner.model.scenarios[each.scenario],
+        each.commitments,
+        each.outcome,
+      )
+    }
+
+    prove every scenario, known in planner.model.scenarios {
+      comes_from(known, scenario, accepted + [report])
+    } by {
+      report_explains_its_additions(was.scenarios[scenario], known, scenario, accepted, report)
+    }
+
+    accepted.push(report)
+  }
+
+  (planner, accepted)
+}
+
+spec fn has_kept(model: Model, reports: [Report]) -> Bool {
+  every report in reports {
+    0 <= report.scenario < model.scenarios.size
+      and model.scenarios[report.scenario].has_recorded(report.commitments, report.outcome)
+  }
+}
+
+spec fn knows_only(model: Model, reports: [Report]) -> Bool {
+  every scenario, known in model.scenarios { comes_from(known, scenario, reports) }
+}
+
+// Whether each of a scenario's costs, estimates and failures comes from a report on it.
+spec fn comes_from(known: Evidence, scenario: Int, reports: [Report]) -> Bool {
+  (every set, cost in known.costs {
+    any report in reports { report.gives_cost(scenario, set, cost) }
+  })
+    and (every set: List<Bool> {
+      known.least_cost(set) == Int.min_value()
+        or any report in reports { report.gives_estimate(scenario, set, known.least_cost(set)) }
+    })
+    and every set: List<Bool> {
+      not known.is_known_to_fail(set) or any report in reports { report.excludes(scenario, set) }
+    }
+}
+
+spec fn Report.gives_cost(self, scenario: Int, set: [Bool], cost: Int) -> Bool {
+  @scenario == scenario and @commitments == set and @outcome is :solved(given, _) and given == cost
+}
+
+spec fn Report.gives_estimate(self, scenario: Int, set: [Bool], estimate: Int) -> Bool {
+  @scenario == scenario and @outcome is :solved(_, cut) and cut.value(set) == estimate
+}
+
+spec fn Report.excludes(self, scenario: Int, set: [Bool]) -> Bool {
+  @scenario == scenario and @outcome.excludes(@commitments, set)
+}
+
+proof fn report_explains_its_additions(
+  was: Evidence,
+  now: Evidence,
+  scenario: Int,
+  earlier: [Report],
+  report: Report,
+) {
+  require comes_from(was, scenario, earlier), now.extends(was)
+  require if report.scenario == scenario {
+    now.adds_only(was, report.commitments, report.outcome)
+  } else {
+    identical(now, was)
+  }
+
+  claim comes_from(now, scenario, earlier + [report])
+
+  prove (earlier + [report])[earlier.size] == report
+  prove every i in 0..earlier.size { (earlier + [report])[i] == earlier[i] }
+}
+
+// However much is reported in between, two reports on a scenario aren't both accepted if either
+// one's cut exceeds the other's cost.
+pub fn no_cut_exceeds_a_cost(
+  edit planner: Planner,
+  first: Report,
+  between: [Report],
+  last: Report,
+) {
+  require first.scenario == last.scenario
+  claim if first.outcome is :solved(first_cost, first_cut)
+      and last.outcome is :solved(last_cost, last_cut) {
+    if last_cut.value(first.commitments) > first_cost
+        or first_cut.value(last.commitments) > last_cost {
+      fails
+    }
+  }
+
+  planner.report(first.commitments, first.scenario, first.outcome)
+  report_all(edit planner, between)
+  planner.report(last.commitments, last.scenario, last.outcome)
+}
+
 // A fully evaluated set is never proposed again.
 pub fn evaluated_set_stays_settled(edit planner: Planner, reports: [Report]) -> Progress {
   claim if result.proposal is some(proposal) {
@@ -48,11 +164,17 @@ pub fn evaluated_set_stays_settled(edit planner: Planner, reports: [Report]) -> 
   planner.propose()
 }
 
-// A set that has failed a scenario is never recommended, or even proposed.
+// A set that has failed a scenario is never recommended, or even proposed. Nor is any set for which
+// the failure's cut is positive.
 pub fn failed_set_stays_out(edit planner: Planner, failure: Report, later: [Report]) -> Progress {
   require failure.outcome is :failed(_)
-  claim if succeeds and result.best is some(best) { best.commitments != failure.commitments }
-  claim if succeeds and result.proposal is some(next) { next.commitments != failure.commitments }
+  claim if succeeds and result.best is some(best) {
+    not failure.outcome.excludes(failure.commitments, best.commitments)
+  }
+
+  claim if succeeds and result.proposal is some(next) {
+    not failure.outcome.excludes(failure.commitments, next.commitments)
+  }
 
   planner.report(failure.commitments, failure.scenario, failure.outcome)
   report_all(edit planner, later)
