@@ -1,0 +1,240 @@
+// Compares the planner with a plain one, which keeps only a list of the reports that it accepted
+// and tries every set. The reports needn't be true, or even fit the problem.
+import random
+import ./helpers { Shape, World, all_sets, value_of }
+import ./recourse { Cut, Objective, Outcome, Planner, Problem, Progress, Reason, Recommendation }
+
+data Report { set: List<Bool>, scenario: Int, outcome: Outcome }
+type Plain { problem: Problem, accepted: List<Report> = [] }
+
+fn Report.cost(self) -> Int? {
+  if @outcome is :solved(cost, _) { cost } else { none }
+}
+
+fn Report.cut(self) -> Cut? {
+  match @outcome {
+    :solved(_, cut) => cut
+    :failed(cut) => cut
+  }
+}
+
+fn Report.excludes(self, set: [Bool]) -> Bool {
+  @outcome is :failed(given) and (@set == set or (given is some(cut) and value_of(cut, set) > 0))
+}
+
+// Whether this report says that another on its scenario can't have the cost that it gives.
+fn Report.denies(self, other: Report) -> Bool {
+  cost = other.cost() else return false
+  :solved(own_cost, cut) = @outcome else return @excludes(other.set)
+  value_of(cut, other.set) > cost or (@set == other.set and own_cost != cost)
+}
+
+fn Plain.reports_on(self, scenario: Int) -> List<Report> {
+  @accepted.filter(report => report.scenario == scenario)
+}
+
+fn Plain.accepts(self, new: Report) -> Bool {
+  size = @problem.upfront_costs.size
+  if not (0 <= new.scenario < @problem.scenario_count) or new.set.size != size { return false }
+  if new.cut() is some(cut) and cut.slopes.size != size { return false }
+  if new.outcome is :failed(some(cut)) and value_of(cut, new.set) <= 0 { return false }
+  not new.denies(new)
+    and @reports_on(new.scenario).all(other => not other.denies(new) and not new.denies(other))
+}
+
+// Whether what a rejection says is so.
+fn Plain.bears_out(self, reason: Reason, new: Report) -> Bool {
+  size = @problem.upfront_costs.size
+  earlier = @reports_on(new.scenario)
+  match reason {
+    :no_such_scenario => not (0 <= new.scenario < @problem.scenario_count)
+    :wrong_number_of_commitments => new.set.size != size
+    :wrong_number_of_slopes => new.cut() is some(cut) and cut.slopes.size != size
+    :answer_changed => earlier.any(other => other.set == new.set and other.cost() != new.cost())
+    :cut_exceeds_cost(excess) => new.outcome is :solved(_, cut)
+      and excess.cost < excess.cut_value == value_of(cut, excess.commitments)
+      and (earlier + [new]).any(
+        each => each.set == excess.commitments and each.cost() == excess.cost
+      )
+    :earlier_cut_exceeds_cost(excess) => excess.commitments == new.set
+      and new.cost() == excess.cost
+      and excess.cost < excess.cut_value
+      and earlier.any(
+        each => each.outcome is :solved(_, cut) and value_of(cut, new.set) == excess.cut_value
+      )
+    :failure_cut_allows_failed_set =>
+      new.outcome is :failed(some(cut)) and value_of(cut, new.set) <= 0
+    :failure_cut_excludes_solved_set(set) =>
+      new.excludes(set) and @cost(set, new.scenario) is not none
+    :earlier_failure_cut_excludes_set =>
+      new.cost() is not none and earlier.any(other => other.excludes(new.set))
+  }
+}
+
+fn Plain.cost(self, set: [Bool], scenario: Int) -> Int? {
+  for report in @accepted {
+    if report.scenario == scenario and report.set == set { return report.cost() }
+  }
+
+  none
+}
+
+fn Plain.costs(self, set: [Bool]) -> List<Int>? {
+  var costs = List<Int>()
+  for scenario in 0..@problem.scenario_count { costs.push(try @cost(set, scenario)) }
+  costs
+}
+
+fn Plain.is_open(self, set: [Bool]) -> Bool {
+  @costs(set) is none and not @accepted.any(report => report.excludes(set))
+}
+
+fn Plain.upfront_cost(self, set: [Bool]) -> i128 {
+  value_of(Cut { constant: 0, slopes: @problem.upfront_costs }, set)
+}
+
+// Returns a set's overall cost times the total weight, given its follow-up costs.
+fn Plain.total(self, set: [Bool], costs: [i128]) -> i128 {
+  totals = costs.map(cost => @upfront_cost(set) + cost)
+  match @problem.objective {
+    :average => totals.sum()
+    :weighted_average(weights) => List.filled_by(totals.size, i => totals[i] * weights[i]).sum()
+    :worst_case => totals.max() else panic("a problem has a scenario")
+  }
+}
+
+fn Plain.reported_total(self, set: [Bool]) -> i128? {
+  @total(set, (try @costs(set)).map(cost => i128(cost)))
+}
+
+fn Plain.estimate(self, set: [Bool]) -> i128 {
+  var highest = List.filled(@problem.scenario_count, i128(Int.min_value()))
+  for report in @accepted {
+    :solved(_, cut) = report.outcome else continue
+    highest[report.scenario] = max(highest[report.scenario], value_of(cut, set))
+  }
+
+  @total(set, highest)
+}
+
+// Runs the two planners side by side.
+type Pair { planner: Planner, plain: Plain, total_weight: Int, completed: List<List<Bool>> = [] }
+
+fn Pair.new(problem: Problem, total_weight: Int) -> Pair {
+  Pair { planner: Planner.new(problem), plain: Plain { problem }, total_weight }
+}
+
+fn Pair.report(edit self, new: Report) {
+  @planner.report(new.set, new.scenario, new.outcome) catch rejected {
+    expect not @plain.accepts(new) and @plain.bears_out(rejected.reason, new)
+    expect rejected.commitments == new.set and rejected.scenario == new.scenario
+    return
+  }
+
+  expect @plain.accepts(new)
+  @plain.accepted.push(new)
+  if @plain.costs(new.set) is not none { @completed.push_unique(new.set) }
+}
+
+fn Pair.propose(self) -> Progress {
+  progress = @planner.propose()
+  sets = all_sets(@plain.problem.upfront_costs.size)
+  lowest = sets.filter(set => @plain.is_open(set)).map(set => @plain.estimate(set)).min()
+  cheapest = @completed.filter_map(set => @plain.reported_total(set)).min()
+
+  expect (progress.proposal is none)
+    == (lowest is none or (cheapest is some(total) and lowest is some(low) and low >= total))
+  if progress.proposal is some(next) {
+    expect @plain.is_open(next.commitments) and @plain.estimate(next.commitments) == lowest
+    scenarios = List.filled_by(@plain.problem.scenario_count, scenario => scenario)
+    expect next.scenarios == scenarios.filter(each => @plain.cost(next.commitments, each) is none)
+  }
+
+  expect progress.best
+    == cheapest.map(total => @recommendation(total, min(lowest else total, total)))
+  progress
+}
+
+fn Pair.recommendation(self, total: i128, bound: i128) -> Recommendation {
+  set = @completed.first_where(each => @plain.reported_total(each) == total)
+    else panic("some set has this total")
+  Recommendation {
+    commitments: set,
+    upfront_cost: @plain.upfront_cost(set),
+    scenario_costs: @plain.costs(set) else panic("the set is complete"),
+    cost: total.floor_div(@total_weight),
+    lower_bound: bound.floor_div(@total_weight),
+    gap: -(bound - total).floor_div(@total_weight),
+  }
+}
+
+// Makes one part of a true report wrong, by a little or by as much as an Int allows.
+fn spoil(edit rng: random.Rng, take report: Report) -> Report {
+  size = report.set.size
+  var cut = report.cut() else Cut { constant: 1, slopes: List.filled(size, 0) }
+  var cost = report.cost()
+  match rng.below(7) {
+    0 => return Report { ..report, scenario: report.scenario + rng.between(-2, 2) }
+    1 => return Report { ..report, set: List.filled_by(size + rng.below(2), _ => rng.chance(0.5)) }
+    2 => return Report { ..report, outcome: :failed(none) }
+    3 => cost = if cost is none { some(cut.constant) } else { none }
+    4 => cost = altered(edit rng, cost else 0)
+    5 => cut.constant = altered(edit rng, cut.constant)
+    else => {
+      at = rng.below(size + 1)
+      if at == size {
+        cut.slopes.push(0)
+      } else {
+        cut.slopes[at] = altered(edit rng, cut.slopes[at])
+      }
+    }
+  }
+
+  Report { ..report, outcome: if cost is some(given) { :solved(given, cut) } else { :failed(cut) } }
+}
+
+fn altered(edit rng: random.Rng, number: Int) -> Int {
+  [number - 1, number + 1, -number, Int.min_value(), Int.max_value()][rng.below(5)]
+}
+
+test "the planner agrees with a plain one, when some reports are wrong" (shape: Shape) {
+  world = World.new(shape)
+  var pair = Pair.new(world.problem, world.total_weight()), rng = random.new(shape.seed)
+  for _ in 0..30 {
+    set = if pair.propose().proposal is some(next) and rng.chance(0.7) {
+      next.commitments
+    } else {
+      world.sets[rng.below(world.sets.size)]
+    }
+
+    scenario = Size(rng.below(shape.scenario_count))
+    report = Report { set, scenario, outcome: world.outcome(set, scenario) }
+    pair.report(if rng.chance(0.3) { spoil(edit rng, report) } else { report })
+  }
+}
+
+fn extreme(edit rng: random.Rng) -> Int {
+  [Int.min_value(), Int.min_value() + 1, -1, 0, 1, Int.max_value() - 1, Int.max_value()][rng.below(
+    7
+  )]
+}
+
+test "the planner agrees with a plain one, at the ends of an Int's range" (seed: u64) {
+  var rng = random.new(seed)
+  heaviest = u32.max_value()
+  (objective, total_weight) = [
+    (Objective.average, 2),
+    (Objective.worst_case, 1),
+    (Objective.weighted_average([heaviest, heaviest]), 2 * Int(heaviest)),
+    (Objective.weighted_average([1, heaviest]), 1 + Int(heaviest)),
+  ][rng.below(4)]
+
+  upfront_costs = List.filled_by(5, _ => extreme(edit rng))
+  var pair = Pair.new(Problem { upfront_costs, scenario_count: 2, objective }, total_weight)
+  for _ in 0..40 {
+    next = pair.propose().proposal else return
+    cut = Cut { constant: extreme(edit rng), slopes: List.filled_by(5, _ => extreme(edit rng)) }
+    outcome = if rng.chance(0.1) { Outcome.failed(cut) } else { :solved(extreme(edit rng), cut) }
+    pair.report(Report { set: next.commitments, scenario: next.scenarios[0], outcome })
+  }
+}
