@@ -53,6 +53,7 @@ pub type Model {
   }
 
 pub fn Model.new(problem: Problem) -> Model fails InvalidProblem {
+  claim succeeds == problem.is_valid()
   claim if succeeds { result.is_for(problem) }
   claim if succeeds {
     every set: List<Bool> { not result.is_evaluated(set) }
@@ -127,8 +128,7 @@ pub fn Model.is_open(self, set: [Bool]) -> Bool {
 
 // Returns the scenarios that have no cost for a set.
 pub fn Model.unsolved_scenarios(self, set: [Bool]) -> List<Size> {
-  claim every scenario in result { scenario < @scenarios.size }
-  claim every scenario, known in @scenarios { result.has(scenario) == not known.costs.has(set) }
+  claim @lacks_just(set, result)
 
   var unsolved = List<Size>()
   for scenario, evidence in @scenarios {
@@ -227,6 +227,15 @@ pub fn Model.has_report_in(self, region: [Choice]) -> Bool {
 
 // The terms that claims use.
 
+pub spec fn Problem.is_valid(self) -> Bool {
+  @scenario_count >= 1
+    and if @objective is :weighted_average(weights) {
+      weights.size == @scenario_count and any weight in weights { weight > 0 }
+    } else {
+      true
+    }
+}
+
 pub spec fn Model.is_for(self, problem: Problem) -> Bool {
   @upfront.constant == 0
     and @upfront.slopes == problem.upfront_costs
@@ -292,6 +301,15 @@ pub spec fn Model.may_work(self, set: [Bool]) -> Bool {
 
 pub spec fn Model.is_unsettled(self, set: [Bool]) -> Bool {
   @may_work(set) and not @is_evaluated(set)
+}
+
+// Whether these are the scenarios that have no cost for a set, in order and each once.
+pub spec fn Model.lacks_just(self, set: [Bool], listed: [Size]) -> Bool {
+  (every scenario in listed { scenario < @scenarios.size })
+    and (every scenario, known in @scenarios { listed.has(scenario) == not known.costs.has(set) })
+    and every j in 0..listed.size {
+      every i in 0..j { listed[i] < listed[j] }
+    }
 }
 
 pub spec fn Model.is_reported(self, set: [Bool]) -> Bool {

@@ -7,7 +7,7 @@ pub data Report { commitments: List<Bool>, scenario: Int, outcome: Outcome }
 
 // Makes any reports at all, and carries on past those that are rejected.
 fn report_all(edit planner: Planner, reports: [Report]) {
-  claim planner.model.extends(old planner.model)
+  claim planner.model.extends(old planner.model) and planner.keeps_or_beats(old planner)
   claim every set: List<Bool> {
     every costs: List<Int> {
       if (old planner.model).admits(set, costs) and are_true_of(reports, set, costs) {
@@ -17,7 +17,7 @@ fn report_all(edit planner: Planner, reports: [Report]) {
   }
 
   for report in reports {
-    invariant planner.model.extends(old planner.model)
+    invariant planner.model.extends(old planner.model) and planner.keeps_or_beats(old planner)
     invariant every set: List<Bool> {
       every costs: List<Int> {
         if (old planner.model).admits(set, costs) and are_true_of(reports, set, costs) {
@@ -186,6 +186,12 @@ pub fn bounds_only_close_in(edit planner: Planner, reports: [Report]) -> (Progre
   claim if result.0.best is some(earlier) {
     result.1.best is some(later)
       and earlier.lower_bound <= later.lower_bound <= later.cost <= earlier.cost
+  }
+
+  // A set that only ties with the recommended one doesn't take its place.
+  claim if result.0.best is some(earlier) and result.1.best is some(later) {
+    later.commitments == earlier.commitments
+      or planner.model.best_case(later.commitments) < planner.model.best_case(earlier.commitments)
   }
 
   first = planner.propose()

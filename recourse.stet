@@ -54,7 +54,7 @@ pub data Recommendation {
 // are none, every set fails some scenario.
 pub data Progress { proposal: Proposal?, best: Recommendation? }
 
-pub type Planner { internal readonly model: Model, best: Candidate? = none }
+pub type Planner { internal readonly model: Model, internal readonly best: Candidate? = none }
   claim if @best is some(best) {
     @model.is_evaluated(best.set) and best.score == @model.best_case(best.set)
   }
@@ -63,6 +63,9 @@ pub type Planner { internal readonly model: Model, best: Candidate? = none }
   }
 
 pub fn Planner.new(problem: Problem) -> Planner fails InvalidProblem {
+  claim succeeds == problem.is_valid()
+  claim if succeeds { result.model.is_for(problem) }
+
   Planner { model: Model.new(problem) }
 }
 
@@ -80,6 +83,9 @@ pub fn Planner.report(edit self, commitments: [Bool], scenario: Int, outcome: Ou
 
   claim @model.adds_only(old @model, commitments, scenario, outcome)
   claim @model.extends(old @model)
+
+  // Only a cheaper set takes the place of the best one.
+  claim @keeps_or_beats(old self)
 
   // A cut that exceeds a cost already observed is rejected.
   claim if succeeds and outcome is :solved(_, new_cut) {
@@ -115,6 +121,13 @@ pub fn Planner.propose(self) -> Progress {
       }
     }
   }
+
+  claim if result.proposal is some(proposal) {
+    @model.lacks_just(proposal.commitments, proposal.scenarios)
+  }
+
+  claim result.best?.commitments == @best?.set
+  claim if result.best is some(best) { best.upfront_cost == @model.upfront.value(best.commitments) }
 
   // What's recommended was solved in every scenario, at these costs, and failed in none.
   claim if result.best is some(best) {
@@ -187,6 +200,11 @@ pub fn Planner.solve<E>(
 
     evaluated += 1
   }
+}
+
+internal spec fn Planner.keeps_or_beats(self, earlier: Planner) -> Bool {
+  was = earlier.best else return true
+  @best is some(now) and (now == was or now.score < was.score)
 }
 
 // Whether the cost, the lower bound and the gap come from a set that no other set could beat.
