@@ -185,21 +185,62 @@ pub fn Planner.solve<E>(
   max_gap: Int = 0,
   max_proposals: Size? = none,
 ) -> Progress fails Rejected | E {
+  // It returns what propose would, so all that's claimed of that holds here.
+  claim if succeeds { result == @propose() }
+
+  // Whether or not it fails, nothing is forgotten.
+  claim @model.extends(old @model) and @keeps_or_beats(old self)
+
+  // It stops as soon as it reaches a limit or the end, and no sooner.
+  claim if succeeds {
+    result.is_close_enough(max_gap) or max_proposals == Planner.evaluate.calls.size
+  } except [solver]
+
+  claim before Planner.evaluate(planner, proposal, _) {
+    progress = planner.propose()
+    progress.proposal == proposal
+      and not progress.is_close_enough(max_gap)
+      and if max_proposals is some(limit) { Planner.evaluate.calls.size < limit } else { true }
+  } except [solver]
+
   var evaluated = 0
   loop {
+    invariant @model.extends(old @model) and @keeps_or_beats(old self)
+    invariant evaluated == Planner.evaluate.calls.size
+    invariant if max_proposals is some(limit) { evaluated <= limit }
+
     progress = @propose()
     proposal = progress.proposal else return progress
     if progress.best is some(best) and best.gap <= max_gap { return progress }
     if max_proposals is some(limit) and evaluated >= limit { return progress }
 
-    for scenario in proposal.scenarios {
-      outcome = solver(proposal.commitments, scenario)
-      @report(proposal.commitments, scenario, outcome)
-      if outcome is :failed(_) { break }
-    }
-
+    @evaluate(proposal, solver)
     evaluated += 1
   }
+}
+
+// Asks the solver about each scenario that a proposal lacks, until one fails.
+fn Planner.evaluate<E>(edit self, proposal: Proposal, solver: fn([Bool], Size) -> Outcome fails E)
+    fails Rejected | E {
+  proved require @model.is_unsettled(proposal.commitments)
+  proved require @model.lacks_just(proposal.commitments, proposal.scenarios)
+  claim @model.extends(old @model) and @keeps_or_beats(old self)
+  claim if succeeds { not @model.is_unsettled(proposal.commitments) }
+
+  for at, scenario in proposal.scenarios {
+    invariant @model.extends(old @model) and @keeps_or_beats(old self)
+    invariant every i in 0..at {
+      @model.scenarios[proposal.scenarios[i]].costs.has(proposal.commitments)
+    }
+
+    outcome = solver(proposal.commitments, scenario)
+    @report(proposal.commitments, scenario, outcome)
+    if outcome is :failed(_) { break }
+  }
+}
+
+internal spec fn Progress.is_close_enough(self, max_gap: Int) -> Bool {
+  @proposal is none or (@best is some(best) and best.gap <= max_gap)
 }
 
 internal spec fn Planner.keeps_or_beats(self, earlier: Planner) -> Bool {

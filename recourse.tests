@@ -214,3 +214,27 @@ test "the next best of a thousand commitments is found when the cheapest set fai
   planner.report(List.filled(1000, false), 0, :failed(none))
   expect planner.propose().proposal?.commitments == List.filled_by(1000, i => i == 700)
 }
+
+test "solve stops where a loop of propose and report would" (shape: Shape, gap: i16, limit: u8?) {
+  world = World.new(shape)
+  max_proposals = limit.map(given => Size(given % 8))
+  var by_hand = Planner.new(world.problem), expected = List<(List<Bool>, Size)>(), rounds = 0
+  while by_hand.propose() is Progress { proposal: some(next), best } and rounds != max_proposals {
+    if best is some(found) and found.gap <= gap { break }
+    rounds += 1
+    for scenario in next.scenarios {
+      expected.push((next.commitments, scenario))
+      outcome = world.outcome(next.commitments, scenario)
+      by_hand.report(next.commitments, scenario, outcome)
+      if outcome is :failed(_) { break }
+    }
+  }
+
+  var planner = Planner.new(world.problem), asked = List<(List<Bool>, Size)>()
+  progress = planner.solve(max_gap: gap, max_proposals: max_proposals, solver: (set, scenario) => {
+    asked.push((set, scenario))
+    world.outcome(set, scenario)
+  })
+
+  expect asked == expected and progress == by_hand.propose() and planner == by_hand
+}
