@@ -97,7 +97,7 @@ pub fn Model.size(self) -> Size { @upfront.slopes.size }
 pub fn Model.record(edit self, set: [Bool], scenario: Int, outcome: Outcome) fails Reason {
   claim succeeds == (old self).is_consistent_with(set, scenario, outcome)
   claim if fails { identical(self, old self) }
-  claim if succeeds { @scenarios[scenario].has_recorded(set, outcome) }
+  claim if succeeds { @has_recorded(set, scenario, outcome) }
   claim @extends(old self)
   claim @adds_only(old self, set, scenario, outcome)
   claim every other: List<Bool> {
@@ -318,6 +318,11 @@ pub spec fn Model.is_reported(self, set: [Bool]) -> Bool {
 
 pub spec fn Model.is_consistent_with(self, set: [Bool], scenario: Int, outcome: Outcome) -> Bool {
   0 <= scenario < @scenarios.size and @scenarios[scenario].is_consistent_with(set, outcome)
+}
+
+pub spec fn Model.has_recorded(self, set: [Bool], scenario: Int, outcome: Outcome) -> Bool {
+  opaque
+  0 <= scenario < @scenarios.size and @scenarios[scenario].has_recorded(set, outcome)
 }
 
 // Whether a set could have these follow-up costs, for all that's been reported.

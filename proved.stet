@@ -1,6 +1,8 @@
 // The package's promises about whole runs of a planner. This file is only here for its proofs.
-import ./evidence { Evidence, records_last }
-import ./model { Model, best_case_is_a_lower_bound, best_case_never_falls, evaluations_last }
+import ./evidence { Evidence }
+import ./model {
+  Model, best_case_is_a_lower_bound, best_case_never_falls, evaluations_last, records_last,
+}
 import ./recourse { Outcome, Planner, Problem, Progress }
 
 pub data Report { commitments: List<Bool>, scenario: Int, outcome: Outcome }
@@ -52,17 +54,7 @@ pub fn knows_just_what_it_accepted(problem: Problem, reports: [Report]) -> (Plan
 
     spec was = planner.model
     planner.report(report.commitments, report.scenario, report.outcome) catch _ { continue }
-    prove every each in accepted {
-      planner.model.scenarios[each.scenario].has_recorded(each.commitments, each.outcome)
-    } by {
-      records_last(
-        was.scenarios[each.scenario],
-        planner.model.scenarios[each.scenario],
-        each.commitments,
-        each.outcome,
-      )
-    }
-
+    proof records_last(was, planner.model)
     prove every scenario, known in planner.model.scenarios {
       comes_from(known, scenario, accepted + [report])
     } by {
@@ -77,8 +69,7 @@ pub fn knows_just_what_it_accepted(problem: Problem, reports: [Report]) -> (Plan
 
 spec fn has_kept(model: Model, reports: [Report]) -> Bool {
   every report in reports {
-    0 <= report.scenario < model.scenarios.size
-      and model.scenarios[report.scenario].has_recorded(report.commitments, report.outcome)
+    model.has_recorded(report.commitments, report.scenario, report.outcome)
   }
 }
 

@@ -9,7 +9,7 @@ pub module
 
 import ./cut
 import ./evidence
-import ./model { Model, evaluations_last }
+import ./model { Model, evaluations_last, records_last }
 import ./search { Candidate }
 
 pub type Cut = cut.Cut
@@ -77,10 +77,7 @@ pub fn Planner.report(edit self, commitments: [Bool], scenario: Int, outcome: Ou
   claim if fails { identical(self, old self) }
 
   // The answer and its cut are kept, nothing else is learned, and nothing is forgotten.
-  claim if succeeds {
-    @model.scenarios[scenario].has_recorded(commitments, outcome)
-  }
-
+  claim if succeeds { @model.has_recorded(commitments, scenario, outcome) }
   claim @model.adds_only(old @model, commitments, scenario, outcome)
   claim @model.extends(old @model)
 
@@ -188,8 +185,31 @@ pub fn Planner.solve<E>(
   // It returns what propose would, so all that's claimed of that holds here.
   claim if succeeds { result == @propose() }
 
-  // Whether or not it fails, nothing is forgotten.
+  // Whether or not it fails, it keeps what it knew and the solver's answers, and learns no more.
+  // Each `except [solver]` lets a solver run a planner of its own.
   claim @model.extends(old @model) and @keeps_or_beats(old self)
+  claim has_kept_consistent_answers(@model) except [solver]
+  claim has_learned_only_answers(@model, old @model) except [solver]
+
+  // It fails exactly if the solver does, or gives an answer that has to be rejected.
+  claim if succeeds {
+    has_kept_answers(@model) and ask never failed
+  } else {
+    is_solver_at_fault(@model)
+  } except [solver]
+
+  // It asks nothing that was answered or ruled out, whether before this call or during it.
+  claim before ask(_, set, scenario) {
+    (old @model).is_unsettled(set)
+      and scenario < (old @model).scenarios.size
+      and not (old @model).scenarios[scenario].costs.has(set)
+  } except [solver]
+
+  claim before ask(_, set, scenario) {
+    every ask(_, asked, its_scenario) returned outcome {
+      not outcome.excludes(asked, set) and (asked != set or its_scenario != scenario)
+    }
+  } except [solver]
 
   // It stops as soon as it reaches a limit or the end, and no sooner.
   claim if succeeds {
@@ -206,6 +226,8 @@ pub fn Planner.solve<E>(
   var evaluated = 0
   loop {
     invariant @model.extends(old @model) and @keeps_or_beats(old self)
+    invariant has_kept_answers(@model) and ask never failed
+    invariant has_learned_only_answers(@model, old @model)
     invariant evaluated == Planner.evaluate.calls.size
     invariant if max_proposals is some(limit) { evaluated <= limit }
 
@@ -214,7 +236,9 @@ pub fn Planner.solve<E>(
     if progress.best is some(best) and best.gap <= max_gap { return progress }
     if max_proposals is some(limit) and evaluated >= limit { return progress }
 
+    spec was = @model
     @evaluate(proposal, solver)
+    proof records_last(was, @model)
     evaluated += 1
   }
 }
@@ -226,16 +250,83 @@ fn Planner.evaluate<E>(edit self, proposal: Proposal, solver: fn([Bool], Size) -
   proved require @model.lacks_just(proposal.commitments, proposal.scenarios)
   claim @model.extends(old @model) and @keeps_or_beats(old self)
   claim if succeeds { not @model.is_unsettled(proposal.commitments) }
+  claim has_kept_consistent_answers(@model) except [solver]
+  claim has_learned_only_answers(@model, old @model) except [solver]
+  claim if succeeds {
+    has_kept_answers(@model) and ask never failed
+  } else {
+    is_solver_at_fault(@model)
+  } except [solver]
+
+  claim before ask(_, set, scenario) {
+    set == proposal.commitments
+      and proposal.scenarios.has(scenario)
+      and every ask(_, _, its_scenario) returned outcome {
+        outcome is :solved(_, _) and its_scenario < scenario
+      }
+  } except [solver]
 
   for at, scenario in proposal.scenarios {
     invariant @model.extends(old @model) and @keeps_or_beats(old self)
+    invariant has_kept_answers(@model) and ask never failed
+    invariant has_learned_only_answers(@model, old @model)
+    invariant every ask(_, _, its_scenario) returned outcome {
+      outcome is :solved(_, _) and at > 0 and its_scenario <= proposal.scenarios[at - 1]
+    }
+
     invariant every i in 0..at {
       @model.scenarios[proposal.scenarios[i]].costs.has(proposal.commitments)
     }
 
-    outcome = solver(proposal.commitments, scenario)
+    outcome = ask(solver, proposal.commitments, scenario)
+    spec was = @model
     @report(proposal.commitments, scenario, outcome)
+    proof records_last(was, @model)
     if outcome is :failed(_) { break }
+  }
+}
+
+// Claims can't name a function parameter's calls, so every call of a solver has to go through here.
+fn ask<E>(
+  solver: fn([Bool], Size) -> Outcome fails E,
+  commitments: [Bool],
+  scenario: Size,
+) -> Outcome fails E {
+  solver(commitments, scenario)
+}
+
+// The terms that claims use.
+
+// Whether each of the solver's answers so far is known in full.
+spec fn has_kept_answers(known: Model) -> Bool {
+  every ask(_, set, scenario) returned outcome { known.has_recorded(set, scenario, outcome) }
+}
+
+// Whether only an answer that contradicts what's known is missing.
+spec fn has_kept_consistent_answers(known: Model) -> Bool {
+  every ask(_, set, scenario) returned outcome {
+    known.has_recorded(set, scenario, outcome)
+      or not known.is_consistent_with(set, scenario, outcome)
+  }
+}
+
+// Whether a set that could have these costs still could, unless an answer has said otherwise.
+spec fn has_learned_only_answers(known: Model, earlier: Model) -> Bool {
+  every rival: List<Bool> {
+    every costs: List<Int> {
+      not earlier.admits(rival, costs)
+        or known.admits(rival, costs)
+        or any ask(_, set, scenario) returned outcome {
+          scenario < costs.size and not outcome.admits(set, rival, costs[scenario])
+        }
+    }
+  }
+}
+
+// Whether the solver has failed, or one of its answers contradicts what's known.
+spec fn is_solver_at_fault(known: Model) -> Bool {
+  ask failed or any ask(_, set, scenario) returned outcome {
+    not known.is_consistent_with(set, scenario, outcome)
   }
 }
 

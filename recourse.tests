@@ -238,3 +238,29 @@ test "solve stops where a loop of propose and report would" (shape: Shape, gap: 
 
   expect asked == expected and progress == by_hand.propose() and planner == by_hand
 }
+
+test "solve keeps each answer up to the call that goes wrong" (shape: Shape, good_calls: u8) {
+  world = World.new(shape)
+  is_down = each(false, true)
+  var planner = Planner.new(world.problem), by_hand = Planner.new(world.problem)
+  var left = Int(good_calls % 20), has_gone_wrong = false, has_failed = false
+  _ = planner.solve((set, scenario) => {
+    expect not has_gone_wrong
+    if left == 0 {
+      has_gone_wrong = true
+      if is_down { fail SolverDown {} }
+      return solved(0, 1, List.filled(shape.size, 0))
+    }
+
+    left -= 1
+    by_hand.report(set, scenario, world.outcome(set, scenario))
+    world.outcome(set, scenario)
+  }) catch _ {
+    has_failed = true
+  }
+
+  expect has_failed == has_gone_wrong and planner == by_hand
+  best = planner.solve((set, scenario) => world.outcome(set, scenario)).best
+  expect best.map(found => world.true_total(found.commitments) else panic("it works"))
+    == world.least_total()
+}

@@ -28,8 +28,3 @@ pub proof fn cuts_ignore_mirroring(known: Evidence, set: [Bool], a: Int, b: Int)
     linear.mirror_has_same_value(cut, set, a, b)
   }
 }
-
-pub proof fn records_last(earlier: Evidence, later: Evidence, set: [Bool], outcome: Outcome) {
-  require later.extends(earlier), earlier.has_recorded(set, outcome)
-  claim later.has_recorded(set, outcome)
-}

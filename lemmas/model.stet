@@ -46,3 +46,16 @@ pub proof fn mirror_is_as_good(model: Model, set: [Bool], a: Int, b: Int) {
     evidence.cuts_ignore_mirroring(known, set, a, b)
   }
 }
+
+pub proof fn records_last(earlier: Model, later: Model) {
+  require later.extends(earlier)
+  claim every set: List<Bool> {
+    every scenario: Int {
+      every outcome: Outcome {
+        if earlier.has_recorded(set, scenario, outcome) {
+          later.has_recorded(set, scenario, outcome)
+        }
+      }
+    }
+  }
+}
