@@ -1,15 +1,44 @@
 // The package's promises about whole runs of a planner. This file is only here for its proofs.
 import ./evidence { Evidence }
-import ./model {
-  Model, best_case_is_a_lower_bound, best_case_never_falls, evaluations_last, records_last,
-}
+import ./model { Model, best_case_is_a_lower_bound, best_case_never_falls, evaluations_last }
 import ./recourse { Outcome, Planner, Problem, Progress }
 
 pub data Report { commitments: List<Bool>, scenario: Int, outcome: Outcome }
+pub type Call = report(Report) | solve(Int, Size?)
+
+// A generic function is only proved for the closures that are passed to it. This port stands for
+// any solver, since it may give any answer or fail, and needn't do the same twice.
+pub port Solver {
+  answer(set: [Bool], scenario: Size) -> Outcome fails SolverFailed
+}
+
+pub data SolverFailed {}
+
+// Makes any calls at all, and carries on past those that fail.
+fn call_all(edit planner: Planner, calls: [Call]) {
+  claim planner.model.extends(old planner.model) and planner.keeps_or_beats(old planner)
+
+  for call in calls {
+    invariant planner.model.extends(old planner.model) and planner.keeps_or_beats(old planner)
+
+    match call {
+      :report(report) => planner.report(
+        report.commitments, report.scenario, report.outcome,
+      ) catch _ {}
+      :solve(max_gap, max_proposals) => {
+        _ = planner.solve(
+          (set, scenario) => Solver.answer(set, scenario),
+          max_gap,
+          max_proposals,
+        ) catch _ {}
+      }
+    }
+  }
+}
 
 // Makes any reports at all, and carries on past those that are rejected.
 fn report_all(edit planner: Planner, reports: [Report]) {
-  claim planner.model.extends(old planner.model) and planner.keeps_or_beats(old planner)
+  claim planner.model.extends(old planner.model)
   claim every set: List<Bool> {
     every costs: List<Int> {
       if (old planner.model).admits(set, costs) and are_true_of(reports, set, costs) {
@@ -19,7 +48,7 @@ fn report_all(edit planner: Planner, reports: [Report]) {
   }
 
   for report in reports {
-    invariant planner.model.extends(old planner.model) and planner.keeps_or_beats(old planner)
+    invariant planner.model.extends(old planner.model)
     invariant every set: List<Bool> {
       every costs: List<Int> {
         if (old planner.model).admits(set, costs) and are_true_of(reports, set, costs) {
@@ -54,7 +83,6 @@ pub fn knows_just_what_it_accepted(problem: Problem, reports: [Report]) -> (Plan
 
     spec was = planner.model
     planner.report(report.commitments, report.scenario, report.outcome) catch _ { continue }
-    proof records_last(was, planner.model)
     prove every scenario, known in planner.model.scenarios {
       comes_from(known, scenario, accepted + [report])
     } by {
@@ -125,12 +153,7 @@ proof fn report_explains_its_additions(
 
 // However much is reported in between, two reports on a scenario aren't both accepted if either
 // one's cut exceeds the other's cost.
-pub fn no_cut_exceeds_a_cost(
-  edit planner: Planner,
-  first: Report,
-  between: [Report],
-  last: Report,
-) {
+pub fn no_cut_exceeds_a_cost(edit planner: Planner, first: Report, between: [Call], last: Report) {
   require first.scenario == last.scenario
   claim if first.outcome is :solved(first_cost, first_cut)
       and last.outcome is :solved(last_cost, last_cut) {
@@ -141,23 +164,23 @@ pub fn no_cut_exceeds_a_cost(
   }
 
   planner.report(first.commitments, first.scenario, first.outcome)
-  report_all(edit planner, between)
+  call_all(edit planner, between)
   planner.report(last.commitments, last.scenario, last.outcome)
 }
 
 // A fully evaluated set is never proposed again.
-pub fn evaluated_set_stays_settled(edit planner: Planner, reports: [Report]) -> Progress {
+pub fn evaluated_set_stays_settled(edit planner: Planner, calls: [Call]) -> Progress {
   claim if result.proposal is some(proposal) {
     not (old planner.model).is_evaluated(proposal.commitments)
   }
 
-  report_all(edit planner, reports)
+  call_all(edit planner, calls)
   planner.propose()
 }
 
 // A set that has failed a scenario is never recommended, or even proposed. Nor is any set for which
 // the failure's cut is positive.
-pub fn failed_set_stays_out(edit planner: Planner, failure: Report, later: [Report]) -> Progress {
+pub fn failed_set_stays_out(edit planner: Planner, failure: Report, later: [Call]) -> Progress {
   require failure.outcome is :failed(_)
   claim if succeeds and result.best is some(best) {
     not failure.outcome.excludes(failure.commitments, best.commitments)
@@ -168,12 +191,12 @@ pub fn failed_set_stays_out(edit planner: Planner, failure: Report, later: [Repo
   }
 
   planner.report(failure.commitments, failure.scenario, failure.outcome)
-  report_all(edit planner, later)
+  call_all(edit planner, later)
   planner.propose()
 }
 
 // The lower bound never falls and the best cost never rises, even if the cuts are invalid.
-pub fn bounds_only_close_in(edit planner: Planner, reports: [Report]) -> (Progress, Progress) {
+pub fn bounds_only_close_in(edit planner: Planner, calls: [Call]) -> (Progress, Progress) {
   claim if result.0.best is some(earlier) {
     result.1.best is some(later)
       and earlier.lower_bound <= later.lower_bound <= later.cost <= earlier.cost
@@ -186,7 +209,7 @@ pub fn bounds_only_close_in(edit planner: Planner, reports: [Report]) -> (Progre
   }
 
   first = planner.propose()
-  report_all(edit planner, reports)
+  call_all(edit planner, calls)
   spec (was, now) = (old planner.model, planner.model)
   prove every set: List<Bool> {
     if now.may_work(set) {
@@ -245,4 +268,94 @@ pub fn no_better_set_is_missed(
   proof best_case_is_a_lower_bound(planner.model, rival, costs)
   progress = planner.propose()
   (planner, progress)
+}
+
+// The claims above hold across calls of solve. These are about the answers that it gets itself.
+pub fn solve_keeps_the_rules(
+  edit planner: Planner,
+  max_gap: Int,
+  max_proposals: Size?,
+) -> Progress {
+  // A fully evaluated set is never asked about or proposed again.
+  claim before Solver.answer(set, _) { not (old planner.model).is_evaluated(set) }
+  claim if succeeds and result.proposal is some(next) {
+    not planner.model.is_evaluated(next.commitments)
+  }
+
+  // A set that fails any scenario is never recommended.
+  claim if succeeds and result.best is some(best) {
+    every recourse.ask(_, set, _) returned outcome { not outcome.excludes(set, best.commitments) }
+  }
+
+  // A cut that exceeds a cost already observed is rejected.
+  claim if succeeds {
+    every recourse.ask(_, _, scenario) returned outcome {
+      every recourse.ask(_, set, its_scenario) returned other {
+        if scenario == its_scenario and outcome is :solved(_, cut) and other is :solved(cost, _) {
+          cut.value(set) <= cost
+        }
+      }
+    }
+  }
+
+  progress = planner.solve((set, scenario) => Solver.answer(set, scenario), max_gap, max_proposals)
+  proof recorded_cuts_respect_costs(planner.model)
+  progress
+}
+
+proof fn recorded_cuts_respect_costs(model: Model) {
+  claim every known in model.scenarios {
+    every set, cost in known.costs { known.least_cost(set) <= cost }
+  }
+}
+
+// Take any rival set that really works. Unless the solver is wrong about it, solve recommends a set
+// that's within max_gap of it.
+pub fn solve_misses_no_better_set(
+  problem: Problem,
+  max_gap: Size,
+  rival: List<Bool>,
+  costs: List<Int>,
+) -> (Planner, Progress) {
+  proved require rival.size == problem.upfront_costs.size and costs.size == problem.scenario_count
+  claim if succeeds { result.0.model.is_for(problem) }
+  claim if succeeds {
+    known = result.0.model
+    (any recourse.ask(_, set, scenario) returned outcome {
+      scenario < costs.size and not outcome.admits(set, rival, costs[scenario])
+    })
+      or (result.1.best is some(best)
+        and known.exact_score(best.commitments, best.scenario_costs)
+          <= known.exact_score(rival, costs) + max_gap * known.scale)
+  }
+
+  var planner = Planner.new(problem)
+  prove planner.model.admits(rival, costs)
+  progress = planner.solve((set, scenario) => Solver.answer(set, scenario), max_gap)
+
+  // Calling propose brings in its claims, which then hold of what solve returned.
+  again = planner.propose()
+  prove again == progress
+  proof if planner.model.admits(rival, costs) {
+    gap_covers_rival(planner.model, again, rival, costs)
+  }
+
+  (planner, progress)
+}
+
+proof fn gap_covers_rival(known: Model, progress: Progress, rival: List<Bool>, costs: List<Int>) {
+  require known.admits(rival, costs)
+  require if progress.best is some(best) {
+    best.has_right_bounds(known)
+      and known.is_evaluated(best.commitments)
+      and best.scenario_costs == known.known_costs(best.commitments)
+  }
+
+  claim known.may_work(rival)
+  claim if progress.best is some(best) {
+    known.exact_score(best.commitments, best.scenario_costs) - known.exact_score(rival, costs)
+      <= best.gap * known.scale
+  }
+
+  best_case_is_a_lower_bound(known, rival, costs)
 }

@@ -9,7 +9,7 @@ pub module
 
 import ./cut
 import ./evidence
-import ./model { Model, evaluations_last, records_last }
+import ./model { Model, evaluations_last }
 import ./search { Candidate }
 
 pub type Cut = cut.Cut
@@ -236,9 +236,7 @@ pub fn Planner.solve<E>(
     if progress.best is some(best) and best.gap <= max_gap { return progress }
     if max_proposals is some(limit) and evaluated >= limit { return progress }
 
-    spec was = @model
     @evaluate(proposal, solver)
-    proof records_last(was, @model)
     evaluated += 1
   }
 }
@@ -279,9 +277,7 @@ fn Planner.evaluate<E>(edit self, proposal: Proposal, solver: fn([Bool], Size) -
     }
 
     outcome = ask(solver, proposal.commitments, scenario)
-    spec was = @model
     @report(proposal.commitments, scenario, outcome)
-    proof records_last(was, @model)
     if outcome is :failed(_) { break }
   }
 }

@@ -47,15 +47,15 @@ pub proof fn mirror_is_as_good(model: Model, set: [Bool], a: Int, b: Int) {
   }
 }
 
-pub proof fn records_last(earlier: Model, later: Model) {
-  require later.extends(earlier)
-  claim every set: List<Bool> {
-    every scenario: Int {
-      every outcome: Outcome {
-        if earlier.has_recorded(set, scenario, outcome) {
-          later.has_recorded(set, scenario, outcome)
-        }
-      }
-    }
-  }
+pub proof fn records_last(
+  earlier: Model,
+  later: Model,
+  set: [Bool],
+  scenario: Int,
+  outcome: Outcome,
+) {
+  require later.extends(earlier), earlier.has_recorded(set, scenario, outcome)
+
+  about later.extends(earlier), earlier.has_recorded(set, scenario, outcome)
+  claim later.has_recorded(set, scenario, outcome)
 }
