@@ -94,6 +94,10 @@ pub spec fn is_inside(set: [Bool], region: [Choice]) -> Bool {
     and every i in 0..set.size { region[i] is :undecided or set[i] == (region[i] is :yes) }
 }
 
+pub spec fn undecided_count(region: [Choice]) -> Int {
+  region.count(choice => choice is :undecided)
+}
+
 // The set with two of its commitments exchanged.
 pub spec fn mirrored(set: [Bool], a: Int, b: Int) -> [Bool] {
   require 0 <= a < set.size, 0 <= b < set.size

@@ -2,7 +2,7 @@
 //
 // The search wants sets that meet every constraint. Those also meet any sum of positive multiples
 // of the constraints, so it doesn't matter how the multiples were chosen.
-import ./linear { Choice, Linear, is_inside }
+import ./linear { Choice, Linear, is_inside, undecided_count }
 import ./relaxation { Multiplier }
 
 // An estimate is at most every set's estimated score. A wall is positive only for sets that fail.
@@ -79,6 +79,7 @@ fn whole_number_scale(constraints: [Constraint], multipliers: [Multiplier], ceil
 // there are none.
 pub fn narrow(edit region: [Choice], function: Linear) -> Bool {
   spec whole = old region
+  claim undecided_count(region) <= undecided_count(whole)
   claim every i in 0..region.size { whole[i] is :undecided or region[i] == whole[i] }
   claim every set: List<Bool> {
     if is_inside(set, whole) and function.value(set) <= 0 { result and is_inside(set, region) }

@@ -9,7 +9,7 @@ pub module
 
 import ./cut
 import ./evidence
-import ./model { Model, evaluations_last }
+import ./model { Model, evaluations_last, fewer_are_unsettled, unsettled_count }
 import ./search { Candidate }
 
 pub type Cut = cut.Cut
@@ -73,6 +73,7 @@ pub fn Planner.new(problem: Problem) -> Planner fails InvalidProblem {
 // about a proposal, so you can begin with a plan that you already have.
 pub fn Planner.report(edit self, commitments: [Bool], scenario: Int, outcome: Outcome)
     fails Rejected {
+  claim terminates
   claim succeeds == (old @model).is_consistent_with(commitments, scenario, outcome)
   claim if fails { identical(self, old self) }
 
@@ -109,6 +110,8 @@ pub fn Planner.report(edit self, commitments: [Bool], scenario: Int, outcome: Ou
 // Searches the cuts for the commitments that could cost least. This is the slow call, and it gives
 // the same answer until there's another report.
 pub fn Planner.propose(self) -> Progress {
+  claim terminates
+
   // A proposal is neither fully evaluated nor known to fail, and has the least estimate of such
   // sets.
   claim if result.proposal is some(proposal) {
@@ -182,6 +185,9 @@ pub fn Planner.solve<E>(
   max_gap: Int = 0,
   max_proposals: Size? = none,
 ) -> Progress fails Rejected | E {
+  // It ends if each call of the solver does.
+  claim terminates
+
   // It returns what propose would, so all that's claimed of that holds here.
   claim if succeeds { result == @propose() }
 
@@ -228,6 +234,7 @@ pub fn Planner.solve<E>(
     invariant @model.extends(old @model) and @keeps_or_beats(old self)
     invariant has_kept_answers(@model) and ask never failed
     invariant has_learned_only_answers(@model, old @model)
+    decreases unsettled_count(@model, [])
     invariant evaluated == Planner.evaluate.calls.size
     invariant if max_proposals is some(limit) { evaluated <= limit }
 
@@ -236,7 +243,9 @@ pub fn Planner.solve<E>(
     if progress.best is some(best) and best.gap <= max_gap { return progress }
     if max_proposals is some(limit) and evaluated >= limit { return progress }
 
+    spec was = @model
     @evaluate(proposal, solver)
+    proof fewer_are_unsettled(was, @model, [], proposal.commitments)
     evaluated += 1
   }
 }

@@ -5,7 +5,7 @@
 // needs them, so its size doesn't depend on the number of scenarios.
 part lemmas/search
 
-import ./linear { Choice, Linear, choice_of, is_inside, mirrored }
+import ./linear { Choice, Linear, choice_of, is_inside, mirrored, undecided_count }
 import ./model { Model, mirror_is_as_good }
 import ./pruning { Constraint }
 import ./relaxation { Relaxation, tolerance }
@@ -75,6 +75,8 @@ fn estimate_near(model: Model, sketch: Sketch, point: [F64]) -> Linear {
 // with the other.
 fn Search.explore(edit self, model: Model, take region: List<Choice>, take relaxation: Relaxation) {
   proved require are_valid(@constraints, model) and region.size == model.size()
+  decreases undecided_count(region)
+  claim terminates
   claim are_valid(@constraints, model) and @follows(old self, model)
   claim every set: List<Bool> {
     if is_inside(set, old region) { not is_wanted(model, set, @ceiling) }
@@ -84,6 +86,8 @@ fn Search.explore(edit self, model: Model, take region: List<Choice>, take relax
   while @narrow(model, edit region, edit relaxation) {
     invariant are_valid(@constraints, model) and @follows(old self, model)
     invariant keeps_wanted(model, old region, region, @ceiling)
+    invariant undecided_count(region) <= undecided_count(old region)
+    decreases undecided_count(region)
 
     point = relaxation.point()
     branch = most_fractional(region, point) else {
@@ -106,7 +110,7 @@ fn Search.explore(edit self, model: Model, take region: List<Choice>, take relax
     half[branch] = choice_of(is_made)
     relaxation.drop_loose_planes()
 
-    // allow(may-not-terminate): each level decides at least one more commitment.
+    // allow(deep-input): each level decides at least one more commitment.
     @explore(model, half, copy relaxation)
     exclude_half(model, edit region, half, branch, is_made)
   }
@@ -122,6 +126,7 @@ fn exclude_half(model: Model, edit region: [Choice], half: [Choice], branch: Siz
   proved require region.size == model.size() and branch < region.size
   proved require half == region.with_item_at(branch, choice_of(is_made))
   spec whole = old region
+  claim if whole[branch] is :undecided { undecided_count(region) < undecided_count(whole) }
   claim every set: List<Bool> {
     if model.is_unsettled(set) and is_inside(set, whole) and not is_inside(set, region) {
       has_equal_in(half, set, model)
@@ -139,6 +144,7 @@ fn exclude_half(model: Model, edit region: [Choice], half: [Choice], branch: Siz
   if twins.is_empty() or model.has_report_in(half) { return }
   for twin in twins {
     invariant decides_only_twins(model, whole, region, branch, is_made)
+    invariant if whole[branch] is :undecided { undecided_count(region) < undecided_count(whole) }
 
     region[twin] = choice_of(not is_made)
   }
@@ -154,6 +160,7 @@ fn Search.narrow(
 ) -> Bool {
   proved require are_valid(@constraints, model)
   claim are_valid(@constraints, model) and @ceiling == old @ceiling and @best == old @best
+  claim undecided_count(region) <= undecided_count(old region)
   claim every set: List<Bool> {
     if is_inside(set, old region) and is_wanted(model, set, @ceiling) {
       result and is_inside(set, region)

@@ -59,3 +59,30 @@ pub proof fn records_last(
   about later.extends(earlier), earlier.has_recorded(set, scenario, outcome)
   claim later.has_recorded(set, scenario, outcome)
 }
+
+// The number of unsettled sets that begin with these choices.
+pub spec fn unsettled_count(model: Model, start: [Bool]) -> Int {
+  decreases max(model.upfront.slopes.size - start.size, 0)
+  claim result >= 0
+
+  if start.size >= model.upfront.slopes.size {
+    return if model.is_unsettled(start) { 1 } else { 0 }
+  }
+
+  unsettled_count(model, start + [false]) + unsettled_count(model, start + [true])
+}
+
+pub proof fn fewer_are_unsettled(earlier: Model, later: Model, start: [Bool], settled: [Bool]) {
+  require later.extends(earlier), earlier.is_unsettled(settled), not later.is_unsettled(settled)
+  decreases max(earlier.upfront.slopes.size - start.size, 0)
+  claim unsettled_count(later, start) <= unsettled_count(earlier, start)
+  claim if start.is_prefix_of(settled) {
+    unsettled_count(later, start) < unsettled_count(earlier, start)
+  }
+
+  if start.size < earlier.upfront.slopes.size {
+    fewer_are_unsettled(earlier, later, start + [false], settled)
+    fewer_are_unsettled(earlier, later, start + [true], settled)
+    prove if start.is_prefix_of(settled) { (start + [settled[start.size]]).is_prefix_of(settled) }
+  }
+}
