@@ -1,3 +1,4 @@
+import random
 import ./helpers { all_sets, value_of }
 
 expect Cut.from_floats(10.7, [-2.5, 2.9999999, -1e-12]) == Cut { constant: 10, slopes: [-3, 3, 0] }
@@ -17,5 +18,47 @@ test "rounding and a solver's error don't lift a cut above a cost" (hundredths: 
     }
 
     expect F64(value_of(cut, set)) <= cost.round()
+  }
+}
+
+test "the largest floats that fit in an Int are kept, and the next ones aren't" {
+  (lowest, beyond) = (F64(Int.min_value()), F64(1).ldexp(63))
+  highest = beyond.nextafter(0.0)
+  expected = Cut { constant: Int.min_value(), slopes: [Int.max_value() - 1023] }
+  expect Cut.from_floats(lowest, [highest]) == expected
+  expect Cut.from_floats(lowest.nextafter(-1e19), []) is none
+  expect Cut.from_floats(0.0, [beyond]) is none
+}
+
+// Returns a number of any size, which is most often just below a whole one.
+fn awkward_number(edit rng: random.Rng, count: Size) -> F64 {
+  limit = 1 << rng.below(62)
+  shortfall = [0.0, 1e-300, 1e-9, 0.25 / F64(count), 0.26 / F64(count), rng.float()][rng.below(6)]
+  F64(rng.between(-limit, limit)) - shortfall
+}
+
+test "rounding lifts no set's value by more than a quarter, at any size" (seed: u64, size: u8) {
+  var rng = random.new(seed)
+  count = 1 + Size(size) * [1, 8][rng.below(2)]
+  numbers = List.filled_by(count, _ => awkward_number(edit rng, count))
+  cut = Cut.from_floats(numbers[0], numbers[1..]) else panic("the numbers fit")
+
+  // The set that rises most makes just the commitments whose slopes rose.
+  var most = 0.0
+  for i, whole in [cut.constant] + cut.slopes {
+    rise = F64(whole) - numbers[i]
+    expect rise >= -1.0
+    most += max(rise, 0.0)
+  }
+
+  expect most <= 0.25 + 1e-12
+}
+
+test "numbers that are all just short of whole ones don't add up to a rise of a unit" {
+  count = each(1, 2, 3, 4, 10, 100, 5000)
+  for shortfall in [0.2, 0.25, 0.26, 0.5, 1.0] {
+    number = 7.0 - shortfall / F64(count)
+    cut = Cut.from_floats(number, List.filled(count - 1, number)) else panic("the numbers fit")
+    expect F64(value_of(cut, List.filled(count - 1, true))) <= 7.0 * F64(count) - shortfall + 0.25
   }
 }
