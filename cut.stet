@@ -19,7 +19,8 @@ pub fn widen(cut: Cut) -> Linear {
 
 // Makes a cut from the floats that a linear programming solver gives. Round the costs themselves to
 // the nearest whole number, and the cut stays valid if the solver's error is under a quarter of a
-// unit. Returns none if a number isn't finite, or doesn't fit in an Int.
+// unit. Returns none if a number isn't finite, or doesn't fit in an Int. For a failure's cut, use
+// failure_from_floats, since rounding may leave this one positive for no set.
 pub fn Cut.from_floats(constant: F64, slopes: [F64]) -> Cut? {
   spec most = 0.25 / F64(slopes.size + 1)
   claim if result is some(cut) {
@@ -36,6 +37,28 @@ pub fn Cut.from_floats(constant: F64, slopes: [F64]) -> Cut? {
   allowance = 0.25 / F64(slopes.size + 1)
   var cut = Cut { constant: try round_down(constant, allowance), slopes: [] }
   for slope in slopes { cut.slopes.push(try round_down(slope, allowance)) }
+  cut
+}
+
+// A failure's cut is scaled so that its largest number has this many bits. That's far finer than a
+// solver's tolerance, yet coarse enough to hide the last few bits of a float, which are often
+// wrong.
+const failure_cut_bits = 40
+
+// Makes a failure's cut from a solver's floats. It's positive for no set whose value is at most the
+// tolerance, so that a solver's error doesn't rule out a set that only just works. It's positive
+// for those above that, unless it's by less than 2e-12 of the largest number for each commitment.
+// Returns none if a number isn't finite.
+pub fn Cut.failure_from_floats(constant: F64, slopes: [F64], tolerance: F64 = 1e-6) -> Cut? {
+  require tolerance >= 0.0
+
+  // Only the sign of this cut's value matters, and scaling by a power of two is exact.
+  var largest = max(constant.abs(), tolerance)
+  for slope in slopes { largest = max(largest, slope.abs()) }
+  shift = failure_cut_bits - largest.frexp().1
+
+  var cut = try Cut.from_floats(constant.ldexp(shift), slopes.map(slope => slope.ldexp(shift)))
+  cut.constant -= try tolerance.ldexp(shift).ceil().to_int()
   cut
 }
 

@@ -62,3 +62,53 @@ test "numbers that are all just short of whole ones don't add up to a rise of a 
     expect F64(value_of(cut, List.filled(count - 1, true))) <= 7.0 * F64(count) - shortfall + 0.25
   }
 }
+
+fn ruled_out_by(given: Cut?) -> List<List<Bool>> {
+  cut = given else panic("the numbers are finite")
+  all_sets(cut.slopes.size).filter(set => value_of(cut, set) > 0)
+}
+
+test "a failure's cut still rules out the sets that fail by less than a unit" {
+  failing: List<List<Bool>> = [[false, false], [true, false], [false, true]]
+  expect ruled_out_by(Cut.failure_from_floats(0.5, [-0.3, -0.4])) == failing
+  expect ruled_out_by(Cut.from_floats(0.5, [-0.3, -0.4])).is_empty()
+}
+
+test "a failure's cut spares a set that's within the tolerance" {
+  expect ruled_out_by(Cut.failure_from_floats(1.0, [-0.999999_5])) == [[false]]
+  expect ruled_out_by(Cut.failure_from_floats(1.0, [-0.999998])) == [[false], [true]]
+  expect ruled_out_by(Cut.failure_from_floats(1.0, [-0.75], tolerance: 0.25)) == [[false]]
+  expect ruled_out_by(Cut.failure_from_floats(0.0, [0.0], tolerance: each(0.0, 1e300))).is_empty()
+
+  // In floats, 0.8 - 0.1 - 0.7 is above 0.
+  expect not ruled_out_by(Cut.failure_from_floats(0.8, [-0.1, -0.7], 0.0)).has([true, true])
+}
+
+test "a failure's cut needs finite numbers, of any size" {
+  bad = each(F64.nan(), F64.infinity(), -F64.infinity())
+  expect Cut.failure_from_floats(bad, [1.0]) is none and Cut.failure_from_floats(1.0, [bad]) is none
+  expect Cut.failure_from_floats(1.0, [], F64.infinity()) is none
+
+  size = each(F64.max_value(), 1e19, 1e-300, 5e-324)
+  expect ruled_out_by(Cut.failure_from_floats(size, [-size], 0.0)) == [[false]]
+}
+
+test "a failure's cut rules out just the sets that fail, in any unit" (seed: u64) {
+  // The true numbers are whole, and one set meets the demand exactly.
+  var rng = random.new(seed)
+  limit = 1 << rng.below(33)
+  slopes = List.filled_by(6, _ => rng.between(-limit, limit))
+  truth = Cut { constant: -slopes.filter(_ => rng.chance(0.5)).sum(), slopes }
+  failing = all_sets(6).filter(set => value_of(truth, set) > 0)
+
+  // The solver measures in its own unit, and its errors add up to less than its tolerance.
+  unit = F64(10).powi(rng.between(-12, 12))
+  numbers =
+    ([truth.constant] + slopes).map(whole => (F64(whole) + (rng.float() - 0.5) / 50.0) * unit)
+  expect ruled_out_by(Cut.failure_from_floats(numbers[0], numbers[1..], 0.1 * unit)) == failing
+
+  // The cut that's meant for costs may rule out fewer, but not one that works.
+  if unit <= 1.0 {
+    expect ruled_out_by(Cut.from_floats(numbers[0], numbers[1..])).all(set => failing.has(set))
+  }
+}

@@ -264,3 +264,31 @@ test "solve keeps each answer up to the call that goes wrong" (shape: Shape, goo
   expect best.map(found => world.true_total(found.commitments) else panic("it works"))
     == world.least_total()
 }
+
+test "a solver that works in floats finds the cheapest way to cover a demand" (seed: u64) {
+  // Capacities are in hundredths, so no set fails by as much as a unit.
+  var rng = random.new(seed)
+  capacities = List.filled_by(14, _ => rng.between(1, 20))
+  fees = capacities.map(capacity => 10 * capacity + rng.below(30))
+  demand = min(capacities.sum() / 2, 99)
+
+  // This is the least fee for each amount, from the capacities that have been looked at.
+  var least = List.filled_by(demand + 1, amount => if amount == 0 { 0 } else { fees.sum() })
+  for i, capacity in capacities {
+    for amount in reverse 1..=demand {
+      least[amount] = min(least[amount], least[max(amount - capacity, 0)] + fees[i])
+    }
+  }
+
+  var planner = planner_for(fees), failures = 0
+  progress = planner.solve((set, _) => {
+    covered = List.filled_by(14, i => if set[i] { capacities[i] } else { 0 }).sum()
+    if covered >= demand { return solved(0, 0, List.filled(14, 0)) }
+    failures += 1
+    :failed(
+      Cut.failure_from_floats(F64(demand) / 100.0, capacities.map(each => -F64(each) / 100.0))
+    )
+  })
+
+  expect progress.best?.cost == least[demand] and failures == 1
+}
