@@ -28,6 +28,8 @@ pub fn Linear.flat(size: Size, constant: i128) -> Linear {
   claim every set: List<Bool> { result.value(set) == constant }
 
   flat = Linear { constant, slopes: List.filled(size, i128(0)) }
+
+  // This follows by induction on the number of commitments.
   prove every set: List<Bool> { flat.value(set) == constant } by {
     zeros_add_nothing(flat.slopes, set, size)
   }

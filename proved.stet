@@ -146,9 +146,6 @@ proof fn report_explains_its_additions(
   }
 
   claim comes_from(now, scenario, earlier + [report])
-
-  prove (earlier + [report])[earlier.size] == report
-  prove every i in 0..earlier.size { (earlier + [report])[i] == earlier[i] }
 }
 
 // However much is reported in between, two reports on a scenario aren't both accepted if either

@@ -84,6 +84,7 @@ pub fn narrow(edit region: [Choice], function: Linear) -> Bool {
   claim every set: List<Bool> {
     if is_inside(set, whole) and function.value(set) <= 0 { result and is_inside(set, region) }
   } by {
+    // Making a free choice the costly way adds its slope to the region's least value.
     linear.least_value_is_least(function, whole, set)
   }
 

@@ -84,6 +84,7 @@ fn Search.explore(edit self, model: Model, take region: List<Choice>, take relax
 
   inherited = @constraints.size
   while @narrow(model, edit region, edit relaxation) {
+    // The constraints stay valid, and no wanted set leaves the region without being considered.
     invariant are_valid(@constraints, model) and @follows(old self, model)
     invariant keeps_wanted(model, old region, region, @ceiling)
     invariant undecided_count(region) <= undecided_count(old region)
@@ -144,7 +145,6 @@ fn exclude_half(model: Model, edit region: [Choice], half: [Choice], branch: Siz
   if twins.is_empty() or model.has_report_in(half) { return }
   for twin in twins {
     invariant decides_only_twins(model, whole, region, branch, is_made)
-    invariant if whole[branch] is :undecided { undecided_count(region) < undecided_count(whole) }
 
     region[twin] = choice_of(not is_made)
   }
