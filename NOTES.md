@@ -20,6 +20,9 @@
 5. If my cuts are valid, no commitments cost less than the lower bound. So the gap is never
    understated, and the search never ends while something better is left.
 6. I'm recommended the cheapest set that I've fully evaluated, with the costs that I reported.
+7. An answer or a cut that was accepted is never forgotten, even if `solve` then fails.
+8. Turning my solver's floats into a cut never lifts it above a cost or rules out a set that works,
+   as long as my solver's error is within the stated limit.
 
 ## Other rules
 - Of two fully evaluated sets that cost the same, the one that was completed first is recommended.

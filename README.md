@@ -48,7 +48,8 @@ example, with weights, scenarios that can fail, and the bounds closing in. Build
 | `solve(solver)` | Runs the whole loop. It stops early if you give it `max_gap:` or `max_proposals:`, and another call carries on. |
 | `propose()` | Returns the next `proposal` and the `best` commitments so far, as `solve` does. With no proposal, the search is over. With neither, every set fails some scenario. |
 | `report(commitments, scenario, outcome)` | Records one result, in any order, so that you can run the scenarios side by side or begin with a plan of your own. |
-| `Cut.from_floats(constant, slopes)` | Rounds a cut from a linear programming solver, so that it stays valid. |
+| `Cut.from_floats(constant, slopes)` | Rounds a cost's cut from a linear programming solver. It stays valid if you round costs to the nearest unit, and the solver's error is under a quarter of one. |
+| `Cut.failure_from_floats(constant, slopes)` | Does the same for a failure's cut. It spares any set whose value is at most `tolerance:`, which is 1e-6 unless you give another. |
 
 `best` has the `commitments`, their `upfront_cost`, their follow-up `scenario_costs`, their overall
 `cost`, the `lower_bound` and the `gap`. An average `cost` and `lower_bound` are rounded down and
@@ -63,6 +64,13 @@ A cut's value for a set is its constant, plus the slope of each commitment that 
 - `:failed(cut)`, if no follow-up is possible. The cut has to be positive for this set, and only for
   sets that fail this scenario, as demand minus capacity is.
 - `:failed(none)`, which rules out just this set.
+
+**Don't make a failure's cut with `Cut.from_floats`.** It rounds to whole units, so a cut such as
+`0.5, [-0.3, -0.4]` ends up positive for no set, and the report is rejected. `failure_from_floats`
+scales the cut up first. Its tolerance has to be above your solver's error, or a set that works may
+be ruled out. It also has to be below the failed set's value, or the report is rejected, so give
+`:failed(none)` for a set that only just fails. Here "only just" includes rounding, which can take
+2e-12 of the cut's largest number for each commitment.
 
 Costs are any Ints, and are compared exactly, so use a small unit such as cents. A report that
 contradicts itself or an earlier one fails with `Rejected`, which says why. A cut that's only wrong
@@ -84,21 +92,58 @@ bench/main.stet, which sites depots, on one core.
 
 ## What's proved
 
-These hold for `report` and `propose`, after any reports in any order. The claims are in
-recourse.stet and proved.stet.
+The claims are in recourse.stet, proved.stet and cut.stet. These hold after any calls of `report`
+and `solve`, in any order, for what `propose` or `solve` returns.
 
-- A fully evaluated set is never proposed again.
-- A set whose failure was accepted is never recommended or proposed.
-- The recommended set is the cheapest of those solved in every scenario, and comes with the costs
-  that were reported for it.
+- A fully evaluated set is never proposed again. A proposal lists just the scenarios that it lacks.
+- A set whose failure was accepted is never recommended or proposed, and nor is a set for which that
+  failure's cut is positive.
+- The recommended set is the cheapest of those solved in every scenario, and comes with its upfront
+  cost and the costs that were reported for it. A set that only ties with it doesn't replace it.
 - The lower bound never falls and the best cost never rises, even if your cuts are invalid.
-- A cut that exceeds a cost observed in its scenario is rejected. A report is rejected only if it
-  doesn't fit the problem, or contradicts itself or an earlier one, and then nothing changes.
+- A cut that exceeds a cost observed in its scenario is rejected, and so is a cost below an accepted
+  cut. A report is rejected only if it doesn't fit the problem, or contradicts itself or an earlier
+  one, and then nothing changes.
+- Every accepted answer and cut is kept, however many there are. A set's estimate in a scenario is
+  the highest of the cuts accepted there, or the lowest Int if that's higher.
 - Each proposal has the least estimate of the sets that are neither fully evaluated nor ruled out.
 - If your reports are true, no set that works costs less than the lower bound or saves more than
   the gap, and the search doesn't end without a recommendation. The gap is 0 exactly when it ends.
 
-Only tested: the loop in `solve`, `Cut.from_floats`, a recommendation's `upfront_cost`, a proposal's
-list of scenarios, which problems `Planner.new` refuses, and that calls end without a panic. The
-tests compare whole runs with trying every set. Sums are 128 bits wide, and are checked for overflow
-at run time. Floats guide the search, but the proofs hold whatever they advise.
+These hold for `solve`, whatever your solver answers, and even if it fails.
+
+- It never asks a question that has been answered, or asks about a set that's known to fail.
+- It stops when the search is over or it reaches `max_gap` or `max_proposals`, and not before or
+  after. It then returns what `propose` would.
+- It fails exactly if your solver fails or gives an answer that has to be rejected. The planner keeps
+  what it knew and every other answer, and learns nothing else.
+- If your answers are true and some set works, a new planner's `solve` with no `max_proposals`
+  recommends a set that's within `max_gap` of the best.
+
+Also:
+
+- `report` and `propose` always come to an end, and so does `solve` if your solver's calls do.
+- `Planner.new` refuses a problem exactly if it has no scenarios, or its weights are all 0 or aren't
+  one for each scenario.
+- `Cut.from_floats` rounds each number down, or else up by no more than an equal share of a quarter
+  of a unit. It accepts any numbers from -9e18 to 9e18.
+
+### Where the proofs stop
+
+- They don't rule out a panic, and don't say how long a call takes. Sums are 128 bits wide, and are
+  checked for overflow at run time. So are indexes, and the depth of the search.
+- Floats guide the search. The proofs hold whatever they advise, so that the advice is good is only
+  tested.
+- The claims about `solve` see your solver's answers through `ask`, which just calls it. That it
+  passes on the question and the answer unchanged is only tested.
+
+### Only tested
+
+- That a cut from `Cut.from_floats` stays valid as a whole, with thousands of numbers, and numbers of any size.
+- `Cut.failure_from_floats`, in units from 1e-12 to 1e12, against the sets that really fail.
+- That a `Rejected` names the right report and gives a true reason, and which `InvalidProblem` you
+  get.
+- That calls don't panic, even with costs and weights at the ends of their ranges.
+
+The tests also compare whole runs with trying every set, and with a plain planner that works
+straight from the reports, some of which are wrong (plain.tests).
