@@ -115,8 +115,8 @@ These hold for `solve`, whatever your solver answers, and even if it fails.
 - It never asks a question that has been answered, or asks about a set that's known to fail.
 - It stops when the search is over or it reaches `max_gap` or `max_proposals`, and not before or
   after. It then returns what `propose` would.
-- It fails exactly if your solver fails or gives an answer that has to be rejected. The planner keeps
-  what it knew and every other answer, and learns nothing else.
+- It fails exactly if your solver fails or gives an answer that has to be rejected. The planner
+  keeps what it knew and every other answer, and learns nothing else.
 - If your answers are true and some set works, a new planner's `solve` with no `max_proposals`
   recommends a set that's within `max_gap` of the best.
 
@@ -139,7 +139,7 @@ Also:
 
 ### Only tested
 
-- That a cut from `Cut.from_floats` stays valid as a whole, with thousands of numbers, and numbers of any size.
+- That a cut from `Cut.from_floats` stays valid as a whole, with thousands of numbers or huge ones.
 - `Cut.failure_from_floats`, in units from 1e-12 to 1e12, against the sets that really fail.
 - That a `Rejected` names the right report and gives a true reason, and which `InvalidProblem` you
   get.
