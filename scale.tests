@@ -1,0 +1,21 @@
+// Large problems that are easy. Each takes a moment, and runs out of time if the planner's work
+// grows much faster than the problem.
+import ./recourse { Cut, Objective, Outcome, Planner, Problem }
+
+const many_scenarios = 100_000
+
+// Insurance costs 60, and covers a loss of 100 in every other scenario.
+fn insurance(objective: Objective) -> Planner {
+  Planner.new(Problem { upfront_costs: [60], scenario_count: many_scenarios, objective })
+}
+
+fn loss(is_insured: Bool, scenario: Size) -> Outcome {
+  damage = 100 * (scenario % 2)
+  :solved(if is_insured { 0 } else { damage }, Cut { constant: damage, slopes: [-damage] })
+}
+
+test "a hundred thousand scenarios are solved" {
+  var planner = insurance(:average)
+  best = planner.solve((set, scenario) => loss(set[0], scenario)).best
+  expect best?.cost == 50 and best?.gap == 0
+}
