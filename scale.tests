@@ -1,5 +1,6 @@
 // Large problems that are easy. Each takes a moment, and runs out of time if the planner's work
 // grows much faster than the problem.
+import random
 import ./recourse { Cut, Objective, Outcome, Planner, Problem }
 
 const many_scenarios = 100_000
@@ -18,4 +19,30 @@ test "a hundred thousand scenarios are solved" {
   var planner = insurance(:average)
   best = planner.solve((set, scenario) => loss(set[0], scenario)).best
   expect best?.cost == 50 and best?.gap == 0
+}
+
+type Order = forward | backward | outward | inward | shuffled
+
+fn scenarios_in(order: Order) -> List<Size> {
+  var scenarios: List<Size> = List.filled_by(many_scenarios, scenario => scenario)
+  var rng = random.new(1)
+  match order {
+    :forward => {}
+    :backward => scenarios.reverse()
+    :outward => scenarios.sort_by_int(scenario => (scenario - many_scenarios / 2).abs())
+    :inward => scenarios.sort_by_int(scenario => -(scenario - many_scenarios / 2).abs())
+    :shuffled => rng.shuffle(edit scenarios)
+  }
+
+  scenarios
+}
+
+test "a report's time doesn't grow with the scenarios, in any order, or if it's repeated" {
+  var planner = insurance(:worst_case)
+  scenarios = scenarios_in(each(Order.all))
+  for _ in 0..2 {
+    for scenario in scenarios { planner.report([true], scenario, loss(true, scenario)) }
+  }
+
+  expect planner.propose().best?.cost == 60
 }
