@@ -43,6 +43,9 @@ pub type Model {
   pub readonly weights: List<u32>?,
   pub readonly scale: Int,
   pub readonly scenarios: List<Evidence>,
+
+  // How many scenarios have a cost for each set, so that a report needn't look at them all.
+  solved_counts: Map<List<Bool>, Int> = Map(),
 }
   claim @scenarios.size > 0 and @scale > 0
   claim every known in @scenarios { known.size == @upfront.slopes.size }
@@ -50,6 +53,9 @@ pub type Model {
     given.size == @scenarios.size and @scale == given.sum()
   } else {
     @scale == 1
+  }
+  claim every set: List<Bool> {
+    (@solved_counts.get(set) else 0) == @scenarios.count(known => known.costs.has(set))
   }
 
 pub fn Model.new(problem: Problem) -> Model fails InvalidProblem {
@@ -115,15 +121,23 @@ pub fn Model.record(edit self, set: [Bool], scenario: Int, outcome: Outcome) fai
   }
 
   if not (0 <= scenario < @scenarios.size) { fail :no_such_scenario }
+  had_cost = @scenarios[scenario].costs.has(set)
   @scenarios[scenario].record(set, outcome)
+  if outcome is :solved(_, _) and not had_cost { @solved_counts.increment(set) }
+}
+
+// Whether a set has been solved in every scenario.
+pub fn Model.is_complete(self, set: [Bool]) -> Bool {
+  claim result == @is_evaluated(set)
+
+  @solved_counts.get(set) == @scenarios.size
 }
 
 // Whether a set is still worth asking about: it lacks a report, and isn't known to fail.
 pub fn Model.is_open(self, set: [Bool]) -> Bool {
   claim if set.size == @size() { result == @is_unsettled(set) }
 
-  @scenarios.any(evidence => not evidence.costs.has(set))
-    and not @scenarios.any(evidence => evidence.rules_out(set))
+  not @is_complete(set) and not @scenarios.any(evidence => evidence.rules_out(set))
 }
 
 // Returns the scenarios that have no cost for a set.

@@ -90,6 +90,7 @@ pub fn Planner.report(edit self, commitments: [Bool], scenario: Int, outcome: Ou
     every set, cost in @model.scenarios[scenario].costs { new_cut.value(set) <= cost }
   }
 
+  was_complete = @model.is_complete(commitments)
   @model.record(commitments, scenario, outcome) catch reason {
     fail Rejected { commitments, scenario, reason }
   }
@@ -102,7 +103,9 @@ pub fn Planner.report(edit self, commitments: [Bool], scenario: Int, outcome: Ou
     evaluations_last(old @model, @model, set)
   }
 
-  score = @model.reported_score(commitments) else return
+  // Scoring a set takes a pass over the scenarios, so only the report that completes it does that.
+  if was_complete or not @model.is_complete(commitments) { return }
+  score = @model.reported_score(commitments) else panic("the set is complete")
   if @best is some(best) and best.score <= score { return }
   @best = Candidate { set: commitments, score }
 }
