@@ -46,3 +46,12 @@ test "a report's time doesn't grow with the scenarios, in any order, or if it's 
 
   expect planner.propose().best?.cost == 60
 }
+
+test "a capacity with no real limit doesn't make the search try every other set" {
+  // Only the first commitment can meet a demand of 5, and the others are cheap but useless.
+  var fees = List.filled_by(40, i => 10 + i), supplies = List.filled(40, 0)
+  (fees[0], supplies[0]) = (10_000, -10_000_000_000)
+  var planner = Planner.new(Problem { upfront_costs: fees, scenario_count: 1, objective: :average })
+  planner.report(List.filled(40, false), 0, :failed(Cut { constant: 5, slopes: supplies }))
+  expect planner.propose().proposal?.commitments == List.filled_by(40, i => i == 0)
+}
