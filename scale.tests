@@ -1,6 +1,7 @@
 // Large problems that are easy. Each takes a moment, and runs out of time if the planner's work
 // grows much faster than the problem.
 import random
+import ./helpers { Goal, value_of }
 import ./recourse { Cut, Objective, Outcome, Planner, Problem }
 
 const many_scenarios = 100_000
@@ -54,4 +55,90 @@ test "a capacity with no real limit doesn't make the search try every other set"
   var planner = Planner.new(Problem { upfront_costs: fees, scenario_count: 1, objective: :average })
   planner.report(List.filled(40, false), 0, :failed(Cut { constant: 5, slopes: supplies }))
   expect planner.propose().proposal?.commitments == List.filled_by(40, i => i == 0)
+}
+
+// What a huge number may say about a commitment.
+type Extreme = forbidden | ruinous_later | penalized_unless_made | unlimited | only_source
+
+// Forty capacities cover three demands. A scenario costs the higher of its two cuts, and fails if
+// one of its walls is positive.
+data Demand { shortfall: Cut, floor: Cut, walls: List<Cut> }
+data Market { fees: List<Int>, demands: List<Demand> }
+
+fn Market.new(seed: u64) -> Market {
+  var rng = random.new(seed)
+  fees = List.filled_by(40, _ => rng.between(10, 100))
+  demands = List.filled_by(3, _ => {
+    supplies = List.filled_by(40, _ => -rng.between(10, 100))
+    Demand {
+      shortfall: Cut { constant: 3000, slopes: supplies.map(supply => 3 * supply) },
+      floor: Cut { constant: 0, slopes: List.filled(40, 0) },
+      walls: [Cut { constant: 700, slopes: supplies }],
+    }
+  })
+
+  Market { fees, demands }
+}
+
+fn Market.add(edit self, extreme: Extreme, commitment: Size, scenario: Size, huge: Int) {
+  edit demand = @demands[scenario]
+  match extreme {
+    :forbidden => @fees[commitment] = huge
+    :ruinous_later =>
+      (demand.shortfall.slopes[commitment], demand.floor.slopes[commitment]) = (huge, huge)
+    :penalized_unless_made => {
+      (demand.shortfall.slopes[commitment], demand.floor.slopes[commitment]) = (-huge, -huge)
+      demand.shortfall.constant += huge
+      demand.floor.constant += huge
+    }
+    :unlimited => {
+      @fees[commitment] *= 10
+      (demand.shortfall.slopes[commitment], demand.walls[0].slopes[commitment]) = (-huge, -huge)
+    }
+    :only_source => {
+      @fees[commitment] *= 100
+      demand.walls.push(Cut {
+        constant: 5,
+        slopes: List.filled_by(40, i => if i == commitment { -huge } else { 0 }),
+      })
+    }
+  }
+}
+
+fn Market.least_cost(self, goal: Goal) -> i128 {
+  objective: Objective = match goal {
+    :average => :average
+    :weighted => :weighted_average([1, 30, 1000])
+    :worst_case => :worst_case
+  }
+
+  var planner = Planner.new(Problem { upfront_costs: @fees, scenario_count: 3, objective })
+  progress = planner.solve((set, scenario) => {
+    demand = @demands[scenario]
+    if demand.walls.first_where(wall => value_of(wall, set) > 0) is some(wall) {
+      return :failed(wall)
+    }
+
+    is_short = value_of(demand.shortfall, set) > value_of(demand.floor, set)
+    cut = if is_short { demand.shortfall } else { demand.floor }
+    :solved(Int(value_of(cut, set)), cut)
+  })
+
+  progress.best?.cost else panic("some set works")
+}
+
+test "a huge number does as well as one that's just large enough" (
+  seed: u64,
+  goal: Goal,
+  extremes: [Extreme?; 6],
+) {
+  var modest = Market.new(seed), huge = Market.new(seed), rng = random.new(seed)
+  for at, drawn in extremes {
+    extreme = drawn else continue
+    (commitment, scenario) = (6 * at + rng.below(6), rng.below(3))
+    modest.add(extreme, commitment, scenario, 20_000_000)
+    huge.add(extreme, commitment, scenario, 1 << rng.between(25, 60))
+  }
+
+  expect huge.least_cost(goal) == modest.least_cost(goal)
 }
