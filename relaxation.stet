@@ -58,6 +58,7 @@ pub fn Relaxation.new(id: Size, estimate: Plane) -> Relaxation {
 
 pub fn Relaxation.score(self) -> F64 { @objective.value }
 
+// A fraction that's all but whole is made so, or a huge slope would magnify its rounding error.
 pub fn Relaxation.point(self) -> List<F64> {
   var point = List.filled(@columns.size - 1, 0.0)
   for column in @columns {
@@ -65,7 +66,9 @@ pub fn Relaxation.point(self) -> List<F64> {
   }
 
   for row in @rows {
-    if row.variable is :commitment(i) { point[i] = row.value }
+    :commitment(i) = row.variable else continue
+    whole = row.value.round()
+    point[i] = if (row.value - whole).abs() <= tolerance { whole } else { row.value }
   }
 
   point
@@ -118,7 +121,7 @@ pub fn Relaxation.solve(edit self, region: [Choice]) -> Answer {
 
   for _ in 0..pivots_per_variable * (@rows.size + @columns.size) {
     (leaving, bound) = @most_violated_row(region) else break
-    entering = @entering_column(@rows[leaving], bound, region)
+    (entering, _) = @entering_column(@rows[leaving], bound, region)
       else return Answer { is_feasible: false, multipliers: @multipliers_of(@rows[leaving]) }
 
     @pivot(leaving, entering)
@@ -126,6 +129,26 @@ pub fn Relaxation.solve(edit self, region: [Choice]) -> Answer {
   }
 
   Answer { is_feasible: true, multipliers: @multipliers_of(@objective) }
+}
+
+// Says how much it would tell to decide each commitment, by what its two choices add to the score.
+// Its fraction alone wouldn't do, since a millionth of a huge capacity may meet a demand.
+pub fn Relaxation.urgencies(self, region: [Choice]) -> List<F64> {
+  var urgencies = List.filled(region.size, 0.0)
+  for row in @rows {
+    if row.variable is :commitment(i) and 0.0 < row.value < 1.0 {
+      // Even a fraction that costs nothing either way comes before a whole number.
+      urgencies[i] = max(@least_rise(row, 0.0, region) + @least_rise(row, 1.0, region), tolerance)
+    }
+  }
+
+  urgencies
+}
+
+// How much the score has to rise for a row to reach a bound.
+fn Relaxation.least_rise(self, row: Row, bound: F64, region: [Choice]) -> F64 {
+  (_, price) = @entering_column(row, bound, region) else return F64.infinity()
+  price * (row.value - bound).abs()
 }
 
 fn Variable.bounds(self, region: [Choice]) -> (F64, F64) {
@@ -153,9 +176,9 @@ fn Relaxation.most_violated_row(self, region: [Choice]) -> (Size, F64)? {
   found
 }
 
-// Returns the column that moves a row toward its bound for the least rise in the score. Of two that
-// tie, the one with the larger rate is the more stable pivot.
-fn Relaxation.entering_column(self, row: Row, bound: F64, region: [Choice]) -> Size? {
+// Returns the column that moves a row toward its bound for the least rise in the score, and that
+// rise for each unit moved. Of two that tie, the one with the larger rate is the more stable pivot.
+fn Relaxation.entering_column(self, row: Row, bound: F64, region: [Choice]) -> (Size, F64)? {
   toward_bound = if bound > row.value { 1.0 } else { -1.0 }
   var found: Size? = none, least_price = F64.infinity(), its_gain = 0.0
   for at, column in @columns {
@@ -170,7 +193,7 @@ fn Relaxation.entering_column(self, row: Row, bound: F64, region: [Choice]) -> S
     }
   }
 
-  found
+  (try found, least_price)
 }
 
 // Swaps a row's variable with a column's, without moving the point.

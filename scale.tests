@@ -127,18 +127,64 @@ fn Market.least_cost(self, goal: Goal) -> i128 {
   progress.best?.cost else panic("some set works")
 }
 
-test "a huge number does as well as one that's just large enough" (
-  seed: u64,
-  goal: Goal,
-  extremes: [Extreme?; 6],
-) {
-  var modest = Market.new(seed), huge = Market.new(seed), rng = random.new(seed)
-  for at, drawn in extremes {
-    extreme = drawn else continue
-    (commitment, scenario) = (6 * at + rng.below(6), rng.below(3))
+// An extreme, its commitment and scenario, and the power of two that it uses.
+type Placed = (Extreme, Size, Size, Int)
+
+fn expect_size_is_no_matter(seed: u64, goal: Goal, extremes: [Placed]) {
+  var modest = Market.new(seed), huge = Market.new(seed)
+  for (extreme, commitment, scenario, power) in extremes {
     modest.add(extreme, commitment, scenario, 20_000_000)
-    huge.add(extreme, commitment, scenario, 1 << rng.between(25, 60))
+    huge.add(extreme, commitment, scenario, 1 << power)
   }
 
   expect huge.least_cost(goal) == modest.least_cost(goal)
+}
+
+test "a huge number does as well as one that's just large enough" (
+  seed: u64,
+  goal: Goal,
+  drawn: [Extreme?; 6],
+) {
+  var extremes = List<Placed>(), rng = random.new(seed)
+  for at, given in drawn {
+    extreme = given else continue
+    extremes.push((extreme, 6 * at + rng.below(6), rng.below(3), rng.between(25, 60)))
+  }
+
+  expect_size_is_no_matter(seed, goal, extremes)
+}
+
+test "a commitment is decided early if a sliver of it meets a demand" {
+  expect_size_is_no_matter(1703, :average, [
+    (:penalized_unless_made, 4, 2, 46),
+    (:only_source, 26, 0, 35),
+    (:only_source, 32, 0, 29),
+  ])
+
+  // Here either of two slivers would do, so it costs nothing to rule out just one.
+  expect_size_is_no_matter(36529, :weighted, [
+    (:unlimited, 5, 2, 36),
+    (:unlimited, 12, 2, 35),
+    (:penalized_unless_made, 27, 2, 51),
+    (:penalized_unless_made, 33, 1, 50),
+  ])
+}
+
+test "a huge slope doesn't magnify a rounding error" {
+  expect_size_is_no_matter(568, :worst_case, [
+    (:penalized_unless_made, 9, 0, 50),
+    (:penalized_unless_made, 13, 2, 54),
+    (:ruinous_later, 31, 0, 51),
+  ])
+}
+
+test "the search keeps its precision after the best score falls from a huge one" {
+  expect_size_is_no_matter(2608, :worst_case, [
+    (:penalized_unless_made, 0, 1, 60),
+    (:only_source, 8, 1, 25),
+    (:penalized_unless_made, 16, 1, 34),
+    (:ruinous_later, 23, 2, 48),
+    (:penalized_unless_made, 29, 0, 27),
+    (:unlimited, 32, 1, 26),
+  ])
 }

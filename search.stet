@@ -8,14 +8,17 @@ part lemmas/search
 import ./linear { Choice, Linear, choice_of, is_inside, mirrored, undecided_count }
 import ./model { Model, mirror_is_as_good }
 import ./pruning { Constraint }
-import ./relaxation { Relaxation, tolerance }
-import ./sketch { Sketch, plane_of }
+import ./relaxation { Plane, Relaxation, tolerance }
+import ./sketch { Sketch, plane_in }
 
 // A region is split after this many constraints have been added for it, even if more would help.
 const max_refinements = 50
 
 // A point that's this close to a corner is tried as a set.
 const nearly_whole = 1e-6
+
+// Floats can't tell nearby scores apart if they're measured from much further away than this.
+const max_drift = 1 << 40
 
 pub data Candidate { set: List<Bool>, score: i128 }
 
@@ -30,11 +33,20 @@ type Search {
   best: Candidate? = none,
 
   // What the relaxation has been given on the way to this region. Its ids are positions here.
-  constraints: List<Constraint>,
+  constraints: List<Constraint> = [],
+  sketch: Sketch,
+}
+
+// The floats that lead the search through a region.
+data Guide {
+  relaxation: Relaxation,
 
   // The relaxation's scores are measured from this.
   origin: i128,
-  sketch: Sketch,
+
+  // A plane that matters here, but whose steepest slopes leave the floats too coarse to follow it.
+  // The search then decides those commitments first, and starts a new guide without them.
+  too_steep: Plane? = none,
 }
 
 // Returns the open set with the least estimate, unless there's none below the ceiling.
@@ -49,19 +61,29 @@ pub fn most_promising(model: Model, ceiling: i128?) -> Candidate? {
     }
   }
 
-  sketch = Sketch.new(model)
-  first = estimate_near(model, sketch, List.filled(model.size(), 0.5))
-  origin = first.constant
-  relaxation = Relaxation.new(0, plane_of(first, origin))
-  var search = Search {
-    ceiling,
-    constraints: [Constraint { kind: :estimate, linear: first }],
-    origin,
-    sketch,
-  }
-
-  search.explore(model, List.filled(model.size(), Choice.undecided), relaxation)
+  var search = Search { ceiling, sketch: Sketch.new(model) }
+  everything = List.filled(model.size(), Choice.undecided)
+  guide = search.new_guide(model, everything)
+  search.explore(model, everything, guide)
   search.best
+}
+
+// Starts a relaxation from the estimate at the middle of a region.
+fn Search.new_guide(edit self, model: Model, region: [Choice]) -> Guide {
+  proved require are_valid(@constraints, model)
+  claim are_valid(@constraints, model) and @ceiling == old @ceiling and @best == old @best
+
+  middle = region.map(choice => match choice {
+    :no => 0.0
+    :yes => 1.0
+    :undecided => 0.5
+  })
+
+  linear = estimate_near(model, @sketch, middle)
+  origin = @ceiling else linear.least_in(region)
+  relaxation = Relaxation.new(@constraints.size, plane_in(region, linear, origin))
+  @constraints.push(Constraint { kind: :estimate, linear })
+  Guide { relaxation, origin }
 }
 
 fn estimate_near(model: Model, sketch: Sketch, point: [F64]) -> Linear {
@@ -73,7 +95,7 @@ fn estimate_near(model: Model, sketch: Sketch, point: [F64]) -> Linear {
 
 // Splits the region on one choice after another. It recurses into one half, and the loop carries on
 // with the other.
-fn Search.explore(edit self, model: Model, take region: List<Choice>, take relaxation: Relaxation) {
+fn Search.explore(edit self, model: Model, take region: List<Choice>, take guide: Guide) {
   proved require are_valid(@constraints, model) and region.size == model.size()
   decreases undecided_count(region)
   claim terminates
@@ -83,15 +105,20 @@ fn Search.explore(edit self, model: Model, take region: List<Choice>, take relax
   }
 
   inherited = @constraints.size
-  while @narrow(model, edit region, edit relaxation) {
+  while @narrow(model, edit region, edit guide) {
     // The constraints stay valid, and no wanted set leaves the region without being considered.
     invariant are_valid(@constraints, model) and @follows(old self, model)
     invariant keeps_wanted(model, old region, region, @ceiling)
     invariant undecided_count(region) <= undecided_count(old region)
     decreases undecided_count(region)
 
-    point = relaxation.point()
-    branch = most_fractional(region, point) else {
+    point = guide.relaxation.point()
+    urgencies = match guide.too_steep {
+      some(plane) => plane.slopes.map(slope => slope.abs())
+      none => guide.relaxation.urgencies(region)
+    }
+
+    branch = most_urgent(region, urgencies) else {
       only = region.map(choice => choice is :yes)
       prove every set: List<Bool> {
         if is_inside(set, region) { set == only }
@@ -101,7 +128,7 @@ fn Search.explore(edit self, model: Model, take region: List<Choice>, take relax
       break
     }
 
-    is_corner = distance_from_whole(point[branch]) < nearly_whole
+    is_corner = point.all(value => distance_from_whole(value) < nearly_whole)
     if is_corner { @consider(model, point.map(value => value > 0.5)) }
 
     // The half that's nearer the point goes first, as it's likelier to lower the ceiling. But a
@@ -109,10 +136,10 @@ fn Search.explore(edit self, model: Model, take region: List<Choice>, take relax
     is_made = (point[branch] > 0.5) != is_corner
     var half = copy region
     half[branch] = choice_of(is_made)
-    relaxation.drop_loose_planes()
+    guide.relaxation.drop_loose_planes()
 
     // allow(deep-input): each level decides at least one more commitment.
-    @explore(model, half, copy relaxation)
+    @explore(model, half, copy guide)
     exclude_half(model, edit region, half, branch, is_made)
   }
 
@@ -152,12 +179,7 @@ fn exclude_half(model: Model, edit region: [Choice], half: [Choice], branch: Siz
 
 // Solves the relaxation, and shrinks the region by what that shows. Returns false if the region has
 // no set that's wanted.
-fn Search.narrow(
-  edit self,
-  model: Model,
-  edit region: [Choice],
-  edit relaxation: Relaxation,
-) -> Bool {
+fn Search.narrow(edit self, model: Model, edit region: [Choice], edit guide: Guide) -> Bool {
   proved require are_valid(@constraints, model)
   claim are_valid(@constraints, model) and @ceiling == old @ceiling and @best == old @best
   claim undecided_count(region) <= undecided_count(old region)
@@ -167,41 +189,61 @@ fn Search.narrow(
     }
   }
 
+  has_drifted = @ceiling is some(ceiling) and (ceiling - guide.origin).abs() > max_drift
+  if has_drifted or guide.too_steep is not none { guide = @new_guide(model, region) }
+
   for _ in 0..max_refinements {
-    answer = relaxation.solve(region)
+    answer = guide.relaxation.solve(region)
 
     // If no point clears the walls, any weight on an estimate is a rounding error.
     ceiling = if answer.is_feasible { @ceiling } else { none }
     combined = pruning.combine(region.size, @constraints, answer.multipliers, ceiling)
     if not pruning.narrow(edit region, combined) { return false }
-    if not answer.is_feasible or not @refine(model, edit relaxation) { break }
+    if not answer.is_feasible {
+      // The floats found no point, but exact arithmetic doesn't bear that out.
+      guide.too_steep = plane_in(region, combined)
+      break
+    }
+
+    if not @refine(model, region, edit guide) { break }
   }
 
   true
 }
 
 // Gives the relaxation a constraint that its point breaks. Returns false if none is worth adding.
-fn Search.refine(edit self, model: Model, edit relaxation: Relaxation) -> Bool {
+fn Search.refine(edit self, model: Model, region: [Choice], edit guide: Guide) -> Bool {
   proved require are_valid(@constraints, model)
   claim are_valid(@constraints, model) and @ceiling == old @ceiling and @best == old @best
 
-  point = relaxation.point()
+  point = guide.relaxation.point()
   if @sketch.most_violated_wall(point) is some(id) {
     linear = model.scenarios[id.scenario].failure_cuts[id.position]
-    relaxation.add_wall(@constraints.size, plane_of(linear))
+    plane = plane_in(region, linear)
+    if plane.at(point) <= tolerance * plane.steepness() {
+      guide.too_steep = plane
+      return false
+    }
+
+    guide.relaxation.add_wall(@constraints.size, plane)
     @constraints.push(Constraint { kind: :wall, linear })
     return true
   }
 
   linear = estimate_near(model, @sketch, point)
-  plane = plane_of(linear, @origin)
+  plane = plane_in(region, linear, guide.origin)
   value = plane.at(point)
-  if value - relaxation.score() <= tolerance * plane.steepness() { return false }
 
   // If the point is really below the ceiling, no constraint could rule the region out.
-  if @ceiling is some(ceiling) and value <= F64(ceiling - 1 - @origin) { return false }
+  if @ceiling is some(ceiling) and value <= F64(ceiling - 1 - guide.origin) { return false }
 
-  relaxation.add_estimate(@constraints.size, plane)
+  if value - guide.relaxation.score() <= tolerance * plane.steepness() {
+    // The lowest point isn't below the ceiling, so finer floats would have ruled the region out.
+    if @ceiling is not none { guide.too_steep = plane }
+    return false
+  }
+
+  guide.relaxation.add_estimate(@constraints.size, plane)
   @constraints.push(Constraint { kind: :estimate, linear })
   true
 }
@@ -218,7 +260,8 @@ fn Search.consider(edit self, model: Model, set: [Bool]) {
   @best = Candidate { set, score }
 }
 
-fn most_fractional(region: [Choice], point: [F64]) -> Size? {
+// Returns the undecided commitment with the greatest urgency.
+fn most_urgent(region: [Choice], urgencies: [F64]) -> Size? {
   claim if result is some(i) {
     i < region.size and region[i] is :undecided
   } else {
@@ -228,10 +271,7 @@ fn most_fractional(region: [Choice], point: [F64]) -> Size? {
   var found: Size? = none
   for i, choice in region {
     if choice is not :undecided { continue }
-    if found is some(other) and distance_from_whole(point[other]) >= distance_from_whole(point[i]) {
-      continue
-    }
-
+    if found is some(other) and urgencies[other] >= urgencies[i] { continue }
     found = i
   }
 

@@ -1,5 +1,5 @@
 // A copy of a model's cuts in floats, for finding those that matter at a fractional point.
-import ./linear { Linear }
+import ./linear { Choice, Linear }
 import ./model { CutId, Model }
 import ./relaxation { Plane, tolerance }
 
@@ -10,9 +10,23 @@ pub type Sketch { scenarios: List<List<Plane>>, walls: List<Wall> }
 // The position of each scenario's highest cut, and the scenario in which that's highest.
 pub data Highest { cuts: List<Size>, worst_scenario: Size }
 
-// Subtracting an origin before rounding keeps a huge constant from swamping the slopes.
-pub fn plane_of(linear: Linear, origin: i128 = 0) -> Plane {
-  Plane { constant: F64(linear.constant - origin), slopes: linear.slopes.map(slope => F64(slope)) }
+fn plane_of(linear: Linear) -> Plane {
+  Plane { constant: F64(linear.constant), slopes: linear.slopes.map(slope => F64(slope)) }
+}
+
+// Returns a function's plane within a region, measured from an origin. That and the decided slopes
+// are taken out before rounding, so that a huge one doesn't swamp the slopes that are left.
+pub fn plane_in(region: [Choice], linear: Linear, origin: i128 = 0) -> Plane {
+  var constant = linear.constant - origin, slopes = List.filled(region.size, 0.0)
+  for i, slope in linear.slopes {
+    match region[i] {
+      :no => {}
+      :yes => constant += slope
+      :undecided => slopes[i] = F64(slope)
+    }
+  }
+
+  Plane { constant: F64(constant), slopes }
 }
 
 pub fn Sketch.new(model: Model) -> Sketch {
@@ -43,7 +57,17 @@ pub fn Sketch.highest_cuts(self, point: [F64]) -> Highest {
 // Returns the failure cut that a point is furthest beyond, if it's beyond any.
 pub fn Sketch.most_violated_wall(self, point: [F64]) -> CutId? {
   wall = try @walls.max_by(each => each.violation(point))
-  if wall.violation(point) > tolerance { wall.id } else { none }
+  if wall.violation(point) > 0.0 { wall.id } else { none }
 }
 
-fn Wall.violation(self, point: [F64]) -> F64 { @plane.at(point) / @steepness }
+// How far a point is beyond this wall, or 0 if that may be only rounding. A whole coordinate has no
+// rounding error, however steep the wall is there.
+fn Wall.violation(self, point: [F64]) -> F64 {
+  value = @plane.at(point)
+  if value <= 0.0 { return 0.0 }
+  for i, slope in @plane.slopes {
+    if point[i] != point[i].round() and value <= tolerance * slope.abs() { return 0.0 }
+  }
+
+  value / @steepness
+}
