@@ -187,4 +187,13 @@ test "the search keeps its precision after the best score falls from a huge one"
     (:penalized_unless_made, 29, 0, 27),
     (:unlimited, 32, 1, 26),
   ])
+
+  // Here it only falls by a few billion, but rounding at that size is already above the tolerance.
+  expect_size_is_no_matter(3, :worst_case, [
+    (:penalized_unless_made, 4, 1, 32),
+    (:ruinous_later, 15, 1, 39),
+    (:forbidden, 19, 2, 58),
+    (:ruinous_later, 25, 2, 49),
+    (:ruinous_later, 33, 2, 49),
+  ])
 }

@@ -17,8 +17,8 @@ const max_refinements = 50
 // A point that's this close to a corner is tried as a set.
 const nearly_whole = 1e-6
 
-// Floats can't tell nearby scores apart if they're measured from much further away than this.
-const max_drift = 1 << 40
+// A score that's measured from much further away than this has rounding errors above the tolerance.
+const max_drift = 1 << 20
 
 pub data Candidate { set: List<Bool>, score: i128 }
 
