@@ -48,7 +48,7 @@ example, with weights, scenarios that can fail, and the bounds closing in. Build
 | `solve(solver)` | Runs the whole loop. It stops early if you give it `max_gap:` or `max_proposals:`, and another call carries on. |
 | `propose()` | Returns the next `proposal` and the `best` commitments so far, as `solve` does. With no proposal, the search is over. With neither, every set fails some scenario. |
 | `report(commitments, scenario, outcome)` | Records one result, in any order, so that you can run the scenarios side by side or begin with a plan of your own. |
-| `Cut.from_floats(constant, slopes)` | Rounds a cost's cut from a linear programming solver. It stays valid if you round costs to the nearest unit, and the solver's error is under a quarter of one. |
+| `Cut.from_floats(constant, slopes)` | Rounds a cost's cut from a linear programming solver. It stays valid if you round costs to the nearest unit, and the errors in the cut and a cost add up to under a quarter of one. |
 | `Cut.failure_from_floats(constant, slopes)` | Does the same for a failure's cut. It spares any set whose value is at most `tolerance:`, which is 1e-6 unless you give another. |
 
 `best` has the `commitments`, their `upfront_cost`, their follow-up `scenario_costs`, their overall
@@ -70,7 +70,11 @@ A cut's value for a set is its constant, plus the slope of each commitment that 
 scales the cut up first. Its tolerance has to be above your solver's error, or a set that works may
 be ruled out. It also has to be below the failed set's value, or the report is rejected, so give
 `:failed(none)` for a set that only just fails. Here "only just" includes rounding, which can take
-2e-12 of the cut's largest number for each commitment.
+2e-12 of the cut's largest number, times the number of commitments plus 2.
+
+**With `Cut.from_floats`, give `solve` a `max_gap`** of the number of commitments plus 1. Rounding
+can leave a cut that far below its cost, so a smaller gap is only reached by evaluating every set
+that comes that close to the best. With 40 identical capacities, that can be over 1e11 sets.
 
 Costs are any Ints, and are compared exactly, so use a small unit such as cents. A report that
 contradicts itself or an earlier one fails with `Rejected`, which says why. A cut that's only wrong

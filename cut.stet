@@ -18,9 +18,11 @@ pub fn widen(cut: Cut) -> Linear {
 }
 
 // Makes a cut from the floats that a linear programming solver gives. Round the costs themselves to
-// the nearest whole number, and the cut stays valid if the solver's error is under a quarter of a
-// unit. Returns none if a number isn't finite, or doesn't fit in an Int. For a failure's cut, use
-// failure_from_floats, since rounding may leave this one positive for no set.
+// the nearest whole number, and the cut stays valid if, before rounding, it exceeds no cost by as
+// much as a quarter of a unit. Each number may fall by up to a unit, so a tight cut can end up that
+// much too low for each of them. Returns none if a number isn't finite, or doesn't fit in an Int.
+// For a failure's cut, use failure_from_floats, since rounding may leave this one positive for no
+// set.
 pub fn Cut.from_floats(constant: F64, slopes: [F64]) -> Cut? {
   spec most = 0.25 / F64(slopes.size + 1)
   claim if result is some(cut) {
@@ -47,8 +49,8 @@ const failure_cut_bits = 40
 
 // Makes a failure's cut from a solver's floats. It's positive for no set whose value is at most the
 // tolerance, so that a solver's error doesn't rule out a set that only just works. It's positive
-// for those above that, unless it's by less than 2e-12 of the largest number for each commitment.
-// Returns none if a number isn't finite.
+// for those above that, unless it's by less than 2e-12 of the largest number, times
+// slopes.size + 2. Returns none if a number isn't finite.
 pub fn Cut.failure_from_floats(constant: F64, slopes: [F64], tolerance: F64 = 1e-6) -> Cut? {
   require tolerance >= 0.0
 

@@ -84,6 +84,21 @@ test "a failure's cut spares a set that's within the tolerance" {
   expect not ruled_out_by(Cut.failure_from_floats(0.8, [-0.1, -0.7], 0.0)).has([true, true])
 }
 
+test "a failure's cut rules out a set that fails by more than rounding can take" (seed: u64) {
+  // The slopes are whole and the constant is about 2^48, so the set's value is exact.
+  var rng = random.new(seed)
+  count = each(1, 2, 3, 30)
+  tolerance = rng.between(0, 1000)
+  margin = (2e-12 * F64(count + 2)).ldexp(48).ceil().to_int() else panic("it's small")
+  constant = (1 << 48) + rng.below(1000)
+  var slopes = List.filled_by(count, _ => -constant / count + rng.below(1000))
+  slopes[0] += tolerance + margin - constant - slopes.sum()
+
+  cut = Cut.failure_from_floats(F64(constant), slopes.map(slope => F64(slope)), F64(tolerance))
+    else panic("the numbers are finite")
+  expect value_of(cut, List.filled(count, true)) > 0
+}
+
 test "a failure's cut needs finite numbers, of any size" {
   bad = each(F64.nan(), F64.infinity(), -F64.infinity())
   expect Cut.failure_from_floats(bad, [1.0]) is none and Cut.failure_from_floats(1.0, [bad]) is none

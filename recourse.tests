@@ -292,3 +292,16 @@ test "a solver that works in floats finds the cheapest way to cover a demand" (s
 
   expect progress.best?.cost == least[demand] and failures == 1
 }
+
+test "a gap of a unit for each number in a cut from floats spares a search of the sets that tie" {
+  // Any 20 of 40 identical capacities are best, but rounding puts their cut 10 below their cost.
+  var planner = planner_for(List.filled(40, 70), :worst_case)
+  progress = planner.solve(max_gap: 41, max_proposals: 10, solver: (set, _) => {
+    shortfall = 2040.0 - 100.5 * F64(set.count(is_made => is_made))
+    if shortfall <= 0.0 { return solved(0, 0, List.filled(40, 0)) }
+    cost = shortfall.round().to_int() else panic("it's small")
+    :solved(cost, Cut.from_floats(2040.0, List.filled(40, -100.5)) else panic("they're small"))
+  })
+
+  expect progress.best?.cost == 20 * 70 + 30 and progress.best?.gap == 10
+}
