@@ -138,8 +138,6 @@ Also:
   checked for overflow at run time. So are indexes, and the depth of the search.
 - Floats guide the search. The proofs hold whatever they advise, so that the advice is good is only
   tested.
-- The claims about `solve` see your solver's answers through `ask`, which just calls it. That it
-  passes on the question and the answer unchanged is only tested.
 
 ### Only tested
 

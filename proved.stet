@@ -300,6 +300,22 @@ pub fn solve_keeps_the_rules(
   progress
 }
 
+// The claims about solve see its solver through `ask`. Nothing else calls the solver, and `ask`
+// calls it once and passes on the question, the answer and any failure unchanged.
+pub fn solver_is_only_asked(edit planner: Planner, max_gap: Int, max_proposals: Size?) -> Progress {
+  claim Solver.answer.calls.size == recourse.ask.calls.size
+  claim (Solver.answer failed) == (recourse.ask failed)
+
+  // Each answer that `ask` returned is one that the solver gave to the same question.
+  claim every recourse.ask(_, set, scenario) returned outcome {
+    not every Solver.answer(asked, its_scenario) returned answer {
+      asked != set or its_scenario != scenario or answer != outcome
+    }
+  }
+
+  planner.solve((set, scenario) => Solver.answer(set, scenario), max_gap, max_proposals)
+}
+
 proof fn recorded_cuts_respect_costs(model: Model) {
   claim every known in model.scenarios {
     every set, cost in known.costs { known.least_cost(set) <= cost }
