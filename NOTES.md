@@ -4,13 +4,19 @@
 - **What if a cut is only shown to be wrong later?** The spec rejects a cut that exceeds a cost
   already observed, but a new cost can also fall below a cut that was already accepted. The lower
   bound may rest on that cut, and it may not fall. So the new report is rejected, with a reason that
-  blames an earlier cut. The caller has to mend their solver and start a new planner, to which
-  they can repeat their good reports.
+  blames an earlier cut. The planner keeps that cut, and may go on proposing the same set. The
+  caller has to mend their solver and start a new planner, to which they can repeat their good
+  reports. The alternative is to drop the cut, and let the lower bound fall.
 - **What if a set is reported as solved in a scenario, and later as failing it?** One of the two is
-  wrong. The second is rejected and the first stands, so that set can still be recommended.
+  wrong. The second is rejected and the first stands, so that set can still be recommended. The
+  alternative is to let the failure win, which suits "never recommended" better, but the best cost
+  could then rise.
 - **May a failure come with a cut?** The spec doesn't say. Without one, failing sets can only be
   ruled out one at a time, so a failure may carry a cut that is positive only where the scenario
   fails. It is checked against the other reports as any cut is.
+- **Should a cut be able to hold fractions?** Its numbers are whole, so one that's made from floats
+  is a little loose, and a gap of 0 then takes an evaluation of every set that ties with the best.
+  README.md says which `max_gap` avoids that. The alternative is to give `Cut` a denominator.
 
 ## Rules that must always hold
 1. I'm never asked about a set of commitments that I've already evaluated in every scenario.

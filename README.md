@@ -88,11 +88,15 @@ bench/main.stet, which sites depots, on one core.
 
 | Commitments | Scenarios | Average | Worst case | Memory |
 |-:|-:|-:|-:|-:|
-| 30 | 50 | 0.04 s | 0.04 s | under 20 MB |
-| 50 | 50 | 0.5 s | 0.2 s | under 20 MB |
-| 100 | 20 | 7 s | 15 s | under 20 MB |
-| 30 | 1,000 | 2 s | 0.1 s | under 20 MB |
-| 30 | 10,000 | 68 s | 3 s | 170 MB |
+| 30 | 50 | 0.04 s | 0.05 s | under 20 MB |
+| 50 | 50 | 0.7 s | 0.4 s | under 20 MB |
+| 100 | 20 | 8 s | 26 s | under 20 MB |
+| 30 | 1,000 | 3 s | 0.2 s | under 20 MB |
+| 30 | 10,000 | 72 s | 2 s | 170 MB |
+
+You can use a huge number for a penalty, a forbidden commitment or an unlimited capacity. Memory can
+grow with the square of the commitments: covering one demand from 1,000 of them takes 22 MB, and
+from 10,000 it takes 1.9 GB.
 
 ## What's proved
 
@@ -146,6 +150,8 @@ Also:
 - That a `Rejected` names the right report and gives a true reason, and which `InvalidProblem` you
   get.
 - That calls don't panic, even with costs and weights at the ends of their ranges.
+- That easy problems stay quick with 100,000 scenarios, or with a few numbers of up to 2^60 among
+  small ones (scale.tests).
 
 The tests also compare whole runs with trying every set, and with a plain planner that works
 straight from the reports, some of which are wrong (plain.tests).
