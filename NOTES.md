@@ -1,41 +1,43 @@
 # Notes
 
 ## Open questions
-- **What if a cut is only shown to be wrong later?** The spec rejects a cut that exceeds a cost
-  already observed, but a new cost can also fall below a cut that was already accepted. The lower
-  bound may rest on that cut, and it may not fall. So the new report is rejected, with a reason that
-  blames an earlier cut. The planner keeps that cut, and may go on proposing the same set. The
-  caller has to mend their solver and start a new planner, to which they can repeat their good
-  reports. The alternative is to drop the cut, and let the lower bound fall.
-- **What if a set is reported as solved in a scenario, and later as failing it?** One of the two is
-  wrong. The second is rejected and the first stands, so that set can still be recommended. The
-  alternative is to let the failure win, which suits "never recommended" better, but the best cost
-  could then rise.
-- **May a failure come with a cut?** The spec doesn't say. Without one, failing sets can only be
-  ruled out one at a time, so a failure may carry a cut that is positive only where the scenario
-  fails. It is checked against the other reports as any cut is.
-- **Should a cut be able to hold fractions?** Its numbers are whole, so one that's made from floats
-  is a little loose, and a gap of 0 then takes an evaluation of every set that ties with the best.
-  README.md says which `max_gap` avoids that. The alternative is to give `Cut` a denominator.
+None.
 
 ## Rules that must always hold
 1. I'm never asked about a set of commitments that I've already evaluated in every scenario.
 2. I'm never recommended commitments that failed a scenario, or weren't tried in all of them.
-3. The lower bound never falls.
+3. The lower bound never falls, even across a spell with no recommendation.
 4. A cut that exceeds a cost that I've reported is rejected, and a rejected report changes nothing.
-5. If my cuts are valid, no commitments cost less than the lower bound. So the gap is never
-   understated, and the search never ends while something better is left.
-6. I'm recommended the cheapest set that I've fully evaluated, with the costs that I reported.
-7. An answer or a cut that was accepted is never forgotten, even if `solve` then fails.
+5. If my cuts are valid, no set that obeys my rules costs less than the lower bound. So the gap is
+   never understated, and the search never ends while something better is left.
+6. I'm recommended the cheapest set that I've fully evaluated and that obeys my rules, with the
+   costs that I reported. Only a new rule can raise the best cost.
+7. An answer, a cut or a rule that was accepted is never forgotten, even if `solve` then fails or I
+   add a rule. A refused rule changes nothing.
 8. Turning my solver's floats into a cut never lifts it above a cost or rules out a set that works,
    as long as my solver's error is within the stated limit.
+9. A set that breaks a rule is never proposed, put to my solver or recommended.
+10. The rules that are blamed really leave no set, and each is needed for that.
 
 ## Other rules
-- Of two fully evaluated sets that cost the same, the one that was completed first is recommended.
+- Of two fully evaluated sets that obey the rules and cost the same, the one that was completed first
+  is recommended.
 - A set whose estimate only ties with the best cost isn't proposed.
 - A partly evaluated set may be proposed again, for just the scenarios that it lacks.
 - An answer may be repeated, to add another cut, but a different answer is rejected.
 - Once a set fails a scenario, `solve` doesn't ask about its other scenarios.
 - A scenario with a weight of 0 adds no cost, but a set still mustn't fail it.
 - A problem needs a scenario, and a weighted one needs a weight above 0. It may have no commitments.
-- There's no lower bound or gap until some set has been solved in every scenario.
+- There's no lower bound or gap unless some set that obeys the rules has been solved in every
+  scenario.
+- A cost below an accepted cut is rejected. The planner keeps that cut, and may go on proposing the
+  same set. To be rid of a wrong cut, I start a new planner and repeat my good reports.
+- A failure of a set that was solved in that scenario is rejected, and the set can still be
+  recommended. A rule can ban just that set.
+- A failure may carry a cut, which is checked against the other reports as any cut is.
+- A cut's numbers are whole.
+- A report on a set that breaks a rule is checked and learned from like any other.
+- A rule that merely leaves no set is accepted, such as "at least 3" of two commitments.
+- "A needs A" names a commitment twice, so it's refused.
+- Any text is a rule's name, and names are compared exactly. A refused rule doesn't take its name.
+- If the rules conflict, that's the answer to why no set is left, even if every set fails as well.
