@@ -3,6 +3,7 @@ import random
 import ./cut { Cut }
 import ./evidence { Outcome }
 import ./model { Objective, Problem }
+import ./rules { Limits, Rule }
 
 // Returns every set of this many commitments.
 pub fn all_sets(size: Size) -> List<List<Bool>> {
@@ -148,3 +149,63 @@ pub fn World.true_total(self, set: [Bool]) -> i128? {
 }
 
 pub fn World.least_total(self) -> i128? { @sets.filter_map(set => @true_total(set)).min() }
+
+// Whether a set obeys a rule, straight from the rule's words.
+pub fn is_obeyed(rule: Rule, set: [Bool], upfront_costs: [Int]) -> Bool {
+  match rule {
+    :total(amounts, limits) =>
+      is_allowed(value_of(Cut { constant: 0, slopes: amounts }, set), limits)
+    :budget(most) => value_of(Cut { constant: 0, slopes: upfront_costs }, set) <= most
+    :count(commitments, limits) => is_allowed(commitments.count(i => set[i]), limits)
+    :needs(dependent, needed) => set[needed] or not set[dependent]
+    :must_make(commitment) => set[commitment]
+    :must_not_make(commitment) => not set[commitment]
+  }
+}
+
+fn is_allowed(total: i128, limits: Limits) -> Bool {
+  match limits {
+    :at_least(least) => total >= least
+    :at_most(most) => total <= most
+    :exactly(wanted) => total == wanted
+    :between(least, most) => least <= total <= most
+  }
+}
+
+// Draws a valid rule of any kind. Its limits are at or beside the totals of real sets.
+pub fn World.random_rule(self, edit rng: random.Rng, shape: Shape) -> Rule {
+  var order: List<Int> = List.filled_by(shape.size, i => i)
+  rng.shuffle(edit order)
+  match rng.below(7) {
+    0 => :budget(@random_total(edit rng, @problem.upfront_costs))
+    1 if shape.size > 1 => :needs(order[0], order[1])
+    2 if shape.size > 0 => if rng.chance(0.5) {
+      :must_make(order[0])
+    } else {
+      :must_not_make(order[0])
+    }
+    3 | 4 => {
+      listed = order[..rng.between(0, shape.size)]
+      :count(listed, @random_limits(edit rng, List.filled_by(shape.size, i => Int(listed.has(i)))))
+    }
+    else => {
+      amounts = random_cut(edit rng, shape).slopes
+      :total(amounts, @random_limits(edit rng, amounts))
+    }
+  }
+}
+
+fn World.random_limits(self, edit rng: random.Rng, amounts: [Int]) -> Limits {
+  (a, b) = (@random_total(edit rng, amounts), @random_total(edit rng, amounts))
+  match rng.below(7) {
+    0 | 1 => :at_least(min(a, b))
+    2 | 3 => :at_most(max(a, b))
+    4 => :exactly(a)
+    else => :between(min(a, b), max(a, b))
+  }
+}
+
+fn World.random_total(self, edit rng: random.Rng, amounts: [Int]) -> Int {
+  total = Int(value_of(Cut { constant: 0, slopes: amounts }, @sets[rng.below(@sets.size)]))
+  total + if rng.chance(0.2) { rng.between(-1, 1) } else { 0 }
+}

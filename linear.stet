@@ -62,6 +62,29 @@ pub fn Linear.add_scaled(edit self, other: Linear, factor: Int) {
   for i, slope in other.slopes { @slopes[i] += slope * factor }
 }
 
+// Returns the function that says how far this one is above a limit.
+pub fn Linear.excess_over(self, limit: Int) -> Linear {
+  claim every set: List<Bool> { result.value(set) == @value(set) - limit }
+
+  Linear { constant: @constant - limit, slopes: @slopes }
+}
+
+// Returns the function that says how far this one is below a limit.
+pub fn Linear.shortfall_from(self, limit: Int) -> Linear {
+  claim every set: List<Bool> { result.value(set) == limit - @value(set) }
+
+  var shortfall = Linear.flat(@slopes.size, limit)
+  shortfall.add_scaled(self, -1)
+  shortfall
+}
+
+// Whether none of these functions is positive for a set.
+pub fn is_within(set: [Bool], walls: [Linear]) -> Bool {
+  claim result == clears(set, walls)
+
+  walls.all(wall => wall.at(set) <= 0)
+}
+
 // Returns the least value that any set in the region has.
 pub fn Linear.least_in(self, region: [Choice]) -> i128 {
   require region.size == @slopes.size
@@ -89,6 +112,10 @@ pub spec fn Linear.value(self, set: [Bool]) -> Int {
 pub spec fn Linear.least_value(self, region: [Choice]) -> Int {
   opaque
   @constant + least_total(@slopes, region, @slopes.size)
+}
+
+pub spec fn clears(set: [Bool], walls: [Linear]) -> Bool {
+  every wall in walls { wall.value(set) <= 0 }
 }
 
 pub spec fn is_inside(set: [Bool], region: [Choice]) -> Bool {
