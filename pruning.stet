@@ -5,7 +5,8 @@
 import ./linear { Choice, Linear, is_inside, undecided_count }
 import ./relaxation { Multiplier }
 
-// An estimate is at most every set's estimated score. A wall is positive only for sets that fail.
+// An estimate is at most every set's estimated score. A wall is positive only for sets that fail,
+// or that break a rule.
 pub type Kind = estimate | wall
 pub data Constraint { kind: Kind, linear: Linear }
 

@@ -157,7 +157,7 @@ pub fn Planner.propose(self) -> Progress {
     every set: List<Bool> { not @model.may_work(set) }
   }
 
-  next = search.most_promising(@model, @best?.score)
+  next = search.most_promising(@model, [], @best?.score)
   Progress {
     proposal: next.map(candidate => @proposal_of(candidate.set)),
     best: @best.map(best => @recommendation_of(best, next?.score else best.score)),

@@ -1,15 +1,18 @@
-// Finds the open set with the least estimate, by branch and bound.
+// Finds the open set with the least estimate, by branch and bound. It's given walls, such as those
+// of the caller's rules, and only looks at the sets for which none is positive.
 //
 // A linear relaxation in floats says where to look and which cuts to combine, but only exact
 // arithmetic rules a set out. The relaxation is given sums of one cut from each scenario, as it
 // needs them, so its size doesn't depend on the number of scenarios.
 part lemmas/search
 
-import ./linear { Choice, Linear, choice_of, is_inside, mirrored, undecided_count }
+import ./linear {
+  Choice, Linear, choice_of, clears, is_inside, is_within, mirrored, undecided_count,
+}
 import ./model { Model, mirror_is_as_good }
 import ./pruning { Constraint }
 import ./relaxation { Plane, Relaxation, tolerance }
-import ./sketch { Sketch, plane_in }
+import ./sketch { Sketch, most_violated, plane_in }
 
 // A region is split after this many constraints have been added for it, even if more would help.
 const max_refinements = 50
@@ -22,8 +25,9 @@ const max_drift = 1 << 20
 
 pub data Candidate { set: List<Bool>, score: i128 }
 
-pub spec fn is_wanted(model: Model, set: [Bool], ceiling: i128?) -> Bool {
+pub spec fn is_wanted(model: Model, walls: [Linear], set: [Bool], ceiling: i128?) -> Bool {
   model.is_unsettled(set)
+    and clears(set, walls)
     and if ceiling is some(limit) { model.least_score(set) < limit } else { true }
 }
 
@@ -50,28 +54,28 @@ data Guide {
 }
 
 // Returns the open set with the least estimate, unless there's none below the ceiling.
-pub fn most_promising(model: Model, ceiling: i128?) -> Candidate? {
+pub fn most_promising(model: Model, walls: [Linear], ceiling: i128?) -> Candidate? {
   claim if result is some(found) {
-    is_wanted(model, found.set, ceiling) and found.score == model.least_score(found.set)
+    is_wanted(model, walls, found.set, ceiling) and found.score == model.least_score(found.set)
   }
 
   claim every set: List<Bool> {
-    if is_wanted(model, set, ceiling) {
+    if is_wanted(model, walls, set, ceiling) {
       result is some(found) and found.score <= model.least_score(set)
     }
   }
 
   var search = Search { ceiling, sketch: Sketch.new(model) }
   everything = List.filled(model.size(), Choice.undecided)
-  guide = search.new_guide(model, everything)
-  search.explore(model, everything, guide)
+  guide = search.new_guide(model, walls, everything)
+  search.explore(model, walls, everything, guide)
   search.best
 }
 
 // Starts a relaxation from the estimate at the middle of a region.
-fn Search.new_guide(edit self, model: Model, region: [Choice]) -> Guide {
-  proved require are_valid(@constraints, model)
-  claim are_valid(@constraints, model) and @ceiling == old @ceiling and @best == old @best
+fn Search.new_guide(edit self, model: Model, walls: [Linear], region: [Choice]) -> Guide {
+  proved require are_valid(@constraints, model, walls)
+  claim are_valid(@constraints, model, walls) and @ceiling == old @ceiling and @best == old @best
 
   middle = region.map(choice => match choice {
     :no => 0.0
@@ -95,20 +99,26 @@ fn estimate_near(model: Model, sketch: Sketch, point: [F64]) -> Linear {
 
 // Splits the region on one choice after another. It recurses into one half, and the loop carries on
 // with the other.
-fn Search.explore(edit self, model: Model, take region: List<Choice>, take guide: Guide) {
-  proved require are_valid(@constraints, model) and region.size == model.size()
+fn Search.explore(
+  edit self,
+  model: Model,
+  walls: [Linear],
+  take region: List<Choice>,
+  take guide: Guide,
+) {
+  proved require are_valid(@constraints, model, walls) and region.size == model.size()
   decreases undecided_count(region)
   claim terminates
-  claim are_valid(@constraints, model) and @follows(old self, model)
+  claim are_valid(@constraints, model, walls) and @follows(old self, model, walls)
   claim every set: List<Bool> {
-    if is_inside(set, old region) { not is_wanted(model, set, @ceiling) }
+    if is_inside(set, old region) { not is_wanted(model, walls, set, @ceiling) }
   }
 
   inherited = @constraints.size
-  while @narrow(model, edit region, edit guide) {
+  while @narrow(model, walls, edit region, edit guide) {
     // The constraints stay valid, and no wanted set leaves the region without being considered.
-    invariant are_valid(@constraints, model) and @follows(old self, model)
-    invariant keeps_wanted(model, old region, region, @ceiling)
+    invariant are_valid(@constraints, model, walls) and @follows(old self, model, walls)
+    invariant keeps_wanted(model, walls, old region, region, @ceiling)
     invariant undecided_count(region) <= undecided_count(old region)
     decreases undecided_count(region)
 
@@ -124,12 +134,12 @@ fn Search.explore(edit self, model: Model, take region: List<Choice>, take guide
         if is_inside(set, region) { set == only }
       }
 
-      @consider(model, only)
+      @consider(model, walls, only)
       break
     }
 
     is_corner = point.all(value => distance_from_whole(value) < nearly_whole)
-    if is_corner { @consider(model, point.map(value => value > 0.5)) }
+    if is_corner { @consider(model, walls, point.map(value => value > 0.5)) }
 
     // The half that's nearer the point goes first, as it's likelier to lower the ceiling. But a
     // corner has just been tried, and following it would recurse once for each commitment.
@@ -139,8 +149,8 @@ fn Search.explore(edit self, model: Model, take region: List<Choice>, take guide
     guide.relaxation.drop_loose_planes()
 
     // allow(deep-input): each level decides at least one more commitment.
-    @explore(model, half, copy guide)
-    exclude_half(model, edit region, half, branch, is_made)
+    @explore(model, walls, half, copy guide)
+    exclude_half(model, walls, edit region, half, branch, is_made)
   }
 
   @constraints.truncate(inherited)
@@ -150,47 +160,68 @@ fn Search.explore(edit self, model: Model, take region: List<Choice>, take guide
 // Its twins can be decided the other way too: a set that decides a twin as that half decides the
 // branch has a mirror image there, which is just as good unless it's been reported. Without this, a
 // row of identical capacities would take exponential time.
-fn exclude_half(model: Model, edit region: [Choice], half: [Choice], branch: Size, is_made: Bool) {
+fn exclude_half(
+  model: Model,
+  walls: [Linear],
+  edit region: [Choice],
+  half: [Choice],
+  branch: Size,
+  is_made: Bool,
+) {
   proved require region.size == model.size() and branch < region.size
   proved require half == region.with_item_at(branch, choice_of(is_made))
   spec whole = old region
   claim if whole[branch] is :undecided { undecided_count(region) < undecided_count(whole) }
   claim every set: List<Bool> {
-    if model.is_unsettled(set) and is_inside(set, whole) and not is_inside(set, region) {
-      has_equal_in(half, set, model)
+    if is_wanted(model, walls, set, none) and is_inside(set, whole) and not is_inside(set, region) {
+      has_equal_in(half, set, model, walls)
     }
   } by {
-    excluded_set_has_an_equal(model, whole, region, branch, is_made, set)
+    excluded_set_has_an_equal(model, walls, whole, region, branch, is_made, set)
   }
 
   region[branch] = choice_of(not is_made)
   var twins = List<Size>()
   for i, choice in half {
-    if choice is :undecided and model.are_twins(branch, i) { twins.push(i) }
+    if choice is :undecided and model.are_twins(branch, i) and are_twins_in(walls, branch, i) {
+      twins.push(i)
+    }
   }
 
   if twins.is_empty() or model.has_report_in(half) { return }
   for twin in twins {
-    invariant decides_only_twins(model, whole, region, branch, is_made)
+    invariant decides_only_twins(model, walls, whole, region, branch, is_made)
 
     region[twin] = choice_of(not is_made)
   }
 }
 
+fn are_twins_in(walls: [Linear], a: Size, b: Size) -> Bool {
+  claim result == treat_alike(walls, a, b)
+
+  walls.all(wall => wall.slopes[a] == wall.slopes[b])
+}
+
 // Solves the relaxation, and shrinks the region by what that shows. Returns false if the region has
 // no set that's wanted.
-fn Search.narrow(edit self, model: Model, edit region: [Choice], edit guide: Guide) -> Bool {
-  proved require are_valid(@constraints, model)
-  claim are_valid(@constraints, model) and @ceiling == old @ceiling and @best == old @best
+fn Search.narrow(
+  edit self,
+  model: Model,
+  walls: [Linear],
+  edit region: [Choice],
+  edit guide: Guide,
+) -> Bool {
+  proved require are_valid(@constraints, model, walls)
+  claim are_valid(@constraints, model, walls) and @ceiling == old @ceiling and @best == old @best
   claim undecided_count(region) <= undecided_count(old region)
   claim every set: List<Bool> {
-    if is_inside(set, old region) and is_wanted(model, set, @ceiling) {
+    if is_inside(set, old region) and is_wanted(model, walls, set, @ceiling) {
       result and is_inside(set, region)
     }
   }
 
   has_drifted = @ceiling is some(ceiling) and (ceiling - guide.origin).abs() > max_drift
-  if has_drifted or guide.too_steep is not none { guide = @new_guide(model, region) }
+  if has_drifted or guide.too_steep is not none { guide = @new_guide(model, walls, region) }
 
   for _ in 0..max_refinements {
     answer = guide.relaxation.solve(region)
@@ -205,29 +236,30 @@ fn Search.narrow(edit self, model: Model, edit region: [Choice], edit guide: Gui
       break
     }
 
-    if not @refine(model, region, edit guide) { break }
+    if not @refine(model, walls, region, edit guide) { break }
   }
 
   true
 }
 
 // Gives the relaxation a constraint that its point breaks. Returns false if none is worth adding.
-fn Search.refine(edit self, model: Model, region: [Choice], edit guide: Guide) -> Bool {
-  proved require are_valid(@constraints, model)
-  claim are_valid(@constraints, model) and @ceiling == old @ceiling and @best == old @best
+fn Search.refine(
+  edit self,
+  model: Model,
+  walls: [Linear],
+  region: [Choice],
+  edit guide: Guide,
+) -> Bool {
+  proved require are_valid(@constraints, model, walls)
+  claim are_valid(@constraints, model, walls) and @ceiling == old @ceiling and @best == old @best
 
   point = guide.relaxation.point()
-  if @sketch.most_violated_wall(point) is some(id) {
-    linear = model.scenarios[id.scenario].failure_cuts[id.position]
-    plane = plane_in(region, linear)
-    if plane.at(point) <= tolerance * plane.steepness() {
-      guide.too_steep = plane
-      return false
-    }
+  if most_violated(walls, region, point) is some(at) {
+    return @add_wall(walls[at], region, edit guide)
+  }
 
-    guide.relaxation.add_wall(@constraints.size, plane)
-    @constraints.push(Constraint { kind: :wall, linear })
-    return true
+  if @sketch.most_violated_wall(point) is some(id) {
+    return @add_wall(model.scenarios[id.scenario].failure_cuts[id.position], region, edit guide)
   }
 
   linear = estimate_near(model, @sketch, point)
@@ -248,12 +280,25 @@ fn Search.refine(edit self, model: Model, region: [Choice], edit guide: Guide) -
   true
 }
 
-fn Search.consider(edit self, model: Model, set: [Bool]) {
-  require set.size == model.size()
-  claim @constraints == old @constraints and @follows(old self, model)
-  claim not is_wanted(model, set, @ceiling)
+// Gives the relaxation a wall that its point is beyond, unless that's by too little for it to tell.
+fn Search.add_wall(edit self, linear: Linear, region: [Choice], edit guide: Guide) -> Bool {
+  plane = plane_in(region, linear)
+  if plane.at(guide.relaxation.point()) <= tolerance * plane.steepness() {
+    guide.too_steep = plane
+    return false
+  }
 
-  if not model.is_open(set) { return }
+  guide.relaxation.add_wall(@constraints.size, plane)
+  @constraints.push(Constraint { kind: :wall, linear })
+  true
+}
+
+fn Search.consider(edit self, model: Model, walls: [Linear], set: [Bool]) {
+  require set.size == model.size()
+  claim @constraints == old @constraints and @follows(old self, model, walls)
+  claim not is_wanted(model, walls, set, @ceiling)
+
+  if not is_within(set, walls) or not model.is_open(set) { return }
   score = model.estimate(set)
   if @ceiling is some(ceiling) and score >= ceiling { return }
   @ceiling = score

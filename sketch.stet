@@ -71,3 +71,32 @@ fn Wall.violation(self, point: [F64]) -> F64 {
 
   value / @steepness
 }
+
+// Returns the position of the wall that a point in a region is furthest beyond, if it's beyond any.
+// Whole coordinates are added up exactly, so that a huge slope doesn't hide the small ones.
+pub fn most_violated(walls: [Linear], region: [Choice], point: [F64]) -> Size? {
+  claim if result is some(at) { at < walls.size }
+
+  if walls.is_empty() { return none }
+  var made = List<Size>(), fractions = List<Size>()
+  for i, value in point {
+    if value == 1.0 { made.push(i) } else if value != 0.0 { fractions.push(i) }
+  }
+
+  var found: Size? = none, furthest = 0.0
+  for at, wall in walls {
+    var value = F64(wall.constant + made.sum(i => wall.slopes[i])), rounding = 0.0
+    for i in fractions {
+      if wall.slopes[i] == 0 { continue }
+      slope = F64(wall.slopes[i])
+      value += slope * point[i]
+      rounding = max(rounding, tolerance * slope.abs())
+    }
+
+    if value <= rounding { continue }
+    distance = value / plane_in(region, wall).steepness()
+    if distance > furthest { (found, furthest) = (at, distance) }
+  }
+
+  found
+}

@@ -1,41 +1,49 @@
 part of search
 
-spec fn are_valid(constraints: [Constraint], model: Model) -> Bool {
+spec fn are_valid(constraints: [Constraint], model: Model, walls: [Linear]) -> Bool {
   every constraint in constraints {
     every set: List<Bool> {
       match constraint.kind {
         :estimate => constraint.linear.value(set) <= model.least_score(set)
-        :wall => constraint.linear.value(set) <= 0 or not model.may_work(set)
+        :wall =>
+          constraint.linear.value(set) <= 0 or not (model.may_work(set) and clears(set, walls))
       }
     }
   }
 }
 
 // Whether the search has found nothing since an earlier state, or else something better.
-spec fn Search.follows(self, earlier: Search, model: Model) -> Bool {
+spec fn Search.follows(self, earlier: Search, model: Model, walls: [Linear]) -> Bool {
   if @best == earlier.best and @ceiling == earlier.ceiling { return true }
   found = @best else return false
-  is_wanted(model, found.set, earlier.ceiling)
+  is_wanted(model, walls, found.set, earlier.ceiling)
     and found.score == model.least_score(found.set)
     and @ceiling == found.score
 }
 
-spec fn keeps_wanted(model: Model, whole: [Choice], rest: [Choice], ceiling: i128?) -> Bool {
+spec fn keeps_wanted(
+  model: Model,
+  walls: [Linear],
+  whole: [Choice],
+  rest: [Choice],
+  ceiling: i128?,
+) -> Bool {
   every set: List<Bool> {
-    if is_inside(set, whole) and is_wanted(model, set, ceiling) { is_inside(set, rest) }
+    if is_inside(set, whole) and is_wanted(model, walls, set, ceiling) { is_inside(set, rest) }
   }
 }
 
-spec fn has_equal_in(region: [Choice], set: [Bool], model: Model) -> Bool {
+spec fn has_equal_in(region: [Choice], set: [Bool], model: Model, walls: [Linear]) -> Bool {
   any other: List<Bool> {
     is_inside(other, region)
-      and model.is_unsettled(other)
+      and is_wanted(model, walls, other, none)
       and model.least_score(other) == model.least_score(set)
   }
 }
 
 spec fn decides_only_twins(
   model: Model,
+  walls: [Linear],
   whole: [Choice],
   rest: [Choice],
   branch: Int,
@@ -49,9 +57,14 @@ spec fn decides_only_twins(
         and (i == branch
           or (whole[i] is :undecided
             and model.treats_alike(branch, i)
+            and treat_alike(walls, branch, i)
             and has_no_report(model, half)))
     }
   }
+}
+
+spec fn treat_alike(walls: [Linear], a: Int, b: Int) -> Bool {
+  every wall in walls { wall.slopes.get(a) == wall.slopes.get(b) }
 }
 
 spec fn has_no_report(model: Model, region: [Choice]) -> Bool {
@@ -60,23 +73,26 @@ spec fn has_no_report(model: Model, region: [Choice]) -> Bool {
 
 proof fn excluded_set_has_an_equal(
   model: Model,
+  walls: [Linear],
   whole: [Choice],
   rest: [Choice],
   branch: Int,
   is_made: Bool,
   set: List<Bool>,
 ) {
-  require decides_only_twins(model, whole, rest, branch, is_made)
-  require model.is_unsettled(set), is_inside(set, whole), not is_inside(set, rest)
+  require decides_only_twins(model, walls, whole, rest, branch, is_made)
+  require is_wanted(model, walls, set, none), is_inside(set, whole), not is_inside(set, rest)
 
   spec half = whole.with_item_at(branch, choice_of(is_made))
-  claim has_equal_in(half, set, model)
+  claim has_equal_in(half, set, model, walls)
 
   // A set that isn't in the half itself was excluded for a twin, which it can exchange with the
   // branch.
   if set[branch] != is_made {
     prove every twin in 0..set.size {
-      if rest[twin] != whole[twin] and set[twin] == is_made { has_equal_in(half, set, model) }
+      if rest[twin] != whole[twin] and set[twin] == is_made {
+        has_equal_in(half, set, model, walls)
+      }
     } by {
       mirror_is_as_good(model, set, branch, twin)
     }
