@@ -1,6 +1,7 @@
 // The package's promises about whole runs of a planner. This file is only here for its proofs.
 import ./evidence { Evidence }
 import ./model { Model, best_case_is_a_lower_bound, best_case_never_falls, evaluations_last }
+import ./rules { NamedRule, obeys }
 import ./recourse { Outcome, Planner, Problem, Progress }
 
 pub data Report { commitments: List<Bool>, scenario: Int, outcome: Outcome }
@@ -350,16 +351,22 @@ pub fn solve_misses_no_better_set(
   again = planner.propose()
   prove again == progress
   proof if planner.model.admits(rival, costs) {
-    gap_covers_rival(planner.model, again, rival, costs)
+    gap_covers_rival(planner.model, planner.rules, again, rival, costs)
   }
 
   (planner, progress)
 }
 
-proof fn gap_covers_rival(known: Model, progress: Progress, rival: List<Bool>, costs: List<Int>) {
-  require known.admits(rival, costs)
+proof fn gap_covers_rival(
+  known: Model,
+  kept: [NamedRule],
+  progress: Progress,
+  rival: List<Bool>,
+  costs: List<Int>,
+) {
+  require known.admits(rival, costs), obeys(rival, kept)
   require if progress.best is some(best) {
-    best.has_right_bounds(known)
+    best.has_right_bounds(known, kept)
       and known.is_evaluated(best.commitments)
       and best.scenario_costs == known.known_costs(best.commitments)
   }

@@ -3,13 +3,16 @@
 // A Planner proposes a set of commitments. Your own solver works out what that set would cost to
 // follow up in each scenario, along with a cut, which is a linear lower estimate of that cost for
 // every set. The cuts raise a lower bound, and the evaluated sets lower the best cost, until the
-// two meet. The method is known as Benders decomposition.
+// two meet. The method is known as Benders decomposition. Rules, which can be added at any time,
+// limit the sets that it proposes and recommends.
 
 pub module
 
 import ./cut
 import ./evidence
+import ./linear { clears }
 import ./model { Model, evaluations_last, fewer_are_unsettled, unsettled_count }
+import ./rules { NamedRule, broken_by, is_allowed, obeys, walls_of }
 import ./search { Candidate }
 
 pub type Cut = cut.Cut
@@ -19,6 +22,9 @@ pub type Excess = evidence.Excess
 pub type Problem = model.Problem
 pub type Objective = model.Objective
 pub type InvalidProblem = model.InvalidProblem
+pub type Rule = rules.Rule
+pub type Limits = rules.Limits
+pub type InvalidRule = rules.InvalidRule
 
 // A report that the planner refused.
 pub data Rejected { commitments: List<Bool>, scenario: Int, reason: Reason }
@@ -29,10 +35,19 @@ Rejected is Shown {
   }
 }
 
+// A set that doesn't have a yes or a no for each commitment.
+pub data WrongSize { expected: Size, given: Size }
+
+WrongSize is Shown {
+  fn text(self) -> Text {
+    "the set has {@given} choices, and needs one for each of {@expected} commitments"
+  }
+}
+
 // Commitments to evaluate next, and the scenarios that haven't yet been reported for them.
 pub data Proposal { commitments: List<Bool>, scenarios: List<Size> }
 
-// The cheapest commitments that have been solved in every scenario.
+// The cheapest commitments that obey the rules and have been solved in every scenario.
 pub data Recommendation {
   commitments: List<Bool>,
   upfront_cost: i128,
@@ -43,7 +58,8 @@ pub data Recommendation {
   // The upfront cost, plus the average or the worst of the follow-up costs, rounded down.
   cost: i128,
 
-  // If the cuts are valid, no commitments that work in every scenario cost less than this.
+  // If the cuts are valid, no commitments that obey the rules and work in every scenario cost less
+  // than this.
   lower_bound: i128,
 
   // The most that other commitments could save. It's rounded up, so 0 means exactly optimal.
@@ -51,26 +67,37 @@ pub data Recommendation {
 }
 
 // When there's no proposal, the search is over. The best commitments are then optimal, and if there
-// are none, every set fails some scenario.
+// are none, every set breaks a rule or fails some scenario.
 pub data Progress { proposal: Proposal?, best: Recommendation? }
 
-pub type Planner { internal readonly model: Model, internal readonly best: Candidate? = none }
-  claim if @best is some(best) {
-    @model.is_evaluated(best.set) and best.score == @model.best_case(best.set)
+pub type Planner {
+  internal readonly model: Model,
+  internal readonly rules: List<NamedRule> = [],
+
+  // The fully evaluated sets, in the order that they were completed. A new rule may leave any of
+  // them as the best.
+  internal readonly completed: List<Candidate> = [],
+  internal readonly best: Candidate? = none,
+}
+  claim every done in @completed {
+    @model.is_evaluated(done.set) and done.score == @model.best_case(done.set)
   }
   claim every set: List<Bool> {
-    if @model.is_evaluated(set) { @best is some(best) and best.score <= @model.best_case(set) }
+    if @model.is_evaluated(set) {
+      any done in @completed { done.set == set }
+    }
   }
+  claim is_first_cheapest(@best, @completed, @rules)
 
 pub fn Planner.new(problem: Problem) -> Planner fails InvalidProblem {
   claim succeeds == problem.is_valid()
-  claim if succeeds { result.model.is_for(problem) }
+  claim if succeeds { result.model.is_for(problem) and result.rules.is_empty() }
 
   Planner { model: Model.new(problem) }
 }
 
 // Records how some commitments fared in one scenario. Reports may come in any order, and needn't be
-// about a proposal, so you can begin with a plan that you already have.
+// about a proposal or obey the rules, so you can begin with a plan that you already have.
 pub fn Planner.report(edit self, commitments: [Bool], scenario: Int, outcome: Outcome)
     fails Rejected {
   claim terminates
@@ -106,23 +133,81 @@ pub fn Planner.report(edit self, commitments: [Bool], scenario: Int, outcome: Ou
   // Scoring a set takes a pass over the scenarios, so only the report that completes it does that.
   if was_complete or not @model.is_complete(commitments) { return }
   score = @model.reported_score(commitments) else panic("the set is complete")
+  @completed.push(Candidate { set: commitments, score })
   if @best is some(best) and best.score <= score { return }
-  @best = Candidate { set: commitments, score }
+  if is_allowed(commitments, @rules) { @best = Candidate { set: commitments, score } }
+}
+
+// Adds a rule for good, at any point in the search. Every answer and cut is kept. If the best set
+// breaks the rule, the cheapest fully evaluated set that obeys all the rules takes its place.
+pub fn Planner.add_rule(edit self, name: Str, rule: Rule) fails InvalidRule {
+  claim terminates
+  claim succeeds
+    == (rule.is_valid(@model.size()) and every kept in old @rules { kept.name != name })
+  claim if fails { identical(self, old self) }
+  claim identical(@model, old @model) and @completed == old @completed
+
+  // The rule goes after the others, and is broken by just the sets that its words rule out.
+  claim if succeeds {
+    @rules.size == old @rules.size + 1
+      and (old @rules).is_prefix_of(@rules)
+      and @rules[@rules.size - 1].name == name
+      and every set: List<Bool> {
+        if set.size == @model.size() {
+          clears(set, @rules[@rules.size - 1].walls) == rule.allows(set, @model.upfront)
+        }
+      }
+  }
+
+  if @rules.any(kept => kept.name == name) { fail :name_taken }
+  @rules.push(NamedRule { name, walls: rule.walls(@model.upfront) })
+  if @best is some(best) and not is_allowed(best.set, @rules) {
+    @best = first_cheapest(@completed, @rules)
+  }
+}
+
+fn first_cheapest(candidates: [Candidate], kept: [NamedRule]) -> Candidate? {
+  claim is_first_cheapest(result, candidates, kept)
+
+  var cheapest: Candidate? = none
+  for candidate in candidates {
+    if cheapest is some(found) and found.score <= candidate.score { continue }
+    if is_allowed(candidate.set, kept) { cheapest = candidate }
+  }
+
+  cheapest
+}
+
+// Returns the names of the rules that a set breaks, in the order that they were added.
+pub fn Planner.broken_rules(self, commitments: [Bool]) -> List<Text> fails WrongSize {
+  claim terminates
+  claim succeeds == (commitments.size == @model.size())
+  claim if succeeds {
+    result == @rules.filter(rule => not clears(commitments, rule.walls)).map(rule => rule.name)
+  }
+
+  if commitments.size != @model.size() {
+    fail WrongSize { expected: @model.size(), given: commitments.size }
+  }
+
+  broken_by(commitments, @rules)
 }
 
 // Searches the cuts for the commitments that could cost least. This is the slow call, and it gives
-// the same answer until there's another report.
+// the same answer until there's another report or rule.
 pub fn Planner.propose(self) -> Progress {
   claim terminates
 
-  // A proposal is neither fully evaluated nor known to fail, and has the least estimate of such
-  // sets.
+  // A proposal obeys the rules and is neither fully evaluated nor known to fail. It has the least
+  // estimate of such sets.
   claim if result.proposal is some(proposal) {
-    @model.is_unsettled(proposal.commitments) and every set: List<Bool> {
-      if @model.is_unsettled(set) {
-        @model.least_score(proposal.commitments) <= @model.least_score(set)
+    @model.is_unsettled(proposal.commitments)
+      and obeys(proposal.commitments, @rules)
+      and every set: List<Bool> {
+        if @model.is_unsettled(set) and obeys(set, @rules) {
+          @model.least_score(proposal.commitments) <= @model.least_score(set)
+        }
       }
-    }
   }
 
   claim if result.proposal is some(proposal) {
@@ -141,23 +226,24 @@ pub fn Planner.propose(self) -> Progress {
       }
   }
 
-  // It's the cheapest of the sets that are fully evaluated.
+  // It's the cheapest of the sets that obey the rules and are fully evaluated.
+  claim if result.best is some(best) { obeys(best.commitments, @rules) }
   claim every set: List<Bool> {
-    if @model.is_evaluated(set) {
+    if @model.is_evaluated(set) and obeys(set, @rules) {
       result.best is some(best) and @model.best_case(best.commitments) <= @model.best_case(set)
     }
   }
 
-  claim if result.best is some(best) { best.has_right_bounds(@model) }
+  claim if result.best is some(best) { best.has_right_bounds(@model, @rules) }
   claim if result.best is some(best) { best.lower_bound <= best.cost and best.gap >= 0 }
   claim if result.best is some(best) { (best.gap == 0) == (result.proposal is none) }
 
-  // The planner gives up only if every set fails.
+  // The planner gives up only if every set fails or breaks a rule.
   claim if result.proposal is none and result.best is none {
-    every set: List<Bool> { not @model.may_work(set) }
+    every set: List<Bool> { not (@model.may_work(set) and obeys(set, @rules)) }
   }
 
-  next = search.most_promising(@model, [], @best?.score)
+  next = search.most_promising(@model, walls_of(@rules), @best?.score)
   Progress {
     proposal: next.map(candidate => @proposal_of(candidate.set)),
     best: @best.map(best => @recommendation_of(best, next?.score else best.score)),
@@ -219,6 +305,9 @@ pub fn Planner.solve<E>(
       not outcome.excludes(asked, set) and (asked != set or its_scenario != scenario)
     }
   } except [solver]
+
+  // It asks nothing about a set that breaks a rule.
+  claim before ask(_, set, _) { obeys(set, old @rules) } except [solver]
 
   // It stops as soon as it reaches a limit or the end, and no sooner.
   claim if succeeds {
@@ -342,18 +431,36 @@ internal spec fn Progress.is_close_enough(self, max_gap: Int) -> Bool {
   @proposal is none or (@best is some(best) and best.gap <= max_gap)
 }
 
+// Whether this is the cheapest candidate that obeys the rules, and the first of those that tie.
+spec fn is_first_cheapest(best: Candidate?, candidates: [Candidate], kept: [NamedRule]) -> Bool {
+  found = best else return every other in candidates { not obeys(other.set, kept) }
+  obeys(found.set, kept) and any at in 0..candidates.size {
+    candidates[at] == found and every i, other in candidates {
+      if obeys(other.set, kept) {
+        found.score < other.score or (found.score == other.score and at <= i)
+      }
+    }
+  }
+}
+
+// Whether the rules are the same, and the best set has only given way to a cheaper one.
 internal spec fn Planner.keeps_or_beats(self, earlier: Planner) -> Bool {
+  if @rules != earlier.rules or not earlier.completed.is_prefix_of(@completed) { return false }
   was = earlier.best else return true
   @best is some(now) and (now == was or now.score < was.score)
 }
 
-// Whether the cost, the lower bound and the gap come from a set that no other set could beat.
-internal spec fn Recommendation.has_right_bounds(self, known: Model) -> Bool {
+// Whether the cost, the lower bound and the gap come from a set that no other set could beat
+// within the rules.
+internal spec fn Recommendation.has_right_bounds(self, known: Model, kept: [NamedRule]) -> Bool {
   score = known.best_case(@commitments)
   @cost == score.floor_div(known.scale) and any lowest: List<Bool> {
     known.may_work(lowest)
+      and obeys(lowest, kept)
       and (every set: List<Bool> {
-        if known.may_work(set) { known.best_case(lowest) <= known.best_case(set) }
+        if known.may_work(set) and obeys(set, kept) {
+          known.best_case(lowest) <= known.best_case(set)
+        }
       })
       and @lower_bound == known.best_case(lowest).floor_div(known.scale)
       and @gap == (score - known.best_case(lowest)).ceil_div(known.scale)

@@ -41,7 +41,7 @@ InvalidRule is Shown {
 pub data NamedRule { name: Text, walls: List<Linear> }
 
 // Returns the walls that stand for a rule, in a problem that has these upfront costs.
-pub fn Rule.walls(self, upfront: Linear) -> List<Linear> fails InvalidRule {
+internal fn Rule.walls(self, upfront: Linear) -> List<Linear> fails InvalidRule {
   claim succeeds == @is_valid(upfront.slopes.size)
   claim if succeeds {
     every set: List<Bool> {
@@ -113,10 +113,28 @@ pub fn broken_by(set: [Bool], rules: [NamedRule]) -> List<Text> {
   rules.filter(rule => not is_within(set, rule.walls)).map(rule => rule.name)
 }
 
+pub fn is_allowed(set: [Bool], rules: [NamedRule]) -> Bool {
+  claim result == obeys(set, rules)
+
+  rules.all(rule => is_within(set, rule.walls))
+}
+
+pub fn walls_of(rules: [NamedRule]) -> List<Linear> {
+  claim every set: List<Bool> { clears(set, result) == obeys(set, rules) }
+
+  var walls = List<Linear>()
+  for rule in rules { walls.extend(rule.walls) }
+  walls
+}
+
 // The terms that claims use.
 
+pub spec fn obeys(set: [Bool], rules: [NamedRule]) -> Bool {
+  every rule in rules { clears(set, rule.walls) }
+}
+
 // What each kind of rule means, in its own terms.
-pub spec fn Rule.allows(self, set: [Bool], upfront: Linear) -> Bool {
+internal spec fn Rule.allows(self, set: [Bool], upfront: Linear) -> Bool {
   match self {
     :total(amounts, limits) => limits.allow(chosen_total(amounts, set, amounts.size))
     :budget(most) => upfront.value(set) <= most
@@ -127,7 +145,7 @@ pub spec fn Rule.allows(self, set: [Bool], upfront: Linear) -> Bool {
   }
 }
 
-pub spec fn Rule.is_valid(self, size: Int) -> Bool {
+internal spec fn Rule.is_valid(self, size: Int) -> Bool {
   match self {
     :total(amounts, limits) => amounts.size == size and limits.are_valid()
     :budget(_) => true

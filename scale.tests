@@ -197,3 +197,26 @@ test "the search keeps its precision after the best score falls from a huge one"
     (:ruinous_later, 33, 2, 49),
   ])
 }
+
+test "a rule on some of sixty identical commitments doesn't need a search of their arrangements" {
+  var planner = Planner.new(Problem {
+    upfront_costs: List.filled(60, 10),
+    scenario_count: 1,
+    objective: :average,
+  })
+
+  planner.add_rule("few", :count(List.filled_by(40, i => i), :at_most(5)))
+  progress = planner.solve((set, _) => {
+    short = 30 - set.count(is_made => is_made)
+    if short <= 0 {
+      return :solved(0, Cut { constant: 0, slopes: List.filled(60, 0) })
+    }
+
+    :solved(100 * short, Cut { constant: 3000, slopes: List.filled(60, -100) })
+  })
+
+  best = progress.best else panic("no set fails")
+  expect best.cost == 750 and best.gap == 0
+  expect best.commitments[..40].count(is_made => is_made) == 5
+  expect best.commitments[40..].all(is_made => is_made)
+}
