@@ -1,11 +1,14 @@
-// Compares the planner with a plain one, which keeps only a list of the reports that it accepted
-// and tries every set. The reports needn't be true, or even fit the problem.
+// Compares the planner with a plain one, which keeps only lists of the reports and rules that it
+// accepted, and tries every set. The reports needn't be true, or even fit the problem.
 import random
-import ./helpers { Shape, World, all_sets, value_of }
-import ./recourse { Cut, Objective, Outcome, Planner, Problem, Progress, Reason, Recommendation }
+import ./helpers { Shape, World, all_sets, is_obeyed, value_of }
+import ./recourse {
+  Cut, Objective, Outcome, Planner, Problem, Progress, Reason, Recommendation, Rule,
+}
 
 data Report { set: List<Bool>, scenario: Int, outcome: Outcome }
-type Plain { problem: Problem, accepted: List<Report> = [] }
+data Named { name: Text, rule: Rule }
+type Plain { problem: Problem, accepted: List<Report> = [], rules: List<Named> = [] }
 
 fn Report.cost(self) -> Int? {
   if @outcome is :solved(cost, _) { cost } else { none }
@@ -85,8 +88,16 @@ fn Plain.costs(self, set: [Bool]) -> List<Int>? {
   costs
 }
 
+fn Plain.broken_rules(self, set: [Bool]) -> List<Text> {
+  @rules
+    .filter(each => not is_obeyed(each.rule, set, @problem.upfront_costs))
+    .map(each => each.name)
+}
+
 fn Plain.is_open(self, set: [Bool]) -> Bool {
-  @costs(set) is none and not @accepted.any(report => report.excludes(set))
+  @costs(set) is none
+    and @broken_rules(set).is_empty()
+    and not @accepted.any(report => report.excludes(set))
 }
 
 fn Plain.upfront_cost(self, set: [Bool]) -> i128 {
@@ -133,7 +144,23 @@ fn Pair.report(edit self, new: Report) {
 
   expect @plain.accepts(new)
   @plain.accepted.push(new)
-  if @plain.costs(new.set) is not none { @completed.push_unique(new.set) }
+  if @plain.costs(new.set) is not none and @plain.broken_rules(new.set).is_empty() {
+    @completed.push_unique(new.set)
+  }
+}
+
+fn Pair.add_rule(edit self, name: Str, rule: Rule) {
+  is_taken = @plain.rules.any(each => each.name == name)
+  @planner.add_rule(name, rule) catch reason {
+    expect is_taken and reason is :name_taken
+    return
+  }
+
+  expect not is_taken
+  @plain.rules.push(Named { name, rule })
+
+  // A rule is permanent, so a set that breaks it is never a candidate again.
+  @completed.retain(set => is_obeyed(rule, set, @plain.problem.upfront_costs))
 }
 
 fn Pair.propose(self) -> Progress {
@@ -213,6 +240,36 @@ test "the planner agrees with a plain one, when some reports are wrong" (shape: 
   }
 }
 
+test "the planner agrees with a plain one, as rules are added" (shape: Shape) {
+  world = World.new(shape)
+  var pair = Pair.new(world.problem, world.total_weight()), rng = random.new(shape.seed)
+  var lower_bound = i128.min_value()
+  for _ in 0..30 {
+    if rng.chance(0.15) {
+      pair.add_rule("rule {rng.below(10)}", world.random_rule(edit rng, shape))
+    }
+
+    progress = pair.propose()
+    if progress.best is some(best) {
+      expect best.lower_bound >= lower_bound
+      lower_bound = best.lower_bound
+    }
+
+    set = if progress.proposal is some(next) and rng.chance(0.5) {
+      next.commitments
+    } else {
+      world.sets[rng.below(world.sets.size)]
+    }
+
+    expect pair.planner.broken_rules(set) == pair.plain.broken_rules(set)
+    for scenario in 0..shape.scenario_count {
+      if rng.chance(0.1) { continue }
+      report = Report { set, scenario, outcome: world.outcome(set, scenario) }
+      pair.report(if rng.chance(0.05) { spoil(edit rng, report) } else { report })
+    }
+  }
+}
+
 fn extreme(edit rng: random.Rng) -> Int {
   [Int.min_value(), Int.min_value() + 1, -1, 0, 1, Int.max_value() - 1, Int.max_value()][rng.below(
     7
@@ -231,7 +288,17 @@ test "the planner agrees with a plain one, at the ends of an Int's range" (seed:
 
   upfront_costs = List.filled_by(5, _ => extreme(edit rng))
   var pair = Pair.new(Problem { upfront_costs, scenario_count: 2, objective }, total_weight)
-  for _ in 0..40 {
+  has_rules = each(false, true)
+  for round in 0..40 {
+    if has_rules and round % 8 == 0 {
+      limit = extreme(edit rng)
+      amounts = List.filled_by(5, _ => extreme(edit rng))
+      pair.add_rule(
+        "{round}",
+        :total(amounts, if rng.chance(0.5) { :at_least(limit) } else { :at_most(limit) }),
+      )
+    }
+
     next = pair.propose().proposal else return
     cut = Cut { constant: extreme(edit rng), slopes: List.filled_by(5, _ => extreme(edit rng)) }
     outcome = if rng.chance(0.1) { Outcome.failed(cut) } else { :solved(extreme(edit rng), cut) }

@@ -1,5 +1,5 @@
 import random
-import ./helpers { Shape, World }
+import ./helpers { Shape, World, is_obeyed }
 
 fn planner_for(upfront_costs: [Int], objective: Objective = :average) -> Planner {
   Planner.new(Problem { upfront_costs, scenario_count: 2, objective })
@@ -143,6 +143,34 @@ test "solve finds the optimum, and asks nothing twice or after a failure" (shape
   }
 
   expect_honest(best, world, world.sets)
+}
+
+test "solve finds the best set within each new rule, and asks about no other" (shape: Shape) {
+  world = World.new(shape)
+  var planner = Planner.new(world.problem), rng = random.new(shape.seed)
+  var allowed = copy world.sets, asked = Set<(List<Bool>, Size)>()
+  for round in 0..6 {
+    rule = world.random_rule(edit rng, shape)
+    planner.add_rule("{round}", rule)
+    allowed.retain(set => is_obeyed(rule, set, world.problem.upfront_costs))
+    max_proposals = if rng.chance(0.5) { Size.of(rng.below(4)) } else { none }
+    progress = planner.solve(max_proposals: max_proposals, solver: (set, scenario) => {
+      expect allowed.has(set) and not asked.has((set, scenario))
+      asked.add((set, scenario))
+      world.outcome(set, scenario)
+    })
+
+    least = allowed.filter_map(set => world.true_total(set)).min()
+    if progress.best is some(best) {
+      expect allowed.has(best.commitments)
+      expect least is some(total) and best.lower_bound * world.total_weight() <= total
+    }
+
+    if progress.proposal is none {
+      expect progress.best.map(best => world.true_total(best.commitments) else panic("it works"))
+        == least
+    }
+  }
 }
 
 // Each of three commitments saves 10. The cut only says that no cost is negative.
