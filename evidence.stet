@@ -79,6 +79,23 @@ pub fn Evidence.new(size: Size) -> Evidence {
   Evidence { size, cuts: [Linear.flat(size, Int.min_value())] }
 }
 
+// Gathers the failures of some scenarios as if they were one's, and leaves out their costs.
+pub fn Evidence.of_failures(size: Size, scenarios: [Evidence]) -> Evidence {
+  proved require every known in scenarios { known.size == size }
+  claim result.size == size and result.costs.is_empty()
+  claim every set: List<Bool> {
+    result.is_known_to_fail(set) == any known in scenarios { known.is_known_to_fail(set) }
+  }
+
+  var failures = Set<List<Bool>>(), failure_cuts = List<Linear>()
+  for known in scenarios {
+    failures.add_all(known.failures)
+    failure_cuts.extend(known.failure_cuts)
+  }
+
+  Evidence { size, failures, cuts: [Linear.flat(size, 0)], failure_cuts }
+}
+
 // Keeps an outcome, unless it contradicts itself or an earlier one.
 pub fn Evidence.record(edit self, set: [Bool], outcome: Outcome) fails Reason {
   claim succeeds == (old self).is_consistent_with(set, outcome)
@@ -183,6 +200,11 @@ pub fn Evidence.has_report_in(self, region: [Choice]) -> Bool {
 
 pub spec fn Evidence.is_known_to_fail(self, set: [Bool]) -> Bool {
   @failures.has(set) or any cut in @failure_cuts { cut.value(set) > 0 }
+}
+
+// Whether a set has this size, and isn't known to fail any of these scenarios.
+pub spec fn survives(set: [Bool], size: Int, scenarios: [Evidence]) -> Bool {
+  set.size == size and every known in scenarios { not known.is_known_to_fail(set) }
 }
 
 pub spec fn Evidence.least_cost(self, set: [Bool]) -> Int {

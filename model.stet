@@ -97,6 +97,22 @@ pub fn Model.new(problem: Problem) -> Model fails InvalidProblem {
   }
 }
 
+// Returns a model that knows only the failures of some scenarios. Every other set is open there and
+// scores 0, so a search of it ends at the first one that it finds.
+pub fn Model.of_failures(size: Size, scenarios: [Evidence]) -> Model {
+  proved require every known in scenarios { known.size == size }
+  claim every set: List<Bool> {
+    result.is_unsettled(set) == evidence.survives(set, size, scenarios)
+  }
+
+  Model {
+    upfront: Linear.flat(size, 0),
+    weights: none,
+    scale: 1,
+    scenarios: [Evidence.of_failures(size, scenarios)],
+  }
+}
+
 // The number of commitments.
 pub fn Model.size(self) -> Size { @upfront.slopes.size }
 

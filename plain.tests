@@ -3,7 +3,7 @@
 import random
 import ./helpers { Shape, World, all_sets, is_obeyed, value_of }
 import ./recourse {
-  Cut, Objective, Outcome, Planner, Problem, Progress, Reason, Recommendation, Rule,
+  Cut, Diagnosis, Objective, Outcome, Planner, Problem, Progress, Reason, Recommendation, Rule,
 }
 
 data Report { set: List<Bool>, scenario: Int, outcome: Outcome }
@@ -98,6 +98,34 @@ fn Plain.is_open(self, set: [Bool]) -> Bool {
   @costs(set) is none
     and @broken_rules(set).is_empty()
     and not @accepted.any(report => report.excludes(set))
+}
+
+// Whether some set obeys the rules that have these names, and isn't excluded by these reports.
+fn Plain.leaves_a_set(self, names: [Text], reports: [Report]) -> Bool {
+  all_sets(@problem.upfront_costs.size).any(set => {
+    not @broken_rules(set).any(name => names.has(name))
+      and not reports.any(report => report.excludes(set))
+  })
+}
+
+fn Plain.expect_true(self, diagnosis: Diagnosis) {
+  names = @rules.map(each => each.name)
+  match diagnosis {
+    :set_is_left => { expect @leaves_a_set(names, @accepted) }
+    :rules_conflict(blamed) => @expect_to_blame(blamed, [])
+    :scenarios_fail(blamed) => {
+      expect @leaves_a_set(names, [])
+      @expect_to_blame(blamed, @accepted)
+    }
+  }
+}
+
+fn Plain.expect_to_blame(self, blamed: [Text], reports: [Report]) {
+  expect blamed == @rules.map(each => each.name).filter(name => blamed.has(name))
+  expect not @leaves_a_set(blamed, reports)
+  for spared in blamed {
+    expect @leaves_a_set(blamed.filter(name => name != spared), reports)
+  }
 }
 
 fn Plain.upfront_cost(self, set: [Bool]) -> i128 {
@@ -249,6 +277,7 @@ test "the planner agrees with a plain one, as rules are added" (shape: Shape) {
       pair.add_rule("rule {rng.below(10)}", world.random_rule(edit rng, shape))
     }
 
+    pair.plain.expect_true(pair.planner.why_no_set())
     progress = pair.propose()
     if progress.best is some(best) {
       expect best.lower_bound >= lower_bound

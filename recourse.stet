@@ -8,6 +8,7 @@
 
 pub module
 
+import ./blame
 import ./cut
 import ./evidence
 import ./linear { clears }
@@ -25,6 +26,7 @@ pub type InvalidProblem = model.InvalidProblem
 pub type Rule = rules.Rule
 pub type Limits = rules.Limits
 pub type InvalidRule = rules.InvalidRule
+pub type Diagnosis = blame.Diagnosis
 
 // A report that the planner refused.
 pub data Rejected { commitments: List<Bool>, scenario: Int, reason: Reason }
@@ -67,7 +69,7 @@ pub data Recommendation {
 }
 
 // When there's no proposal, the search is over. The best commitments are then optimal, and if there
-// are none, every set breaks a rule or fails some scenario.
+// are none, every set breaks a rule or fails some scenario, and why_no_set says which.
 pub data Progress { proposal: Proposal?, best: Recommendation? }
 
 pub type Planner {
@@ -191,6 +193,15 @@ pub fn Planner.broken_rules(self, commitments: [Bool]) -> List<Text> fails Wrong
   }
 
   broken_by(commitments, @rules)
+}
+
+// Says why no set is left, or else that one is. It takes a search for each rule, but no solver.
+pub fn Planner.why_no_set(self) -> Diagnosis {
+  claim terminates
+  claim blame.is_true_of(result, @model, @rules)
+
+  if @best is not none { return :set_is_left }
+  blame.diagnose(@model, @rules)
 }
 
 // Searches the cuts for the commitments that could cost least. This is the slow call, and it gives

@@ -140,3 +140,48 @@ test "a set of the wrong size can't be checked against the rules, even if there 
   expect new_planner().broken_rules(List.filled(size, true)) fails WrongSize { expected: 3, given }
     and given == size
 }
+
+test "rules that conflict are blamed without a call of the solver" {
+  var planner = new_planner()
+  planner.add_rule("signed", :must_make(c))
+  planner.add_rule("few", :count([a, b, c], :at_most(2)))
+  planner.add_rule("budget", :budget(200))
+  progress = planner.solve((_, _) => panic("the solver was called"))
+  expect progress.best is none and progress.proposal is none
+  expect planner.why_no_set() == :rules_conflict(["signed", "budget"])
+  expect planner.broken_rules(trucks("AB")) == ["signed", "budget"]
+  expect planner.broken_rules(trucks("ABC")) == ["few", "budget"]
+}
+
+fn carry_everything(booked: [Bool], scenario: Size) -> Outcome {
+  if tons_left(booked, scenario) <= 0 { return :solved(0, Cut { constant: 0, slopes: [0, 0, 0] }) }
+  :failed(Cut { constant: demands[scenario], slopes: tons.map(each => -each) })
+}
+
+test "a rule is blamed if the sets that obey it all fail" {
+  var planner = new_planner()
+  planner.add_rule("signed", :must_make(a))
+  planner.add_rule("few", :count([a, b, c], :at_most(2)))
+  expect planner.why_no_set() == :set_is_left
+  progress = planner.solve(carry_everything)
+  expect progress.best is none and progress.proposal is none
+  expect planner.why_no_set() == :scenarios_fail(["few"])
+}
+
+test "a rule is blamed for breaking the only set that works, which is fully evaluated" {
+  var planner = new_planner()
+  expect planner.solve(carry_everything).best?.commitments == trucks("ABC")
+  expect planner.why_no_set() == :set_is_left
+  planner.add_rule("no B", :must_not_make(b))
+  expect planner.why_no_set() == :scenarios_fail(["no B"])
+}
+
+test "no rule is blamed if the failures alone leave no set, unless the rules conflict" {
+  var planner = new_planner()
+  for at, booked in all_sets(3) { planner.report(booked, at % 3, :failed(none)) }
+  expect planner.why_no_set() == :scenarios_fail([])
+  planner.add_rule("signed", :must_make(a))
+  expect planner.why_no_set() == :scenarios_fail([])
+  planner.add_rule("too many", :count([a, b], :at_least(3)))
+  expect planner.why_no_set() == :rules_conflict(["too many"])
+}
