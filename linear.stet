@@ -78,11 +78,30 @@ pub fn Linear.shortfall_from(self, limit: Int) -> Linear {
   shortfall
 }
 
+// Raises the constant to a multiple of what divides every slope, which makes the function positive
+// for no more sets. A budget of 255 for fees that are all multiples of 10 is really one of 250, and
+// the search would try every way to spend the other 5.
+pub fn Linear.tighten(edit self) {
+  claim @slopes == old @slopes
+  claim every set: List<Bool> { (@value(set) <= 0) == ((old self).value(set) <= 0) }
+
+  var step = 0
+  for slope in @slopes { step = step.gcd(Int.of(slope.abs()) else return) }
+  if step > 0 { @constant += (-@constant).floor_mod(step) }
+}
+
 // Whether none of these functions is positive for a set.
 pub fn is_within(set: [Bool], walls: [Linear]) -> Bool {
   claim result == clears(set, walls)
 
   walls.all(wall => wall.at(set) <= 0)
+}
+
+// Whether every wall gives two commitments the same slope.
+pub fn are_twins_in(walls: [Linear], a: Size, b: Size) -> Bool {
+  claim result == treat_alike(walls, a, b)
+
+  walls.all(wall => wall.slopes[a] == wall.slopes[b])
 }
 
 // Returns the least value that any set in the region has.
@@ -116,6 +135,10 @@ pub spec fn Linear.least_value(self, region: [Choice]) -> Int {
 
 pub spec fn clears(set: [Bool], walls: [Linear]) -> Bool {
   every wall in walls { wall.value(set) <= 0 }
+}
+
+pub spec fn treat_alike(walls: [Linear], a: Int, b: Int) -> Bool {
+  every wall in walls { wall.slopes.get(a) == wall.slopes.get(b) }
 }
 
 pub spec fn is_inside(set: [Bool], region: [Choice]) -> Bool {

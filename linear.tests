@@ -25,3 +25,10 @@ test "a region's least value is that of its best set" (numbers: [Int; 4], region
 
   expect inside.map(set => linear.at(set)).min() == linear.least_in(region)
 }
+
+test "tightening rounds the constant up to a multiple of the slopes' common divisor" {
+  (constant, rounded) = each((-255, -250), (-250, -250), (0, 0), (1, 10))
+  var wall = linear_of([constant, 20, 0, -30])
+  wall.tighten()
+  expect wall == linear_of([rounded, 20, 0, -30])
+}

@@ -145,6 +145,15 @@ pub fn Relaxation.urgencies(self, region: [Choice]) -> List<F64> {
   urgencies
 }
 
+// Says the same of deciding which side of its fractional value a whole-numbered plane is on.
+pub fn Relaxation.urgency_of(self, plane: Plane, region: [Choice]) -> F64 {
+  row = @slack_row(0, plane)
+  max(
+    @least_rise(row, row.value.floor(), region) + @least_rise(row, row.value.ceil(), region),
+    tolerance,
+  )
+}
+
 // How much the score has to rise for a row to reach a bound.
 fn Relaxation.least_rise(self, row: Row, bound: F64, region: [Choice]) -> F64 {
   (_, price) = @entering_column(row, bound, region) else return F64.infinity()

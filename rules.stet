@@ -103,6 +103,7 @@ fn Limits.walls(self, total: Linear) -> List<Linear> fails InvalidRule {
   var walls = List<Linear>()
   if least is some(limit) { walls.push(total.shortfall_from(limit)) }
   if most is some(limit) { walls.push(total.excess_over(limit)) }
+  for edit wall in walls { wall.tighten() }
   walls
 }
 

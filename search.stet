@@ -6,8 +6,10 @@
 // needs them, so its size doesn't depend on the number of scenarios.
 part lemmas/search
 
+import ./advisor { Advisor }
 import ./linear {
-  Choice, Linear, choice_of, clears, is_inside, is_within, mirrored, undecided_count,
+  Choice, Linear, are_twins_in, treat_alike, choice_of, clears, is_inside, is_within, mirrored,
+  undecided_count,
 }
 import ./model { Model, mirror_is_as_good }
 import ./pruning { Constraint }
@@ -39,6 +41,7 @@ type Search {
   // What the relaxation has been given on the way to this region. Its ids are positions here.
   constraints: List<Constraint> = [],
   sketch: Sketch,
+  advisor: Advisor,
 }
 
 // The floats that lead the search through a region.
@@ -65,10 +68,10 @@ pub fn most_promising(model: Model, walls: [Linear], ceiling: i128?) -> Candidat
     }
   }
 
-  var search = Search { ceiling, sketch: Sketch.new(model) }
+  var search = Search { ceiling, sketch: Sketch.new(model), advisor: Advisor.new(model, walls) }
   everything = List.filled(model.size(), Choice.undecided)
   guide = search.new_guide(model, walls, everything)
-  search.explore(model, walls, everything, guide)
+  search.explore(model, walls, everything, guide, model.size())
   search.best
 }
 
@@ -98,16 +101,17 @@ fn estimate_near(model: Model, sketch: Sketch, point: [F64]) -> Linear {
 }
 
 // Splits the region on one choice after another. It recurses into one half, and the loop carries on
-// with the other.
+// with the other. It may split on the count of a group instead, up to counts_left levels deep.
 fn Search.explore(
   edit self,
   model: Model,
   walls: [Linear],
   take region: List<Choice>,
   take guide: Guide,
+  counts_left: Size,
 ) {
   proved require are_valid(@constraints, model, walls) and region.size == model.size()
-  decreases undecided_count(region)
+  decreases undecided_count(region) + counts_left
   claim terminates
   claim are_valid(@constraints, model, walls) and @follows(old self, model, walls)
   claim every set: List<Bool> {
@@ -123,9 +127,21 @@ fn Search.explore(
     decreases undecided_count(region)
 
     point = guide.relaxation.point()
+    if counts_left > 0
+        and guide.too_steep is none
+        and @advisor.split(guide.relaxation, region) is some(split) {
+      guide.relaxation.drop_loose_planes()
+
+      // allow(deep-input): each level uses up a count, and there's one for each commitment.
+      @explore(model, walls + [split.nearer], copy region, copy guide, counts_left - 1)
+      if @ceiling is none { @advisor.note_dead_end(point) }
+      @explore(model, walls + [split.further], region, guide, counts_left - 1)
+      break
+    }
+
     urgencies = match guide.too_steep {
       some(plane) => plane.slopes.map(slope => slope.abs())
-      none => guide.relaxation.urgencies(region)
+      none => @advisor.urgencies(guide.relaxation, region, point)
     }
 
     branch = most_urgent(region, urgencies) else {
@@ -149,7 +165,8 @@ fn Search.explore(
     guide.relaxation.drop_loose_planes()
 
     // allow(deep-input): each level decides at least one more commitment.
-    @explore(model, walls, half, copy guide)
+    @explore(model, walls, half, copy guide, counts_left)
+    if @ceiling is none { @advisor.note_dead_end(point) }
     exclude_half(model, walls, edit region, half, branch, is_made)
   }
 
@@ -194,12 +211,6 @@ fn exclude_half(
 
     region[twin] = choice_of(not is_made)
   }
-}
-
-fn are_twins_in(walls: [Linear], a: Size, b: Size) -> Bool {
-  claim result == treat_alike(walls, a, b)
-
-  walls.all(wall => wall.slopes[a] == wall.slopes[b])
 }
 
 // Solves the relaxation, and shrinks the region by what that shows. Returns false if the region has
@@ -303,6 +314,7 @@ fn Search.consider(edit self, model: Model, walls: [Linear], set: [Bool]) {
   if @ceiling is some(ceiling) and score >= ceiling { return }
   @ceiling = score
   @best = Candidate { set, score }
+  @advisor.forget_dead_ends()
 }
 
 // Returns the undecided commitment with the greatest urgency.

@@ -63,10 +63,6 @@ spec fn decides_only_twins(
   }
 }
 
-spec fn treat_alike(walls: [Linear], a: Int, b: Int) -> Bool {
-  every wall in walls { wall.slopes.get(a) == wall.slopes.get(b) }
-}
-
 spec fn has_no_report(model: Model, region: [Choice]) -> Bool {
   every set: List<Bool> { not (is_inside(set, region) and model.is_reported(set)) }
 }

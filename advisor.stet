@@ -1,0 +1,127 @@
+// Advises a search that has walls on what to decide next. The advice only affects its speed.
+//
+// Rules tell apart commitments that cost the same, so the search can't treat those as twins. If the
+// relaxation wants 29.5 of them, deciding one only moves the half to another, and the search would
+// try all their arrangements. Counting them, as at most 29 and then at least 30, takes one step.
+//
+// A few rules may also conflict in a way that fractions get around. The search would find that out
+// again for each arrangement of the other commitments. So until it has found a set, it first
+// decides whatever has been a fraction at the most dead ends.
+import math
+import ./linear { Choice, Linear, are_twins_in }
+import ./model { Model }
+import ./relaxation { Relaxation }
+import ./sketch { plane_in }
+
+// A count that's this close to a whole number may only be a rounding error away from it.
+const nearly_whole = 1e-4
+
+// This many commitments that are alike have too many arrangements to try.
+const crowd_size = 8
+
+// A crowd is counted whenever its count is a fraction. Any other group is only counted if that
+// raises the score as much as deciding one commitment would.
+data Group { members: List<Size>, is_crowd: Bool, dead_ends: Int = 0 }
+
+// Two walls, one of which every set clears. The first is nearer the relaxation's point.
+pub data Split { nearer: Linear, further: Linear }
+
+// If there are no walls, both lists are empty, and the advice is just the relaxation's.
+pub type Advisor { groups: List<Group> = [], dead_ends: List<Int> = [] }
+
+// The groups are all the commitments, and then those that are alike in the walls, in the cuts, in
+// their upfront costs, or in both of the last two.
+pub fn Advisor.new(model: Model, walls: [Linear]) -> Advisor {
+  if walls.is_empty() { return Advisor {} }
+  size = model.size()
+  alike = classes(size, (a, b) => are_twins_in(walls, a, b))
+    + classes(size, (a, b) => model.scenarios.all(known => known.are_twins(a, b)))
+    + classes(size, (a, b) => model.upfront.slopes[a] == model.upfront.slopes[b])
+  twins = classes(size, (a, b) => model.are_twins(a, b))
+
+  var groups: List<Group> = [Group { members: List.filled_by(size, i => i), is_crowd: false }]
+  for members in alike.filter(class => class.size < size) + twins {
+    if members.size > 1 {
+      groups.push_unique(Group { members, is_crowd: members.size >= crowd_size })
+    }
+  }
+
+  Advisor { groups, dead_ends: List.filled(size, 0) }
+}
+
+fn classes(size: Size, are_alike: fn(Size, Size) -> Bool) -> List<List<Size>> {
+  var found = List<List<Size>>()
+  for i in 0..size {
+    if found.find_where(class => are_alike(class[0], i)) is some(at) {
+      found[at].push(i)
+    } else {
+      found.push([i])
+    }
+  }
+
+  found
+}
+
+// Splits on the first group that's worth counting at the relaxation's point, if there is one.
+pub fn Advisor.split(self, relaxation: Relaxation, region: [Choice]) -> Split? {
+  claim if result is some(split) {
+    every set: List<Bool> {
+      split.nearer.value(set) <= 0 or split.further.value(set) <= 0
+    }
+  }
+
+  if @groups.is_empty() { return none }
+  point = relaxation.point()
+  most_dead_ends = @dead_ends_of_fractions(point).max() else 0
+  most_urgency = relaxation.urgencies(region).max() else 0.0
+  for group in @groups {
+    total = group.count_at(point)
+    if not is_fraction(total) or group.dead_ends < most_dead_ends { continue }
+
+    // A count that's out of range comes from a relaxation that gave up.
+    below = total.floor().to_int(0, region.size) else continue
+    var count = Linear.flat(region.size, 0)
+    for i in group.members { count.slopes[i] = 1 }
+    if group.is_crowd or relaxation.urgency_of(plane_in(region, count), region) >= most_urgency {
+      (fewer, more) = (count.excess_over(below), count.shortfall_from(below + 1))
+      if total.round() < total { return Split { nearer: fewer, further: more } }
+      return Split { nearer: more, further: fewer }
+    }
+  }
+
+  none
+}
+
+// Says how much it would tell to decide each commitment.
+pub fn Advisor.urgencies(
+  self,
+  relaxation: Relaxation,
+  region: [Choice],
+  point: [F64],
+) -> List<F64> {
+  dead_ends = @dead_ends_of_fractions(point)
+  if dead_ends.any(count => count > 0) { return dead_ends.map(count => F64(count)) }
+  relaxation.urgencies(region)
+}
+
+// Notes that a half of the region around this point had no set.
+pub fn Advisor.note_dead_end(edit self, point: [F64]) {
+  for i in 0..@dead_ends.size {
+    if is_fraction(point[i]) { @dead_ends[i] += 1 }
+  }
+
+  for edit group in @groups {
+    if is_fraction(group.count_at(point)) { group.dead_ends += 1 }
+  }
+}
+
+pub fn Advisor.forget_dead_ends(edit self) {
+  for edit count in @dead_ends { count = 0 }
+}
+
+fn Advisor.dead_ends_of_fractions(self, point: [F64]) -> List<Int> {
+  List.filled_by(@dead_ends.size, i => if is_fraction(point[i]) { @dead_ends[i] } else { 0 })
+}
+
+fn Group.count_at(self, point: [F64]) -> F64 { math.sum_of(@members, i => point[i]) }
+fn is_fraction(number: F64) -> Bool { (number - number.round()).abs() >= nearly_whole }
