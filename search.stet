@@ -71,14 +71,15 @@ pub fn most_promising(model: Model, walls: [Linear], ceiling: i128?) -> Candidat
   var search = Search { ceiling, sketch: Sketch.new(model), advisor: Advisor.new(model, walls) }
   everything = List.filled(model.size(), Choice.undecided)
   guide = search.new_guide(model, walls, everything)
-  search.explore(model, walls, everything, guide, model.size())
+  var in_force = copy walls
+  search.explore(model, edit in_force, everything, guide, model.size())
   search.best
 }
 
 // Starts a relaxation from the estimate at the middle of a region.
 fn Search.new_guide(edit self, model: Model, walls: [Linear], region: [Choice]) -> Guide {
   proved require are_valid(@constraints, model, walls)
-  claim are_valid(@constraints, model, walls) and @ceiling == old @ceiling and @best == old @best
+  claim are_valid(@constraints, model, walls) and @has_only_added_to(old self)
 
   middle = region.map(choice => match choice {
     :no => 0.0
@@ -102,10 +103,11 @@ fn estimate_near(model: Model, sketch: Sketch, point: [F64]) -> Linear {
 
 // Splits the region on one choice after another. It recurses into one half, and the loop carries on
 // with the other. It may split on the count of a group instead, up to counts_left levels deep.
+// Each side of a count is one more wall, for as long as that side is explored.
 fn Search.explore(
   edit self,
   model: Model,
-  walls: [Linear],
+  edit walls: List<Linear>,
   take region: List<Choice>,
   take guide: Guide,
   counts_left: Size,
@@ -113,7 +115,8 @@ fn Search.explore(
   proved require are_valid(@constraints, model, walls) and region.size == model.size()
   decreases undecided_count(region) + counts_left
   claim terminates
-  claim are_valid(@constraints, model, walls) and @follows(old self, model, walls)
+  claim walls == old walls and @constraints == old @constraints
+  claim @follows(old self, model, walls)
   claim every set: List<Bool> {
     if is_inside(set, old region) { not is_wanted(model, walls, set, @ceiling) }
   }
@@ -122,6 +125,7 @@ fn Search.explore(
   while @narrow(model, walls, edit region, edit guide) {
     // The constraints stay valid, and no wanted set leaves the region without being considered.
     invariant are_valid(@constraints, model, walls) and @follows(old self, model, walls)
+    invariant walls == old walls and (old @constraints).is_prefix_of(@constraints)
     invariant keeps_wanted(model, walls, old region, region, @ceiling)
     invariant undecided_count(region) <= undecided_count(old region)
     decreases undecided_count(region)
@@ -131,11 +135,14 @@ fn Search.explore(
         and guide.too_steep is none
         and @advisor.split(guide.relaxation, region) is some(split) {
       guide.relaxation.drop_loose_planes()
+      walls.push(split.nearer)
 
       // allow(deep-input): each level uses up a count, and there's one for each commitment.
-      @explore(model, walls + [split.nearer], copy region, copy guide, counts_left - 1)
+      @explore(model, edit walls, copy region, copy guide, counts_left - 1)
       if @ceiling is none { @advisor.note_dead_end(point) }
-      @explore(model, walls + [split.further], region, guide, counts_left - 1)
+      walls[walls.size - 1] = split.further
+      @explore(model, edit walls, region, guide, counts_left - 1)
+      _ = walls.pop()
       break
     }
 
@@ -165,7 +172,7 @@ fn Search.explore(
     guide.relaxation.drop_loose_planes()
 
     // allow(deep-input): each level decides at least one more commitment.
-    @explore(model, walls, half, copy guide, counts_left)
+    @explore(model, edit walls, half, copy guide, counts_left)
     if @ceiling is none { @advisor.note_dead_end(point) }
     exclude_half(model, walls, edit region, half, branch, is_made)
   }
@@ -223,7 +230,7 @@ fn Search.narrow(
   edit guide: Guide,
 ) -> Bool {
   proved require are_valid(@constraints, model, walls)
-  claim are_valid(@constraints, model, walls) and @ceiling == old @ceiling and @best == old @best
+  claim are_valid(@constraints, model, walls) and @has_only_added_to(old self)
   claim undecided_count(region) <= undecided_count(old region)
   claim every set: List<Bool> {
     if is_inside(set, old region) and is_wanted(model, walls, set, @ceiling) {
@@ -262,7 +269,7 @@ fn Search.refine(
   edit guide: Guide,
 ) -> Bool {
   proved require are_valid(@constraints, model, walls)
-  claim are_valid(@constraints, model, walls) and @ceiling == old @ceiling and @best == old @best
+  claim are_valid(@constraints, model, walls) and @has_only_added_to(old self)
 
   point = guide.relaxation.point()
   if most_violated(walls, region, point) is some(at) {

@@ -21,6 +21,13 @@ spec fn Search.follows(self, earlier: Search, model: Model, walls: [Linear]) -> 
     and @ceiling == found.score
 }
 
+// Whether the search has found nothing since an earlier state, and kept all its constraints.
+spec fn Search.has_only_added_to(self, earlier: Search) -> Bool {
+  @ceiling == earlier.ceiling
+    and @best == earlier.best
+    and earlier.constraints.is_prefix_of(@constraints)
+}
+
 spec fn keeps_wanted(
   model: Model,
   walls: [Linear],
