@@ -36,13 +36,45 @@ fn leaves_a_set(model: Model, kept: [NamedRule]) -> Bool {
 // Given rules that leave no set, drops each one in turn if the rest still leave none. Dropping a
 // rule only lets more sets in, so one that was needed stays needed.
 fn needed(model: Model, all: [NamedRule]) -> List<Text> {
+  proved require every set: List<Bool> { not (model.is_unsettled(set) and obeys(set, all)) }
+  claim are_in_order(result, all)
+  claim every set: List<Bool> {
+    if model.is_unsettled(set) {
+      any rule in all { result.has(rule.name) and not clears(set, rule.walls) }
+    }
+  }
+
+  claim every name in result {
+    any set: List<Bool> {
+      model.is_unsettled(set) and every rule in all {
+        if result.has(rule.name) and rule.name != name { clears(set, rule.walls) }
+      }
+    }
+  }
+
   var blamed = Set.of(all.map(rule => rule.name))
-  for tried in all {
+  for at, tried in all {
+    invariant every set: List<Bool> {
+      if model.is_unsettled(set) {
+        any rule in all { blamed.has(rule.name) and not clears(set, rule.walls) }
+      }
+    }
+
+    invariant every i in 0..at {
+      not blamed.has(all[i].name) or any set: List<Bool> {
+        model.is_unsettled(set) and every rule in all {
+          if blamed.has(rule.name) and rule.name != all[i].name { clears(set, rule.walls) }
+        }
+      }
+    }
+
     rest = all.filter(rule => blamed.has(rule.name) and rule.name != tried.name)
     if not leaves_a_set(model, rest) { _ = blamed.swap_remove(tried.name) }
   }
 
-  all.filter(rule => blamed.has(rule.name)).map(rule => rule.name)
+  names = all.filter(rule => blamed.has(rule.name)).map(rule => rule.name)
+  prove every rule in all { names.has(rule.name) == blamed.has(rule.name) }
+  names
 }
 
 // The terms that claims use.
@@ -60,7 +92,7 @@ pub spec fn is_true_of(diagnosis: Diagnosis, model: Model, all: [NamedRule]) -> 
 // Whether these are names of rules, in order, that leave no set that fails none of these scenarios,
 // and each is needed for that.
 spec fn are_to_blame(names: [Text], all: [NamedRule], size: Int, scenarios: [Evidence]) -> Bool {
-  names == all.filter(rule => names.has(rule.name)).map(rule => rule.name)
+  are_in_order(names, all)
     and (every set: List<Bool> {
       if evidence.survives(set, size, scenarios) {
         any rule in all { names.has(rule.name) and not clears(set, rule.walls) }
@@ -73,4 +105,8 @@ spec fn are_to_blame(names: [Text], all: [NamedRule], size: Int, scenarios: [Evi
         }
       }
     }
+}
+
+spec fn are_in_order(names: [Text], all: [NamedRule]) -> Bool {
+  names == all.filter(rule => names.has(rule.name)).map(rule => rule.name)
 }

@@ -86,8 +86,23 @@ pub fn Linear.tighten(edit self) {
   claim every set: List<Bool> { (@value(set) <= 0) == ((old self).value(set) <= 0) }
 
   var step = 0
-  for slope in @slopes { step = step.gcd(Int.of(slope.abs()) else return) }
-  if step > 0 { @constant += (-@constant).floor_mod(step) }
+  for at, slope in @slopes {
+    invariant step >= 0 and every i in 0..at { divides(step, @slopes[i]) }
+
+    divisor = step.gcd(Int.of(slope.abs()) else return)
+    prove every i in 0..at { divides(divisor, @slopes[i]) } by {
+      division_carries_over(divisor, step, @slopes[i])
+    }
+
+    step = divisor
+  }
+
+  if step == 0 { return }
+  @constant += (-@constant).floor_mod(step)
+  prove every set: List<Bool> { (@value(set) <= 0) == ((old self).value(set) <= 0) } by {
+    total_is_a_multiple(@slopes, set, step, @slopes.size)
+    rounding_keeps_sign(old @constant, chosen_total(@slopes, set, @slopes.size), step)
+  }
 }
 
 // Whether none of these functions is positive for a set.

@@ -51,17 +51,16 @@ proof fn least_total_is_least(slopes: [i128], region: [Choice], set: [Bool], cou
 }
 
 pub proof fn mirror_has_same_value(linear: Linear, set: [Bool], a: Int, b: Int) {
-  require linear.slopes.size == set.size, 0 <= a < set.size, 0 <= b < set.size
-  require linear.slopes[a] == linear.slopes[b]
+  require 0 <= a < set.size, 0 <= b < set.size, linear.slopes.get(a) == linear.slopes.get(b)
   claim linear.value(mirrored(set, a, b)) == linear.value(set)
 
   // An exchange is two changes, which cancel out.
-  total_after_change(linear.slopes, set, a, set[b], set.size)
-  total_after_change(linear.slopes, set.with_item_at(a, set[b]), b, set[a], set.size)
+  total_after_change(linear.slopes, set, a, set[b], linear.slopes.size)
+  total_after_change(linear.slopes, set.with_item_at(a, set[b]), b, set[a], linear.slopes.size)
 }
 
 proof fn total_after_change(slopes: [i128], set: [Bool], at: Int, is_made: Bool, count: Int) {
-  require slopes.size == set.size, 0 <= at < set.size, 0 <= count <= set.size
+  require 0 <= at < set.size, 0 <= count <= slopes.size
 
   spec change = if at >= count or set[at] == is_made {
     0
@@ -75,4 +74,27 @@ proof fn total_after_change(slopes: [i128], set: [Bool], at: Int, is_made: Bool,
     == chosen_total(slopes, set, count) + change
 
   if count > 0 { total_after_change(slopes, set, at, is_made, count - 1) }
+}
+
+spec fn divides(divisor: Int, number: Int) -> Bool {
+  number == 0 or (divisor > 0 and number % divisor == 0)
+}
+
+proof fn division_carries_over(small: Int, large: Int, number: Int) {
+  require divides(small, large), divides(large, number)
+  claim divides(small, number)
+
+  if number != 0 { prove number == small * ((large / small) * (number / large)) }
+}
+
+proof fn total_is_a_multiple(slopes: [i128], set: [Bool], step: Int, count: Int) {
+  require step > 0, every slope in slopes { divides(step, slope) }
+  claim chosen_total(slopes, set, count) % step == 0
+
+  if count > 0 { total_is_a_multiple(slopes, set, step, count - 1) }
+}
+
+proof fn rounding_keeps_sign(constant: Int, total: Int, step: Int) {
+  require step > 0, total % step == 0
+  claim (constant + (-constant).floor_mod(step) + total <= 0) == (constant + total <= 0)
 }

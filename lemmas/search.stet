@@ -98,6 +98,17 @@ proof fn excluded_set_has_an_equal(
       }
     } by {
       mirror_is_as_good(model, set, branch, twin)
+      mirror_clears_the_same_walls(walls, set, branch, twin)
+      prove is_inside(mirrored(set, branch, twin), half)
     }
+  }
+}
+
+proof fn mirror_clears_the_same_walls(walls: [Linear], set: [Bool], a: Int, b: Int) {
+  require 0 <= a < set.size, 0 <= b < set.size, treat_alike(walls, a, b), clears(set, walls)
+  claim clears(mirrored(set, a, b), walls)
+
+  prove every wall in walls { wall.value(mirrored(set, a, b)) == wall.value(set) } by {
+    linear.mirror_has_same_value(wall, set, a, b)
   }
 }
