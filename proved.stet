@@ -1,11 +1,15 @@
 // The package's promises about whole runs of a planner. This file is only here for its proofs.
 import ./evidence { Evidence }
+import ./linear { Linear }
 import ./model { Model, best_case_is_a_lower_bound, best_case_never_falls, evaluations_last }
+import ./recourse { Outcome, Planner, Problem, Progress, Rule }
 import ./rules { NamedRule, obeys }
-import ./recourse { Outcome, Planner, Problem, Progress }
 
 pub data Report { commitments: List<Bool>, scenario: Int, outcome: Outcome }
-pub type Call = report(Report) | solve(Int, Size?)
+pub type Call = report(Report) | add_rule(Text, Rule) | solve(Int, Size?)
+
+// What a caller can tell a planner without a solver.
+pub type Entry = report(Report) | rule(Text, Rule)
 
 // A generic function is only proved for the closures that are passed to it. This port stands for
 // any solver, since it may give any answer or fail, and needn't do the same twice.
@@ -17,15 +21,20 @@ pub data SolverFailed {}
 
 // Makes any calls at all, and carries on past those that fail.
 fn call_all(edit planner: Planner, calls: [Call]) {
-  claim planner.model.extends(old planner.model) and planner.keeps_or_beats(old planner)
+  claim carries_on(planner, old planner)
+
+  // Only add_rule changes the rules.
+  claim planner.rules == old planner.rules or any call in calls { call is :add_rule(_, _) }
 
   for call in calls {
-    invariant planner.model.extends(old planner.model) and planner.keeps_or_beats(old planner)
+    invariant carries_on(planner, old planner)
+    invariant planner.rules == old planner.rules or any other in calls { other is :add_rule(_, _) }
 
     match call {
       :report(report) => planner.report(
         report.commitments, report.scenario, report.outcome,
       ) catch _ {}
+      :add_rule(name, rule) => planner.add_rule(name, rule) catch _ {}
       :solve(max_gap, max_proposals) => {
         _ = planner.solve(
           (set, scenario) => Solver.answer(set, scenario),
@@ -37,37 +46,78 @@ fn call_all(edit planner: Planner, calls: [Call]) {
   }
 }
 
-// Makes any reports at all, and carries on past those that are rejected.
-fn report_all(edit planner: Planner, reports: [Report]) {
+// Whether a planner has kept all that it knew and all its rules, and its best set has only given
+// way to a cheaper one or to a rule.
+spec fn carries_on(now: Planner, earlier: Planner) -> Bool {
+  now.model.extends(earlier.model)
+    and earlier.rules.is_prefix_of(now.rules)
+    and earlier.completed.is_prefix_of(now.completed)
+    and if earlier.best is some(was) and obeys(was.set, now.rules) {
+      now.best is some(best) and (best == was or best.score < was.score)
+    } else {
+      true
+    }
+}
+
+// Makes any reports and adds any rules, and carries on past those that are refused.
+fn enter_all(edit planner: Planner, entries: [Entry]) {
   claim planner.model.extends(old planner.model)
   claim every set: List<Bool> {
     every costs: List<Int> {
-      if (old planner.model).admits(set, costs) and are_true_of(reports, set, costs) {
+      if (old planner.model).admits(set, costs) and are_true_of(entries, set, costs) {
         planner.model.admits(set, costs)
       }
     }
   }
 
-  for report in reports {
+  claim every set: List<Bool> {
+    if set.size == planner.model.size()
+        and obeys(set, old planner.rules)
+        and are_obeyed_by(entries, set, planner.model.upfront) {
+      obeys(set, planner.rules)
+    }
+  }
+
+  for entry in entries {
     invariant planner.model.extends(old planner.model)
     invariant every set: List<Bool> {
       every costs: List<Int> {
-        if (old planner.model).admits(set, costs) and are_true_of(reports, set, costs) {
+        if (old planner.model).admits(set, costs) and are_true_of(entries, set, costs) {
           planner.model.admits(set, costs)
         }
       }
     }
 
-    planner.report(report.commitments, report.scenario, report.outcome) catch _ { continue }
+    invariant every set: List<Bool> {
+      if set.size == planner.model.size()
+          and obeys(set, old planner.rules)
+          and are_obeyed_by(entries, set, planner.model.upfront) {
+        obeys(set, planner.rules)
+      }
+    }
+
+    match entry {
+      :report(report) => planner.report(
+        report.commitments, report.scenario, report.outcome,
+      ) catch _ {}
+      :rule(name, rule) => planner.add_rule(name, rule) catch _ {}
+    }
   }
 }
 
 // Whether no report is wrong about a set that works in every scenario, at these follow-up costs.
-spec fn are_true_of(reports: [Report], set: [Bool], costs: [Int]) -> Bool {
-  every report in reports {
-    if 0 <= report.scenario < costs.size {
+spec fn are_true_of(entries: [Entry], set: [Bool], costs: [Int]) -> Bool {
+  every entry in entries {
+    if entry is :report(report) and 0 <= report.scenario < costs.size {
       report.outcome.admits(report.commitments, set, costs[report.scenario])
     }
+  }
+}
+
+// Whether a set obeys each valid rule, going by the rule's own words.
+spec fn are_obeyed_by(entries: [Entry], set: [Bool], upfront: Linear) -> Bool {
+  every entry in entries {
+    if entry is :rule(_, rule) and rule.is_valid(set.size) { rule.allows(set, upfront) }
   }
 }
 
@@ -193,17 +243,67 @@ pub fn failed_set_stays_out(edit planner: Planner, failure: Report, later: [Call
   planner.propose()
 }
 
-// The lower bound never falls and the best cost never rises, even if the cuts are invalid.
+// A set that breaks a rule is never proposed or recommended, going by the rule's own words.
+pub fn broken_rule_stays_out(
+  edit planner: Planner,
+  name: Str,
+  rule: Rule,
+  later: [Call],
+) -> Progress {
+  claim if succeeds and result.best is some(best) {
+    rule.allows(best.commitments, planner.model.upfront)
+  }
+
+  claim if succeeds and result.proposal is some(next) {
+    rule.allows(next.commitments, planner.model.upfront)
+  }
+
+  planner.add_rule(name, rule)
+  call_all(edit planner, later)
+  planner.propose()
+}
+
+// Nor is it put to the solver.
+pub fn broken_rule_is_never_asked(edit planner: Planner, name: Str, rule: Rule, later: [Call]) {
+  claim before Solver.answer(set, _) { rule.allows(set, old planner.model.upfront) }
+
+  planner.add_rule(name, rule)
+  call_all(edit planner, later)
+}
+
+// A set that obeys the rules is never passed over for one that was completed later and is no
+// cheaper.
+pub fn first_completed_wins_a_tie(edit planner: Planner, calls: [Call]) -> Progress {
+  claim if result.best is some(best) and not (old planner.model).is_evaluated(best.commitments) {
+    every set: List<Bool> {
+      if (old planner.model).is_evaluated(set) and obeys(set, planner.rules) {
+        planner.model.best_case(best.commitments) < planner.model.best_case(set)
+      }
+    }
+  }
+
+  call_all(edit planner, calls)
+  planner.propose()
+}
+
+// The lower bound never falls, even if the cuts are invalid or there was no recommendation for a
+// while. The best cost only rises if a new rule is broken by the set that was recommended.
 pub fn bounds_only_close_in(edit planner: Planner, calls: [Call]) -> (Progress, Progress) {
-  claim if result.0.best is some(earlier) {
-    result.1.best is some(later)
-      and earlier.lower_bound <= later.lower_bound <= later.cost <= earlier.cost
+  claim if result.0.best is some(earlier) and result.1.best is some(later) {
+    earlier.lower_bound <= later.lower_bound <= later.cost
+  }
+
+  claim if result.0.best is some(earlier) and not obeys(earlier.commitments, planner.rules) {
+    any call in calls { call is :add_rule(_, _) }
   }
 
   // A set that only ties with the recommended one doesn't take its place.
-  claim if result.0.best is some(earlier) and result.1.best is some(later) {
-    later.commitments == earlier.commitments
-      or planner.model.best_case(later.commitments) < planner.model.best_case(earlier.commitments)
+  claim if result.0.best is some(earlier) and obeys(earlier.commitments, planner.rules) {
+    result.1.best is some(later)
+      and later.cost <= earlier.cost
+      and (later.commitments == earlier.commitments
+        or planner.model.best_case(later.commitments)
+          < planner.model.best_case(earlier.commitments))
   }
 
   first = planner.propose()
@@ -229,7 +329,9 @@ pub fn bounds_only_close_in(edit planner: Planner, calls: [Call]) -> (Progress, 
   if first.best is some(earlier) and second.best is some(later) {
     spec (low, high) = (now.best_case(later.commitments), was.best_case(earlier.commitments))
     prove was.is_evaluated(earlier.commitments)
-    proof rounding_keeps_order(low, high, now.scale)
+    proof if obeys(earlier.commitments, planner.rules) {
+      rounding_keeps_order(low, high, now.scale)
+    }
   }
 
   (first, second)
@@ -240,19 +342,25 @@ proof fn rounding_keeps_order(low: Int, high: Int, scale: Int) {
   claim low.floor_div(scale) <= high.floor_div(scale)
 }
 
-// Take any rival set that really works. If no report is wrong about it, then it doesn't beat the
-// lower bound or save more than the gap, and the search doesn't end with anything worse.
+// Take any rival set that really works and obeys the rules. If no report is wrong about it, then it
+// doesn't beat the lower bound or save more than the gap, and the search doesn't end with anything
+// worse.
 pub fn no_better_set_is_missed(
   problem: Problem,
-  reports: [Report],
+  entries: [Entry],
   rival: List<Bool>,
   costs: List<Int>,
 ) -> (Planner, Progress) {
   proved require rival.size == problem.upfront_costs.size and costs.size == problem.scenario_count
-  proved require are_true_of(reports, rival, costs)
+  proved require are_true_of(entries, rival, costs)
   claim if succeeds { result.0.model.is_for(problem) }
-  claim if succeeds { result.1.best is not none or result.1.proposal is not none }
-  claim if succeeds and result.1.best is some(best) {
+  claim if succeeds and are_obeyed_by(entries, rival, result.0.model.upfront) {
+    result.1.best is not none or result.1.proposal is not none
+  }
+
+  claim if succeeds
+      and are_obeyed_by(entries, rival, result.0.model.upfront)
+      and result.1.best is some(best) {
     known = result.0.model
     rival_score = known.exact_score(rival, costs)
     best.lower_bound * known.scale <= rival_score
@@ -262,7 +370,7 @@ pub fn no_better_set_is_missed(
 
   var planner = Planner.new(problem)
   prove planner.model.admits(rival, costs)
-  report_all(edit planner, reports)
+  enter_all(edit planner, entries)
   proof best_case_is_a_lower_bound(planner.model, rival, costs)
   progress = planner.propose()
   (planner, progress)
@@ -323,17 +431,19 @@ proof fn recorded_cuts_respect_costs(model: Model) {
   }
 }
 
-// Take any rival set that really works. Unless the solver is wrong about it, solve recommends a set
-// that's within max_gap of it.
+// Take any rival set that really works and obeys the rules. Unless a report or the solver is wrong
+// about it, solve recommends a set that's within max_gap of it.
 pub fn solve_misses_no_better_set(
   problem: Problem,
+  entries: [Entry],
   max_gap: Size,
   rival: List<Bool>,
   costs: List<Int>,
 ) -> (Planner, Progress) {
   proved require rival.size == problem.upfront_costs.size and costs.size == problem.scenario_count
+  proved require are_true_of(entries, rival, costs)
   claim if succeeds { result.0.model.is_for(problem) }
-  claim if succeeds {
+  claim if succeeds and are_obeyed_by(entries, rival, result.0.model.upfront) {
     known = result.0.model
     (any recourse.ask(_, set, scenario) returned outcome {
       scenario < costs.size and not outcome.admits(set, rival, costs[scenario])
@@ -345,12 +455,14 @@ pub fn solve_misses_no_better_set(
 
   var planner = Planner.new(problem)
   prove planner.model.admits(rival, costs)
+  enter_all(edit planner, entries)
+  prove planner.model.admits(rival, costs)
   progress = planner.solve((set, scenario) => Solver.answer(set, scenario), max_gap)
 
   // Calling propose brings in its claims, which then hold of what solve returned.
   again = planner.propose()
   prove again == progress
-  proof if planner.model.admits(rival, costs) {
+  proof if planner.model.admits(rival, costs) and obeys(rival, planner.rules) {
     gap_covers_rival(planner.model, planner.rules, again, rival, costs)
   }
 
