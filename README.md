@@ -46,14 +46,75 @@ example, with weights, scenarios that can fail, and the bounds closing in. Build
 |-|-|
 | `Planner.new(problem)` | Starts a search. The objective is `:average`, `:weighted_average(weights)` or `:worst_case`. |
 | `solve(solver)` | Runs the whole loop. It stops early if you give it `max_gap:` or `max_proposals:`, and another call carries on. |
-| `propose()` | Returns the next `proposal` and the `best` commitments so far, as `solve` does. With no proposal, the search is over. With neither, every set fails some scenario. |
+| `propose()` | Returns the next `proposal` and the `best` commitments so far, as `solve` does. With no proposal, the search is over. With neither, every set breaks a rule or fails some scenario. |
 | `report(commitments, scenario, outcome)` | Records one result, in any order, so that you can run the scenarios side by side or begin with a plan of your own. |
+| `add_rule(name, rule)` | Adds a rule for good, before the search, partway or after its end. |
+| `broken_rules(commitments)` | Returns the names of the rules that a set breaks, in the order added. A set of the wrong size fails with `WrongSize`. |
+| `why_no_set()` | Says which rules are to blame when no set is left. |
 | `Cut.from_floats(constant, slopes)` | Rounds a cost's cut from a linear programming solver. It stays valid if you round costs to the nearest unit, and the errors in the cut and a cost add up to under a quarter of one. |
 | `Cut.failure_from_floats(constant, slopes)` | Does the same for a failure's cut. It spares any set whose value is at most `tolerance:`, which is 1e-6 unless you give another. |
 
 `best` has the `commitments`, their `upfront_cost`, their follow-up `scenario_costs`, their overall
 `cost`, the `lower_bound` and the `gap`. An average `cost` and `lower_bound` are rounded down and
 the gap is rounded up, so a gap of 0 means exactly optimal.
+
+## Rules
+
+Rules limit the sets that are proposed, put to your solver and recommended. The lower bound and the
+gap concern only those sets too. With the trucks above:
+
+```stet
+fn main() {
+  var planner = Planner.new(Problem { upfront_costs: fees, scenario_count: 3, objective: :average })
+  planner.add_rule("second needs third", :needs(1, 2))
+  if planner.solve(follow_up).best is some(best) { Console.print("{best.commitments} {best.cost}") }
+
+  // Every answer and cut is kept, so the solver isn't asked anything twice.
+  planner.add_rule("two trucks", :count([0, 1, 2], :exactly(2)))
+  if planner.solve(follow_up).best is some(best) { Console.print("{best.commitments} {best.cost}") }
+
+  planner.add_rule("budget", :budget(300))
+  match planner.why_no_set() {
+    :set_is_left => Console.print("carry on")
+    :rules_conflict(names) => Console.print("these conflict: {names.join(", ")}")
+    :scenarios_fail(names) => Console.print("what these allow fails: {names.join(", ")}")
+  }
+}
+```
+
+That prints `[false, false, true] 380`, then `[true, false, true] 420`, and then
+`these conflict: second needs third, two trucks, budget`.
+
+| Rule | A set obeys it if |
+|-|-|
+| `:budget(most)` | its upfront costs add up to no more than this. |
+| `:count(commitments, limits)` | the number of these that it makes is within the limits. |
+| `:needs(a, b)` | it makes b, or doesn't make a. |
+| `:must_make(a)`, `:must_not_make(a)` | it makes a, or doesn't. |
+| `:total(amounts, limits)` | the amounts of the commitments that it makes add up to within the limits. There's one amount for each commitment. |
+
+Commitments are numbered from 0. The limits are `:at_least(n)`, `:at_most(n)`, `:exactly(n)` or
+`:between(least, most)`, and are inclusive. Amounts and limits are any Ints, and totals are exact.
+A rule fails with `InvalidRule`, and changes nothing, if its name is taken, it has the wrong number
+of amounts, its least exceeds its most, or it names a commitment that doesn't exist, or one twice.
+
+If the recommended set breaks a new rule, the cheapest fully evaluated set that obeys them all takes
+its place. If there's none, there's no `best` until there is one. You may still `report` on a set
+that breaks a rule, such as last year's plan.
+
+`why_no_set` never calls your solver. `:rules_conflict` names rules that leave no set, whatever the
+scenarios. Otherwise `:scenarios_fail` names rules that leave none together with the failures that
+you've reported, or no rules if those failures alone leave none. Without any one rule in either
+list, the rest would leave a set.
+
+**To ban just one set,** give an amount of 1 to each commitment that it makes and -1 to the others.
+Only that set reaches the highest total. Use this if a set that you reported as solved turns out to
+fail, since that failure would be rejected.
+
+```stet
+amounts = banned.map(is_made => if is_made { 1 } else { -1 })
+planner.add_rule("not that one", :total(amounts, :at_most(banned.count(is_made => is_made) - 1)))
+```
 
 ## What your solver returns
 
@@ -98,39 +159,59 @@ You can use a huge number for a penalty, a forbidden commitment or an unlimited 
 grow with the square of the commitments: covering one demand from 1,000 of them takes 22 MB, and
 from 10,000 it takes 1.9 GB.
 
+With 100 trucks and three dozen of the usual rules, `solve` and `why_no_set` mostly take under a
+tenth of a second, and seldom over three. Rules can still pose a puzzle that no search finishes, such
+as many `:exactly` rules on long lists that overlap, or a conflict that only comes down to odd and
+even. So can a rule whose amounts are all huge and nearly equal. `why_no_set` makes a search for each
+rule, and takes 0.5 s with 1,000 banned sets, and 18 s with 5,000.
+
 ## What's proved
 
-The claims are in recourse.stet, proved.stet and cut.stet. These hold after any calls of `report`
-and `solve`, in any order, for what `propose` or `solve` returns.
+The claims are in recourse.stet, proved.stet and cut.stet. These hold after any calls of `report`,
+`add_rule` and `solve`, in any order, for what `propose` or `solve` returns.
 
+- A set that breaks a rule is never proposed or recommended.
 - A fully evaluated set is never proposed again. A proposal lists just the scenarios that it lacks.
 - A set whose failure was accepted is never recommended or proposed, and nor is a set for which that
   failure's cut is positive.
-- The recommended set is the cheapest of those solved in every scenario, and comes with its upfront
-  cost and the costs that were reported for it. A set that only ties with it doesn't replace it.
-- The lower bound never falls and the best cost never rises, even if your cuts are invalid.
+- The recommended set is the cheapest of those that obey the rules and were solved in every
+  scenario, and the first completed if several tie. It comes with its upfront cost and the costs
+  that were reported for it.
+- The lower bound never falls, even across a spell with no recommendation, and the best cost only
+  rises if the recommended set breaks a new rule. Both hold even if your cuts are invalid.
 - A cut that exceeds a cost observed in its scenario is rejected, and so is a cost below an accepted
   cut. A report is rejected only if it doesn't fit the problem, or contradicts itself or an earlier
   one, and then nothing changes.
 - Every accepted answer and cut is kept, however many there are. A set's estimate in a scenario is
   the highest of the cuts accepted there, or the lowest Int if that's higher.
-- Each proposal has the least estimate of the sets that are neither fully evaluated nor ruled out.
-- If your reports are true, no set that works costs less than the lower bound or saves more than
-  the gap, and the search doesn't end without a recommendation. The gap is 0 exactly when it ends.
+- Each proposal has the least estimate of the sets that obey the rules, and are neither fully
+  evaluated nor known to fail.
+- If your reports are true, no set that works and obeys the rules costs less than the lower bound or
+  saves more than the gap, and if there is one, the search doesn't end without a recommendation.
+  The gap is 0 exactly when it ends.
 
 These hold for `solve`, whatever your solver answers, and even if it fails.
 
-- It never asks a question that has been answered, or asks about a set that's known to fail.
+- It never asks a question that has been answered, or asks about a set that breaks a rule or is
+  known to fail.
 - It stops when the search is over or it reaches `max_gap` or `max_proposals`, and not before or
   after. It then returns what `propose` would.
 - It fails exactly if your solver fails or gives an answer that has to be rejected. The planner
   keeps what it knew and every other answer, and learns nothing else.
-- If your answers are true and some set works, a new planner's `solve` with no `max_proposals`
-  recommends a set that's within `max_gap` of the best.
+- If your answers are true and some set works and obeys the rules, `solve` with no `max_proposals`
+  recommends a set that's within `max_gap` of the best. That's for a new planner, after any rules
+  and true reports.
 
 Also:
 
-- `report` and `propose` always come to an end, and so does `solve` if your solver's calls do.
+- `add_rule` refuses a rule for just the reasons above, and then nothing changes. Otherwise the rule
+  is kept for good, along with every answer and cut, and means exactly what the table says.
+- `broken_rules` names just the rules that a set breaks, in order, and refuses just a set of the
+  wrong size.
+- `why_no_set` gives the right one of its three answers. The rules that it blames are in order,
+  really leave no set, and are each needed for that.
+- `report`, `propose` and those three always come to an end, and so does `solve` if your solver's
+  calls do.
 - `Planner.new` refuses a problem exactly if it has no scenarios, or its weights are all 0 or aren't
   one for each scenario.
 - `Cut.from_floats` rounds each number down, or else up by no more than an equal share of a quarter
@@ -140,18 +221,18 @@ Also:
 
 - They don't rule out a panic, and don't say how long a call takes. Sums are 128 bits wide, and are
   checked for overflow at run time. So are indexes, and the depth of the search.
-- Floats guide the search. The proofs hold whatever they advise, so that the advice is good is only
-  tested.
+- Floats guide the search, and so do some heuristics. The proofs hold whatever they advise, so that
+  the advice is good is only tested.
 
 ### Only tested
 
 - That a cut from `Cut.from_floats` stays valid as a whole, with thousands of numbers or huge ones.
 - `Cut.failure_from_floats`, in units from 1e-12 to 1e12, against the sets that really fail.
-- That a `Rejected` names the right report and gives a true reason, and which `InvalidProblem` you
-  get.
+- That a `Rejected` names the right report and gives a true reason, and which `InvalidProblem` or
+  `InvalidRule` you get.
 - That calls don't panic, even with costs and weights at the ends of their ranges.
 - That easy problems stay quick with 100,000 scenarios, or with a few numbers of up to 2^60 among
-  small ones (scale.tests).
+  small ones (scale.tests), or with 100 commitments and three dozen rules (advisor.tests).
 
 The tests also compare whole runs with trying every set, and with a plain planner that works
-straight from the reports, some of which are wrong (plain.tests).
+straight from the rules and the reports, some of which are wrong (plain.tests).

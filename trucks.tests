@@ -185,3 +185,17 @@ test "no rule is blamed if the failures alone leave no set, unless the rules con
   planner.add_rule("too many", :count([a, b], :at_least(3)))
   expect planner.why_no_set() == :rules_conflict(["too many"])
 }
+
+test "a rule can ban just one set, whose failure is rejected since it was solved" {
+  banned = each(all_sets(3))
+  var planner = new_planner()
+  planner.report_in_full(banned)
+  expect planner.report(banned, 0, :failed(none)) fails Rejected { reason: :answer_changed, .. }
+
+  amounts = banned.map(is_made => if is_made { 1 } else { -1 })
+  planner.add_rule("not that one", :total(amounts, :at_most(banned.count(is_made => is_made) - 1)))
+  expect planner.propose().best is none
+  for set in all_sets(3) {
+    expect planner.broken_rules(set).is_empty() == (set != banned)
+  }
+}
