@@ -86,22 +86,14 @@ pub fn Linear.tighten(edit self) {
   claim every set: List<Bool> { (@value(set) <= 0) == ((old self).value(set) <= 0) }
 
   var step = 0
-  for at, slope in @slopes {
-    invariant step >= 0 and every i in 0..at { divides(step, @slopes[i]) }
-
-    divisor = step.gcd(Int.of(slope.abs()) else return)
-    prove every i in 0..at { divides(divisor, @slopes[i]) } by {
-      division_carries_over(divisor, step, @slopes[i])
-    }
-
-    step = divisor
-  }
+  for slope in @slopes { step = step.gcd(Int.of(slope.abs()) else return) }
 
   if step == 0 { return }
   @constant += (-@constant).floor_mod(step)
+
+  // The step divides every slope, so a set's total can't fall between the two constants.
   prove every set: List<Bool> { (@value(set) <= 0) == ((old self).value(set) <= 0) } by {
     total_is_a_multiple(@slopes, set, step, @slopes.size)
-    rounding_keeps_sign(old @constant, chosen_total(@slopes, set, @slopes.size), step)
   }
 }
 

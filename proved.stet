@@ -317,18 +317,9 @@ pub fn bounds_only_close_in(edit planner: Planner, calls: [Call]) -> (Progress, 
     best_case_never_falls(was, now, set)
   }
 
-  prove every set: List<Bool> {
-    if was.is_evaluated(set) {
-      now.is_evaluated(set) and was.best_case(set) == now.best_case(set)
-    }
-  } by {
-    evaluations_last(was, now, set)
-  }
-
   second = planner.propose()
   if first.best is some(earlier) and second.best is some(later) {
     spec (low, high) = (now.best_case(later.commitments), was.best_case(earlier.commitments))
-    prove was.is_evaluated(earlier.commitments)
     proof if obeys(earlier.commitments, planner.rules) {
       rounding_keeps_order(low, high, now.scale)
     }

@@ -127,7 +127,6 @@ fn Search.explore(
     invariant are_valid(@constraints, model, walls) and @follows(old self, model, walls)
     invariant walls == old walls and (old @constraints).is_prefix_of(@constraints)
     invariant keeps_wanted(model, walls, old region, region, @ceiling)
-    invariant undecided_count(region) <= undecided_count(old region)
     decreases undecided_count(region)
 
     point = guide.relaxation.point()

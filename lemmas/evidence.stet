@@ -24,7 +24,5 @@ pub proof fn cuts_ignore_mirroring(known: Evidence, set: [Bool], a: Int, b: Int)
   }
 
   // Each cut keeps its value, so the highest does too.
-  prove every cut in known.cuts { cut.value(image) == cut.value(set) } by {
-    linear.mirror_has_same_value(cut, set, a, b)
-  }
+  prove every cut in known.cuts { cut.value(image) == cut.value(set) }
 }

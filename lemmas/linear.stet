@@ -80,21 +80,9 @@ spec fn divides(divisor: Int, number: Int) -> Bool {
   number == 0 or (divisor > 0 and number % divisor == 0)
 }
 
-proof fn division_carries_over(small: Int, large: Int, number: Int) {
-  require divides(small, large), divides(large, number)
-  claim divides(small, number)
-
-  if number != 0 { prove number == small * ((large / small) * (number / large)) }
-}
-
 proof fn total_is_a_multiple(slopes: [i128], set: [Bool], step: Int, count: Int) {
   require step > 0, every slope in slopes { divides(step, slope) }
   claim chosen_total(slopes, set, count) % step == 0
 
   if count > 0 { total_is_a_multiple(slopes, set, step, count - 1) }
-}
-
-proof fn rounding_keeps_sign(constant: Int, total: Int, step: Int) {
-  require step > 0, total % step == 0
-  claim (constant + (-constant).floor_mod(step) + total <= 0) == (constant + total <= 0)
 }

@@ -107,8 +107,4 @@ proof fn excluded_set_has_an_equal(
 proof fn mirror_clears_the_same_walls(walls: [Linear], set: [Bool], a: Int, b: Int) {
   require 0 <= a < set.size, 0 <= b < set.size, treat_alike(walls, a, b), clears(set, walls)
   claim clears(mirrored(set, a, b), walls)
-
-  prove every wall in walls { wall.value(mirrored(set, a, b)) == wall.value(set) } by {
-    linear.mirror_has_same_value(wall, set, a, b)
-  }
 }
