@@ -20,8 +20,8 @@ None.
 10. The rules that are blamed really leave no set, and each is needed for that.
 
 ## Other rules
-- Of two fully evaluated sets that obey the rules and cost the same, the one that was completed first
-  is recommended.
+- Of two fully evaluated sets that obey the rules and cost the same, the one that was completed
+  first is recommended.
 - A set whose estimate only ties with the best cost isn't proposed.
 - A partly evaluated set may be proposed again, for just the scenarios that it lacks.
 - An answer may be repeated, to add another cut, but a different answer is rejected.

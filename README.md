@@ -160,10 +160,10 @@ grow with the square of the commitments: covering one demand from 1,000 of them 
 from 10,000 it takes 1.9 GB.
 
 With 100 trucks and three dozen of the usual rules, `solve` and `why_no_set` mostly take under a
-tenth of a second, and seldom over three. Rules can still pose a puzzle that takes far too long, such
-as many `:exactly` rules on long lists that overlap, or a conflict that only comes down to odd and
-even. So can a rule whose amounts are all huge and nearly equal. `why_no_set` makes a search for each
-rule, and takes 0.5 s with 1,000 banned sets, and 18 s with 5,000.
+tenth of a second, and seldom over three seconds. Rules can still pose a puzzle that takes far too
+long, such as many `:exactly` rules on lists that overlap, or a conflict that comes down to odd and
+even. So can a rule whose amounts are all huge and nearly equal. `why_no_set` makes a search for
+each rule, and takes 0.5 s with 1,000 banned sets, and 18 s with 5,000.
 
 ## What's proved
 
