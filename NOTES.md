@@ -1,7 +1,12 @@
 # Notes
 
 ## Open questions
-None.
+1. May a price cut make the lower bound fall? I can give any price at any time, but SPEC.md and rule
+   3 say that the bound never falls, and the ticket on prices doesn't lift that. Holding the bound
+   up would break rule 5. So for now, just those price cuts are refused. That includes ordinary
+   ones: once the README's search has ended at 355, A can't go from 100 to 99, nor C from 260 to
+   234, and I'd need a new planner. If rule 3 only had to hold between price cuts, they could all be
+   accepted.
 
 ## Rules that must always hold
 1. I'm never asked about a set of commitments that I've already evaluated in every scenario.
@@ -10,13 +15,15 @@ None.
 4. A cut that exceeds a cost that I've reported is rejected, and a rejected report changes nothing.
 5. If my cuts are valid, no set that obeys my rules costs less than the lower bound. So the gap is
    never understated, and the search never ends while something better is left.
-6. I'm recommended the cheapest set that I've fully evaluated and that obeys my rules, with the
-   costs that I reported. Only a new rule can raise the best cost.
+6. I'm recommended the cheapest set that I've fully evaluated and that obeys my rules, at today's
+   prices and with the costs that I reported. Only a new rule or price can raise the best cost.
 7. An answer, a cut or a rule that was accepted is never forgotten, even if `solve` then fails or I
-   add a rule. A refused rule changes nothing.
+   add a rule or change a price. So my solver is never asked what it has already answered. A refused
+   rule or price changes nothing.
 8. Turning my solver's floats into a cut never lifts it above a cost or rules out a set that works,
    as long as my solver's error is within the stated limit.
-9. A set that breaks a rule is never proposed, put to my solver or recommended.
+9. A set that breaks a rule is never proposed, put to my solver or recommended. A ready-made budget
+   counts today's prices, whenever it was added.
 10. The rules that are blamed really leave no set, and each is needed for that.
 
 ## Other rules
@@ -41,3 +48,7 @@ None.
 - "A needs A" names a commitment twice, so it's refused.
 - Any text is a rule's name, and names are compared exactly. A refused rule doesn't take its name.
 - If the rules conflict, that's the answer to why no set is left, even if every set fails as well.
+- A price cut is judged against the last lower bound that `propose` would have given, whether or not
+  I asked for it. That bound is rounded down, so a fall within the same whole unit is accepted.
+- A set that isn't fully evaluated counts at its estimate there, so a price cut may be refused
+  although no set really costs less than the bound.
