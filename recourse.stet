@@ -162,7 +162,7 @@ pub fn Planner.add_rule(edit self, name: Str, rule: Rule) fails InvalidRule {
   }
 
   if @rules.any(kept => kept.name == name) { fail :name_taken }
-  @rules.push(NamedRule { name, walls: rule.walls(@model.upfront) })
+  @rules.push(NamedRule { name, rule, walls: rule.walls(@model.upfront) })
   if @best is some(best) and not is_allowed(best.set, @rules) {
     @best = first_cheapest(@completed, @rules)
   }

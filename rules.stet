@@ -38,7 +38,14 @@ InvalidRule is Shown {
   }
 }
 
-pub data NamedRule { name: Text, walls: List<Linear> }
+// A rule as it was given, and its walls at today's prices.
+pub data NamedRule { name: Text, rule: Rule, walls: List<Linear> }
+
+// Brings the walls up to date with new upfront costs. Only a budget's depend on those.
+pub fn NamedRule.reprice(edit self, upfront: Linear) {
+  if @rule is not :budget(_) { return }
+  @walls = @rule.walls(upfront) catch _ { panic("any budget is valid") }
+}
 
 // Returns the walls that stand for a rule, in a problem that has these upfront costs.
 internal fn Rule.walls(self, upfront: Linear) -> List<Linear> fails InvalidRule {

@@ -54,6 +54,20 @@ test "a set is within a rule's walls exactly if it obeys the rule" (shape: Shape
   }
 }
 
+test "a repriced rule's walls go by the new upfront costs, whatever the old were" (shape: Shape) {
+  world = World.new(shape)
+  earlier = Linear { constant: 0, slopes: List.filled(shape.size, i128(1000)) }
+  var rng = random.new(shape.seed)
+  for _ in 0..10 {
+    rule = world.random_rule(edit rng, shape)
+    var named = NamedRule { name: "x", rule, walls: rule.walls(earlier) }
+    named.reprice(widen(Cut { constant: 0, slopes: world.problem.upfront_costs }))
+    for set in world.sets {
+      expect is_within(set, named.walls) == is_obeyed(rule, set, world.problem.upfront_costs)
+    }
+  }
+}
+
 test "totals are exact at the ends of an Int's range" {
   ends = [Int.min_value(), -1, Int.max_value()]
   limit = each(ends)
