@@ -113,6 +113,14 @@ pub fn Model.of_failures(size: Size, scenarios: [Evidence]) -> Model {
   }
 }
 
+// Returns a model that knows the same, but in which one commitment has another upfront cost.
+pub fn Model.with_price(take self, commitment: Int, price: Int) -> Model {
+  require 0 <= commitment < @size()
+
+  @upfront.slopes[commitment] = price
+  self
+}
+
 // The number of commitments.
 pub fn Model.size(self) -> Size { @upfront.slopes.size }
 

@@ -4,11 +4,12 @@
 // follow up in each scenario, along with a cut, which is a linear lower estimate of that cost for
 // every set. The cuts raise a lower bound, and the evaluated sets lower the best cost, until the
 // two meet. The method is known as Benders decomposition. Rules, which can be added at any time,
-// limit the sets that it proposes and recommends.
+// limit the sets that it proposes and recommends. Prices can be corrected along the way too.
 
 pub module
 
 import ./blame
+import ./bound { Snapshot }
 import ./cut
 import ./evidence
 import ./linear { clears }
@@ -46,6 +47,21 @@ WrongSize is Shown {
   }
 }
 
+// The least that some set could cost at a new price, which is below the last lower bound.
+pub data Undercut { least_cost: i128, lower_bound: i128 }
+
+pub type InvalidPrice = no_such_commitment(Int) | lower_bound_would_fall(Undercut)
+
+InvalidPrice is Shown {
+  fn text(self) -> Text {
+    match self {
+      :no_such_commitment(commitment) => "there's no commitment {commitment}"
+      :lower_bound_would_fall(undercut) =>
+        "the lower bound would fall from {undercut.lower_bound} to {undercut.least_cost}"
+    }
+  }
+}
+
 // Commitments to evaluate next, and the scenarios that haven't yet been reported for them.
 pub data Proposal { commitments: List<Bool>, scenarios: List<Size> }
 
@@ -76,10 +92,14 @@ pub type Planner {
   internal readonly model: Model,
   internal readonly rules: List<NamedRule> = [],
 
-  // The fully evaluated sets, in the order that they were completed. A new rule may leave any of
-  // them as the best.
+  // The fully evaluated sets, in the order that they were completed. A new rule or price may leave
+  // any of them as the best.
   internal readonly completed: List<Candidate> = [],
   internal readonly best: Candidate? = none,
+
+  // During a spell with no best set, how things stood when there last was one. Only a price cut
+  // needs the lower bound from then, so the search for it waits until there is one.
+  internal readonly lapsed: Snapshot? = none,
 }
   claim every done in @completed {
     @model.is_evaluated(done.set) and done.score == @model.best_case(done.set)
@@ -137,7 +157,9 @@ pub fn Planner.report(edit self, commitments: [Bool], scenario: Int, outcome: Ou
   score = @model.reported_score(commitments) else panic("the set is complete")
   @completed.push(Candidate { set: commitments, score })
   if @best is some(best) and best.score <= score { return }
-  if is_allowed(commitments, @rules) { @best = Candidate { set: commitments, score } }
+  if not is_allowed(commitments, @rules) { return }
+  @best = Candidate { set: commitments, score }
+  @lapsed = none
 }
 
 // Adds a rule for good, at any point in the search. Every answer and cut is kept. If the best set
@@ -164,8 +186,55 @@ pub fn Planner.add_rule(edit self, name: Str, rule: Rule) fails InvalidRule {
   if @rules.any(kept => kept.name == name) { fail :name_taken }
   @rules.push(NamedRule { name, rule, walls: rule.walls(@model.upfront) })
   if @best is some(best) and not is_allowed(best.set, @rules) {
+    best_score = best.score
     @best = first_cheapest(@completed, @rules)
+    if @best is none {
+      @lapsed = Snapshot { model: @model, rules: @rules[..@rules.size - 1], best_score }
+    }
   }
+}
+
+// Gives a commitment a new upfront cost, at any point in the search. Every answer, cut and rule is
+// kept, and budgets count the new price. The lower bound never falls, so a price is refused if some
+// set could then cost less than the last one. Checking a price cut for that takes two searches.
+pub fn Planner.change_price(edit self, commitment: Int, price: Int) fails InvalidPrice {
+  old_price = @model.upfront.slopes.get(commitment) else fail :no_such_commitment(commitment)
+  if price == old_price { return }
+
+  known = @model.with_price(commitment, price)
+  var kept = copy @rules
+  for edit rule in kept { rule.reprice(known.upfront) }
+  completed = rescored(@completed, known)
+  best = first_cheapest(completed, kept)
+
+  if price < old_price
+      and @last_lower_bound() is some(lower_bound)
+      and bound.lower_bound(known, kept, best?.score) is some(least_cost)
+      and least_cost < lower_bound {
+    fail :lower_bound_would_fall(Undercut { least_cost, lower_bound })
+  }
+
+  if best is not none {
+    @lapsed = none
+  } else if @best is some(last) {
+    @lapsed = Snapshot { model: @model, rules: @rules, best_score: last.score }
+  }
+
+  (@model, @rules, @completed, @best) = (known, kept, completed, best)
+}
+
+// Returns the lower bound that propose gives, or else would have given when it last had one.
+fn Planner.last_lower_bound(self) -> i128? {
+  if @best is some(best) { return bound.lower_bound(@model, @rules, best.score) }
+  last = try @lapsed
+  bound.lower_bound(last.model, last.rules, last.best_score)
+}
+
+fn rescored(completed: [Candidate], known: Model) -> List<Candidate> {
+  completed.map(done => {
+    score = known.reported_score(done.set) else panic("the set is complete")
+    Candidate { set: done.set, score }
+  })
 }
 
 fn first_cheapest(candidates: [Candidate], kept: [NamedRule]) -> Candidate? {
@@ -205,7 +274,7 @@ pub fn Planner.why_no_set(self) -> Diagnosis {
 }
 
 // Searches the cuts for the commitments that could cost least. This is the slow call, and it gives
-// the same answer until there's another report or rule.
+// the same answer until there's another report, rule or price.
 pub fn Planner.propose(self) -> Progress {
   claim terminates
 

@@ -1,6 +1,8 @@
-// The README's trucks, with rules on them. These use the package as a caller would.
+// The README's trucks, with rules and new prices. These use the package as a caller would.
 import ./helpers { all_sets }
-import ./recourse { Cut, Outcome, Planner, Problem, Proposal, Recommendation, Rejected, WrongSize }
+import ./recourse {
+  Cut, Outcome, Planner, Problem, Proposal, Recommendation, Rejected, Undercut, WrongSize,
+}
 
 const fees = [100, 150, 260]
 const tons = [20, 35, 50]
@@ -198,4 +200,171 @@ test "a rule can ban just one set, whose failure is rejected since it was solved
   for set in all_sets(3) {
     expect planner.broken_rules(set).is_empty() == (set != banned)
   }
+}
+
+// Runs the search to its end, and checks which trucks it recommends and what they cost.
+fn Planner.expect_to_end_with(edit self, names: Str, cost: Int) {
+  _ = @solve(follow_up)
+  @expect_ended_with(names, cost)
+}
+
+fn Planner.expect_ended_with(self, names: Str, cost: Int) {
+  best = @recommended()
+  expect best.commitments == trucks(names) and best.cost == cost
+  expect best.lower_bound == cost and best.gap == 0 and @propose().proposal is none
+}
+
+fn fully_reported_planner() -> Planner {
+  var planner = new_planner()
+  for booked in all_sets(3) { planner.report_in_full(booked) }
+  planner
+}
+
+test "a price can be cut before any report" {
+  var planner = new_planner()
+  planner.change_price(c, 200)
+  planner.expect_to_end_with("C", 320)
+  expect planner.recommended().upfront_cost == 200
+}
+
+test "a search that had ended carries on at a new price, and the solver doesn't repeat itself" {
+  var planner = new_planner(), asked = Set<(List<Bool>, Size)>()
+  for (price, names, cost) in [(100, "AB", 355), (110, "B", 360)] {
+    planner.change_price(a, price)
+    _ = planner.solve((booked, scenario) => {
+      expect not asked.has((booked, scenario))
+      asked.add((booked, scenario))
+      follow_up(booked, scenario)
+    })
+
+    planner.expect_ended_with(names, cost)
+  }
+}
+
+test "a new price counts at once, and a refused or repeated one changes nothing" {
+  var planner = fully_reported_planner()
+  planner.change_price(b, 180)
+  planner.expect_ended_with("C", 380)
+
+  before = copy planner
+  missing = each(3, -1, Int.min_value(), Int.max_value())
+  expect planner.change_price(missing, 180) fails :no_such_commitment(named) and named == missing
+  expect planner == before
+  planner.change_price(b, 180)
+  expect planner == before
+  planner.expect_ended_with("C", 380)
+}
+
+test "a set that isn't recommended takes over later at its new price" {
+  var planner = fully_reported_planner()
+  planner.change_price(c, 250)
+  planner.expect_ended_with("AB", 355)
+  planner.add_rule("no B", :must_not_make(b))
+  planner.expect_ended_with("C", 370)
+}
+
+test "of the sets that tie at a new price, the first to be completed wins" {
+  (first, second, upfront_cost) = each(("B", "AB", 150), ("AB", "B", 255))
+  var planner = new_planner()
+  planner.report_in_full(trucks(first))
+  planner.report_in_full(trucks(second))
+  expect planner.recommended().commitments == trucks("AB") and planner.recommended().cost == 355
+
+  planner.change_price(a, 105)
+  best = planner.recommended()
+  expect best.commitments == trucks(first) and best.cost == 360
+  expect best.upfront_cost == upfront_cost
+}
+
+test "a budget counts a new price, and a rule with its own amounts doesn't" {
+  is_ready_made = each(true, false)
+  var planner = new_planner()
+  planner.add_rule("budget", if is_ready_made { :budget(250) } else { :total(fees, :at_most(250)) })
+  planner.expect_to_end_with("AB", 355)
+  planner.change_price(a, 101)
+  if is_ready_made {
+    expect planner.broken_rules(trucks("AB")) == ["budget"]
+    planner.expect_to_end_with("B", 360)
+  } else {
+    expect planner.broken_rules(trucks("AB")).is_empty()
+    planner.expect_to_end_with("AB", 356)
+  }
+}
+
+test "a budget that's added after a new price counts it too" {
+  var planner = new_planner()
+  planner.change_price(a, 101)
+  planner.add_rule("budget", :budget(250))
+  planner.expect_to_end_with("B", 360)
+}
+
+test "a new price can end a conflict among the rules, or begin one" {
+  var planner = new_planner()
+  planner.add_rule("signed", :must_make(c))
+  planner.add_rule("budget", :budget(200))
+  expect planner.why_no_set() == :rules_conflict(["signed", "budget"])
+
+  for _ in 0..2 {
+    planner.change_price(c, 200)
+    expect planner.why_no_set() == :set_is_left
+    planner.expect_to_end_with("C", 320)
+
+    planner.change_price(c, 201)
+    expect planner.propose().proposal is none and planner.propose().best is none
+    expect planner.why_no_set() == :rules_conflict(["signed", "budget"])
+  }
+}
+
+fn Planner.expect_refusal(edit self, truck: Int, price: Int, expected: Undercut) {
+  before = copy self
+  expect @change_price(truck, price) fails :lower_bound_would_fall(given) and given == expected
+  expect self == before
+}
+
+test "a price can be cut as far as the lower bound, and no further" {
+  var planner = if each(true, false) { fully_reported_planner() } else { new_planner() }
+  planner.expect_to_end_with("AB", 355)
+  planner.expect_refusal(a, 99, Undercut { least_cost: 354, lower_bound: 355 })
+  planner.expect_refusal(c, 234, Undercut { least_cost: 354, lower_bound: 355 })
+  planner.change_price(c, 235)
+  planner.expect_ended_with("AB", 355)
+}
+
+test "a price cut is refused if it brings a set that's below the lower bound within a budget" {
+  var planner = new_planner()
+  planner.add_rule("budget", :budget(248))
+  planner.expect_to_end_with("B", 360)
+  planner.change_price(a, 99)
+
+  // A and B haven't been evaluated, so they count at their estimate of 248 + (0 - 45 + 315) / 3.
+  planner.expect_refusal(a, 98, Undercut { least_cost: 338, lower_bound: 360 })
+}
+
+test "a price cut can't lower the bound across a spell with no recommendation" {
+  var planner = new_planner()
+  planner.add_rule("signed", :must_make(c))
+  planner.add_rule("budget", :budget(260))
+  planner.expect_to_end_with("C", 380)
+  if each(true, false) {
+    planner.change_price(c, 300)
+  } else {
+    planner.add_rule("less", :budget(259))
+  }
+
+  planner.change_price(c, 280)
+  expect planner.propose().best is none
+  planner.expect_refusal(c, 259, Undercut { least_cost: 379, lower_bound: 380 })
+}
+
+test "what's learned during a spell with no recommendation doesn't count against a price cut" {
+  var planner = new_planner()
+  planner.report_in_full(trucks("AB"))
+  expect planner.recommended().lower_bound == 270
+  planner.add_rule("signed", :must_make(c))
+  for names in ["", "A", "B"] { planner.report_in_full(trucks(names)) }
+  expect planner.propose().best is none
+
+  planner.expect_refusal(c, 149, Undercut { least_cost: 269, lower_bound: 270 })
+  planner.change_price(c, 150)
+  planner.expect_to_end_with("C", 270)
 }
