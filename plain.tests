@@ -1,9 +1,11 @@
-// Compares the planner with a plain one, which keeps only lists of the reports and rules that it
-// accepted, and tries every set. The reports needn't be true, or even fit the problem.
+// Compares the planner with a plain one, which keeps only today's prices and lists of the reports
+// and rules that it accepted, and tries every set. The reports needn't be true, or even fit the
+// problem.
 import random
 import ./helpers { Shape, World, all_sets, is_obeyed, value_of }
 import ./recourse {
   Cut, Diagnosis, Objective, Outcome, Planner, Problem, Progress, Reason, Recommendation, Rule,
+  Undercut,
 }
 
 data Report { set: List<Bool>, scenario: Int, outcome: Outcome }
@@ -156,8 +158,24 @@ fn Plain.estimate(self, set: [Bool]) -> i128 {
   @total(set, highest)
 }
 
+// Returns the least total that a set could have, of those that obey the rules and haven't failed.
+fn Plain.least_total(self) -> i128? {
+  all_sets(@problem.upfront_costs.size)
+    .filter(set => @broken_rules(set).is_empty())
+    .filter_map(set => if @is_open(set) { some(@estimate(set)) } else { @reported_total(set) })
+    .min()
+}
+
 // Runs the two planners side by side.
-type Pair { planner: Planner, plain: Plain, total_weight: Int, completed: List<List<Bool>> = [] }
+type Pair {
+  planner: Planner,
+  plain: Plain,
+  total_weight: Int,
+  completed: List<List<Bool>> = [],
+
+  // The last lower bound that note_lower_bound saw.
+  lower_bound: i128? = none,
+}
 
 fn Pair.new(problem: Problem, total_weight: Int) -> Pair {
   Pair { planner: Planner.new(problem), plain: Plain { problem }, total_weight }
@@ -172,9 +190,7 @@ fn Pair.report(edit self, new: Report) {
 
   expect @plain.accepts(new)
   @plain.accepted.push(new)
-  if @plain.costs(new.set) is not none and @plain.broken_rules(new.set).is_empty() {
-    @completed.push_unique(new.set)
-  }
+  if @plain.costs(new.set) is not none { @completed.push_unique(new.set) }
 }
 
 fn Pair.add_rule(edit self, name: Str, rule: Rule) {
@@ -186,16 +202,44 @@ fn Pair.add_rule(edit self, name: Str, rule: Rule) {
 
   expect not is_taken
   @plain.rules.push(Named { name, rule })
+}
 
-  // A rule is permanent, so a set that breaks it is never a candidate again.
-  @completed.retain(set => is_obeyed(rule, set, @plain.problem.upfront_costs))
+fn Pair.note_lower_bound(edit self) {
+  best = @planner.propose().best else return
+  if @lower_bound is some(last) { expect best.lower_bound >= last }
+  @lower_bound = best.lower_bound
+}
+
+// The lower bound has to have been noted after each call so far.
+fn Pair.change_price(edit self, commitment: Int, price: Int) {
+  var repriced = copy @plain
+  repriced.problem.upfront_costs[commitment] = price
+  before = copy @planner
+  if @lower_bound is some(lower_bound)
+      and repriced.least_total() is some(total)
+      and total < lower_bound * @total_weight {
+    expect @planner.change_price(commitment, price) fails :lower_bound_would_fall(undercut)
+      and undercut == Undercut { least_cost: total.floor_div(@total_weight), lower_bound }
+    expect @planner == before
+    return
+  }
+
+  @planner.change_price(commitment, price)
+  expect (@planner == before) == (price == @plain.problem.upfront_costs[commitment])
+  @plain = repriced
+}
+
+// Returns the fully evaluated sets that obey the rules today, in the order that they were
+// completed.
+fn Pair.candidates(self) -> List<List<Bool>> {
+  @completed.filter(set => @plain.broken_rules(set).is_empty())
 }
 
 fn Pair.propose(self) -> Progress {
   progress = @planner.propose()
   sets = all_sets(@plain.problem.upfront_costs.size)
   lowest = sets.filter(set => @plain.is_open(set)).map(set => @plain.estimate(set)).min()
-  cheapest = @completed.filter_map(set => @plain.reported_total(set)).min()
+  cheapest = @candidates().filter_map(set => @plain.reported_total(set)).min()
 
   expect (progress.proposal is none)
     == (lowest is none or (cheapest is some(total) and lowest is some(low) and low >= total))
@@ -211,7 +255,8 @@ fn Pair.propose(self) -> Progress {
 }
 
 fn Pair.recommendation(self, total: i128, bound: i128) -> Recommendation {
-  set = @completed.first_where(each => @plain.reported_total(each) == total)
+  candidates = @candidates()
+  set = candidates.first_where(each => @plain.reported_total(each) == total)
     else panic("some set has this total")
   Recommendation {
     commitments: set,
@@ -299,6 +344,52 @@ test "the planner agrees with a plain one, as rules are added" (shape: Shape) {
   }
 }
 
+// Draws a price that's the same as now, beside it, another commitment's, or quite different.
+fn random_price(edit rng: random.Rng, prices: [Int], commitment: Int) -> Int {
+  now = prices[commitment]
+  [now, now - 1, now + 1, prices[rng.below(prices.size)], -now, now / 2][rng.below(6)]
+}
+
+test "the planner agrees with a plain one, as prices change" (shape: Shape) {
+  world = World.new(shape)
+  var pair = Pair.new(world.problem, world.total_weight()), rng = random.new(shape.seed)
+  for round in 0..30 {
+    if rng.chance(0.1) {
+      // A budget that the best set only just meets lets a price leave no recommendation.
+      rule = if rng.chance(0.5) and pair.planner.propose().best is some(best) {
+        Rule.budget(Int(best.upfront_cost))
+      } else {
+        world.random_rule(edit rng, shape)
+      }
+
+      pair.add_rule("{round}", rule)
+      pair.note_lower_bound()
+    }
+
+    if shape.size > 0 and rng.chance(0.7) {
+      commitment = rng.below(shape.size)
+      price = random_price(edit rng, pair.plain.problem.upfront_costs, commitment)
+      pair.change_price(commitment, price)
+      pair.note_lower_bound()
+    }
+
+    pair.plain.expect_true(pair.planner.why_no_set())
+    set = if pair.propose().proposal is some(next) and rng.chance(0.5) {
+      next.commitments
+    } else {
+      world.sets[rng.below(world.sets.size)]
+    }
+
+    expect pair.planner.broken_rules(set) == pair.plain.broken_rules(set)
+    for scenario in 0..shape.scenario_count {
+      if rng.chance(0.2) { continue }
+      report = Report { set, scenario, outcome: world.outcome(set, scenario) }
+      pair.report(if rng.chance(0.05) { spoil(edit rng, report) } else { report })
+      pair.note_lower_bound()
+    }
+  }
+}
+
 fn extreme(edit rng: random.Rng) -> Int {
   [Int.min_value(), Int.min_value() + 1, -1, 0, 1, Int.max_value() - 1, Int.max_value()][rng.below(
     7
@@ -318,7 +409,15 @@ test "the planner agrees with a plain one, at the ends of an Int's range" (seed:
   upfront_costs = List.filled_by(5, _ => extreme(edit rng))
   var pair = Pair.new(Problem { upfront_costs, scenario_count: 2, objective }, total_weight)
   has_rules = each(false, true)
+  has_new_prices = each(false, true)
+  if has_rules and has_new_prices { pair.add_rule("budget", :budget(extreme(edit rng))) }
   for round in 0..40 {
+    if has_new_prices {
+      pair.note_lower_bound()
+      pair.change_price(rng.below(5), extreme(edit rng))
+      pair.note_lower_bound()
+    }
+
     if has_rules and round % 8 == 0 {
       limit = extreme(edit rng)
       amounts = List.filled_by(5, _ => extreme(edit rng))
