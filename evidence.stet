@@ -96,6 +96,29 @@ pub fn Evidence.of_failures(size: Size, scenarios: [Evidence]) -> Evidence {
   Evidence { size, failures, cuts: [Linear.flat(size, 0)], failure_cuts }
 }
 
+// How many of each thing had been recorded at some time.
+pub data Extent { costs: Size, failures: Size, cuts: Size, failure_cuts: Size }
+
+pub fn Evidence.extent(self) -> Extent {
+  Extent {
+    costs: @costs.size,
+    failures: @failures.size,
+    cuts: @cuts.size,
+    failure_cuts: @failure_cuts.size,
+  }
+}
+
+// Returns the evidence as it was when it had an earlier extent.
+pub fn Evidence.rewound(self, extent: Extent) -> Evidence {
+  Evidence {
+    size: @size,
+    costs: Map.of(@costs.entry_list()[..extent.costs], entry => (entry.key, entry.value)),
+    failures: Set.of(@failures.keys()[..extent.failures]),
+    cuts: @cuts[..extent.cuts],
+    failure_cuts: @failure_cuts[..extent.failure_cuts],
+  }
+}
+
 // Keeps an outcome, unless it contradicts itself or an earlier one.
 pub fn Evidence.record(edit self, set: [Bool], outcome: Outcome) fails Reason {
   claim succeeds == (old self).is_consistent_with(set, outcome)

@@ -5,7 +5,7 @@
 part lemmas/model
 
 import ./cut { Cut, widen }
-import ./evidence { Evidence, Outcome, Reason }
+import ./evidence { Evidence, Extent, Outcome, Reason }
 import ./linear { Choice, Linear, is_inside, mirrored }
 
 // How the scenarios' follow-up costs become one cost.
@@ -119,6 +119,22 @@ pub fn Model.with_price(take self, commitment: Int, price: Int) -> Model {
 
   @upfront.slopes[commitment] = price
   self
+}
+
+// Returns the model as it was when it had these upfront costs, and its scenarios had these extents.
+pub fn Model.rewound(self, upfront: Linear, extents: [Extent]) -> Model {
+  scenarios = List.filled_by(@scenarios.size, at => @scenarios[at].rewound(extents[at]))
+  solved_counts = count_solved(scenarios)
+  Model { upfront, weights: @weights, scale: @scale, scenarios, solved_counts }
+}
+
+fn count_solved(scenarios: [Evidence]) -> Map<List<Bool>, Int> {
+  var counts = Map<List<Bool>, Int>()
+  for known in scenarios {
+    for set, _ in known.costs { counts.increment(set) }
+  }
+
+  counts
 }
 
 // The number of commitments.

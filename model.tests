@@ -1,3 +1,6 @@
+import random
+import ./helpers { Shape, World }
+
 const both = [true, true]
 
 fn model_with(objective: Objective, scenario_count: Int = 2) -> Model {
@@ -40,4 +43,23 @@ test "a set stays open until every scenario is solved, or one fails" {
 test "a report has to name a scenario" {
   var model = model_with(:average)
   expect model.record(both, each(-1, 2), :failed(none)) fails :no_such_scenario
+}
+
+test "a model can be rewound to any earlier time" (shape: Shape) {
+  world = World.new(shape)
+  var model = Model.new(world.problem), history = List<Model>(), rng = random.new(shape.seed)
+  for _ in 0..30 {
+    history.push(model)
+    set = world.sets[rng.below(world.sets.size)]
+    scenario = Size(rng.below(shape.scenario_count))
+    model.record(set, scenario, world.outcome(set, scenario))
+    if shape.size > 0 {
+      model = model.with_price(rng.below(shape.size), rng.between(-9, 9))
+    }
+  }
+
+  for earlier in history {
+    extents = earlier.scenarios.map(known => known.extent())
+    expect model.rewound(earlier.upfront, extents) == earlier
+  }
 }

@@ -9,12 +9,12 @@
 pub module
 
 import ./blame
-import ./bound { Snapshot }
+import ./bound { Bookmark }
 import ./cut
 import ./evidence
 import ./linear { clears }
 import ./model { Model, evaluations_last, fewer_are_unsettled, unsettled_count }
-import ./rules { NamedRule, broken_by, is_allowed, obeys, walls_of }
+import ./rules { NamedRule, broken_by, is_allowed, obeys, repriced, walls_of }
 import ./search { Candidate }
 
 pub type Cut = cut.Cut
@@ -97,9 +97,8 @@ pub type Planner {
   internal readonly completed: List<Candidate> = [],
   internal readonly best: Candidate? = none,
 
-  // During a spell with no best set, how things stood when there last was one. Only a price cut
-  // needs the lower bound from then, so the search for it waits until there is one.
-  internal readonly lapsed: Snapshot? = none,
+  // During a spell with no best set, this marks the last time that there was one.
+  internal readonly bookmark: Bookmark? = none,
 }
   claim every done in @completed {
     @model.is_evaluated(done.set) and done.score == @model.best_case(done.set)
@@ -157,9 +156,7 @@ pub fn Planner.report(edit self, commitments: [Bool], scenario: Int, outcome: Ou
   score = @model.reported_score(commitments) else panic("the set is complete")
   @completed.push(Candidate { set: commitments, score })
   if @best is some(best) and best.score <= score { return }
-  if not is_allowed(commitments, @rules) { return }
-  @best = Candidate { set: commitments, score }
-  @lapsed = none
+  if is_allowed(commitments, @rules) { @best = Candidate { set: commitments, score } }
 }
 
 // Adds a rule for good, at any point in the search. Every answer and cut is kept. If the best set
@@ -186,11 +183,8 @@ pub fn Planner.add_rule(edit self, name: Str, rule: Rule) fails InvalidRule {
   if @rules.any(kept => kept.name == name) { fail :name_taken }
   @rules.push(NamedRule { name, rule, walls: rule.walls(@model.upfront) })
   if @best is some(best) and not is_allowed(best.set, @rules) {
-    best_score = best.score
+    @bookmark = Bookmark.new(@model, @rules[..@rules.size - 1], best.score)
     @best = first_cheapest(@completed, @rules)
-    if @best is none {
-      @lapsed = Snapshot { model: @model, rules: @rules[..@rules.size - 1], best_score }
-    }
   }
 }
 
@@ -202,8 +196,7 @@ pub fn Planner.change_price(edit self, commitment: Int, price: Int) fails Invali
   if price == old_price { return }
 
   known = @model.with_price(commitment, price)
-  var kept = copy @rules
-  for edit rule in kept { rule.reprice(known.upfront) }
+  kept = repriced(@rules, known.upfront)
   completed = rescored(@completed, known)
   best = first_cheapest(completed, kept)
 
@@ -214,20 +207,14 @@ pub fn Planner.change_price(edit self, commitment: Int, price: Int) fails Invali
     fail :lower_bound_would_fall(Undercut { least_cost, lower_bound })
   }
 
-  if best is not none {
-    @lapsed = none
-  } else if @best is some(last) {
-    @lapsed = Snapshot { model: @model, rules: @rules, best_score: last.score }
-  }
-
+  if @best is some(last) { @bookmark = Bookmark.new(@model, @rules, last.score) }
   (@model, @rules, @completed, @best) = (known, kept, completed, best)
 }
 
 // Returns the lower bound that propose gives, or else would have given when it last had one.
 fn Planner.last_lower_bound(self) -> i128? {
   if @best is some(best) { return bound.lower_bound(@model, @rules, best.score) }
-  last = try @lapsed
-  bound.lower_bound(last.model, last.rules, last.best_score)
+  (try @bookmark).lower_bound(@model, @rules)
 }
 
 fn rescored(completed: [Candidate], known: Model) -> List<Candidate> {

@@ -41,10 +41,15 @@ InvalidRule is Shown {
 // A rule as it was given, and its walls at today's prices.
 pub data NamedRule { name: Text, rule: Rule, walls: List<Linear> }
 
-// Brings the walls up to date with new upfront costs. Only a budget's depend on those.
-pub fn NamedRule.reprice(edit self, upfront: Linear) {
-  if @rule is not :budget(_) { return }
-  @walls = @rule.walls(upfront) catch _ { panic("any budget is valid") }
+// Returns the same rules, with their walls at other upfront costs.
+pub fn repriced(rules: [NamedRule], upfront: Linear) -> List<NamedRule> {
+  rules.map(rule => rule.repriced(upfront))
+}
+
+fn NamedRule.repriced(self, upfront: Linear) -> NamedRule {
+  if @rule is not :budget(_) { return self }
+  walls = @rule.walls(upfront) catch _ { panic("any budget is valid") }
+  NamedRule { ..self, walls }
 }
 
 // Returns the walls that stand for a rule, in a problem that has these upfront costs.

@@ -57,11 +57,11 @@ test "a set is within a rule's walls exactly if it obeys the rule" (shape: Shape
 test "a repriced rule's walls go by the new upfront costs, whatever the old were" (shape: Shape) {
   world = World.new(shape)
   earlier = Linear { constant: 0, slopes: List.filled(shape.size, i128(1000)) }
+  upfront = widen(Cut { constant: 0, slopes: world.problem.upfront_costs })
   var rng = random.new(shape.seed)
   for _ in 0..10 {
     rule = world.random_rule(edit rng, shape)
-    var named = NamedRule { name: "x", rule, walls: rule.walls(earlier) }
-    named.reprice(widen(Cut { constant: 0, slopes: world.problem.upfront_costs }))
+    named = NamedRule { name: "x", rule, walls: rule.walls(earlier) }.repriced(upfront)
     for set in world.sets {
       expect is_within(set, named.walls) == is_obeyed(rule, set, world.problem.upfront_costs)
     }
