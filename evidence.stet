@@ -100,6 +100,8 @@ pub fn Evidence.of_failures(size: Size, scenarios: [Evidence]) -> Evidence {
 pub data Extent { costs: Size, failures: Size, cuts: Size, failure_cuts: Size }
 
 pub fn Evidence.extent(self) -> Extent {
+  claim @has_extent(result)
+
   Extent {
     costs: @costs.size,
     failures: @failures.size,
@@ -110,6 +112,14 @@ pub fn Evidence.extent(self) -> Extent {
 
 // Returns the evidence as it was when it had an earlier extent.
 pub fn Evidence.rewound(self, extent: Extent) -> Evidence {
+  require extent.cuts > 0
+  claim result.size == @size
+  claim every earlier: Evidence {
+    if @grew_from(earlier) and earlier.has_extent(extent) {
+      result.extends(earlier) and earlier.extends(result)
+    }
+  }
+
   Evidence {
     size: @size,
     costs: Map.of(@costs.entry_list()[..extent.costs], entry => (entry.key, entry.value)),
@@ -124,7 +134,7 @@ pub fn Evidence.record(edit self, set: [Bool], outcome: Outcome) fails Reason {
   claim succeeds == (old self).is_consistent_with(set, outcome)
   claim if fails { identical(self, old self) }
   claim if succeeds { @has_recorded(set, outcome) }
-  claim @extends(old self)
+  claim @extends(old self) and @grew_from(old self)
 
   // It learns nothing but what the outcome says.
   claim @adds_only(old self, set, outcome)
@@ -311,6 +321,21 @@ pub spec fn Evidence.extends(self, earlier: Evidence) -> Bool {
     and earlier.failure_cuts.is_prefix_of(@failure_cuts)
     and (every set, cost in earlier.costs { @costs.get(set) == cost })
     and every set in earlier.failures { @failures.has(set) }
+}
+
+// Whether what was known earlier also comes first, in the same order.
+pub spec fn Evidence.grew_from(self, earlier: Evidence) -> Bool {
+  opaque
+  @extends(earlier)
+    and earlier.costs.keys().is_prefix_of(@costs.keys())
+    and earlier.failures.keys().is_prefix_of(@failures.keys())
+}
+
+pub spec fn Evidence.has_extent(self, extent: Extent) -> Bool {
+  @costs.size == extent.costs
+    and @failures.size == extent.failures
+    and @cuts.size == extent.cuts
+    and @failure_cuts.size == extent.failure_cuts
 }
 
 pub spec fn Evidence.treats_alike(self, a: Int, b: Int) -> Bool {

@@ -140,6 +140,11 @@ pub spec fn Linear.least_value(self, region: [Choice]) -> Int {
   @constant + least_total(@slopes, region, @slopes.size)
 }
 
+pub spec fn Linear.with_slope(self, at: Int, slope: i128) -> Linear {
+  if not (0 <= at < @slopes.size) { return self }
+  Linear { constant: @constant, slopes: @slopes.with_item_at(at, slope) }
+}
+
 pub spec fn clears(set: [Bool], walls: [Linear]) -> Bool {
   every wall in walls { wall.value(set) <= 0 }
 }

@@ -116,6 +116,8 @@ pub fn Model.of_failures(size: Size, scenarios: [Evidence]) -> Model {
 // Returns a model that knows the same, but in which one commitment has another upfront cost.
 pub fn Model.with_price(take self, commitment: Int, price: Int) -> Model {
   require 0 <= commitment < @size()
+  claim result.upfront == (old @upfront).with_slope(commitment, price)
+  claim result.knows_the_same_as(old self)
 
   @upfront.slopes[commitment] = price
   self
@@ -123,15 +125,38 @@ pub fn Model.with_price(take self, commitment: Int, price: Int) -> Model {
 
 // Returns the model as it was when it had these upfront costs, and its scenarios had these extents.
 pub fn Model.rewound(self, upfront: Linear, extents: [Extent]) -> Model {
+  require upfront.slopes.size == @size()
+  claim every earlier: Model {
+    if @grew_from(earlier) and earlier.upfront == upfront and earlier.has_extents(extents) {
+      result.extends(earlier) and earlier.extends(result)
+    }
+  }
+
   scenarios = List.filled_by(@scenarios.size, at => @scenarios[at].rewound(extents[at]))
   solved_counts = count_solved(scenarios)
   Model { upfront, weights: @weights, scale: @scale, scenarios, solved_counts }
 }
 
 fn count_solved(scenarios: [Evidence]) -> Map<List<Bool>, Int> {
+  claim every set: List<Bool> {
+    (result.get(set) else 0) == scenarios.count(known => known.costs.has(set))
+  }
+
   var counts = Map<List<Bool>, Int>()
-  for known in scenarios {
-    for set, _ in known.costs { counts.increment(set) }
+  for at, known in scenarios {
+    invariant every set: List<Bool> {
+      (counts.get(set) else 0) == scenarios[..at].count(each => each.costs.has(set))
+    }
+
+    spec before = counts
+    for solved, _ in known.costs {
+      invariant every set: List<Bool> {
+        (counts.get(set) else 0)
+          == (before.get(set) else 0) + Int(known.costs.has(set) and not _rest.has(set))
+      }
+
+      counts.increment(solved)
+    }
   }
 
   counts
@@ -144,7 +169,7 @@ pub fn Model.record(edit self, set: [Bool], scenario: Int, outcome: Outcome) fai
   claim succeeds == (old self).is_consistent_with(set, scenario, outcome)
   claim if fails { identical(self, old self) }
   claim if succeeds { @has_recorded(set, scenario, outcome) }
-  claim @extends(old self)
+  claim @extends(old self) and @grew_from(old self)
   claim @adds_only(old self, set, scenario, outcome)
   claim every other: List<Bool> {
     if @is_evaluated(other) { other == set or (old self).is_evaluated(other) }
@@ -291,8 +316,13 @@ pub spec fn Problem.is_valid(self) -> Bool {
 }
 
 pub spec fn Model.is_for(self, problem: Problem) -> Bool {
+  @upfront.slopes == problem.upfront_costs and @is_for_repriced(problem)
+}
+
+// Whether this is the model of a problem, except perhaps for its prices.
+pub spec fn Model.is_for_repriced(self, problem: Problem) -> Bool {
   @upfront.constant == 0
-    and @upfront.slopes == problem.upfront_costs
+    and @upfront.slopes.size == problem.upfront_costs.size
     and @scenarios.size == problem.scenario_count
     and match problem.objective {
       :average => @weights is some(weights) and every weight in weights { weight == 1 }
@@ -345,6 +375,11 @@ pub spec fn Model.best_case(self, set: [Bool]) -> Int {
   if @is_evaluated(set) { @exact_score(set, @known_costs(set)) } else { @least_score(set) }
 }
 
+// What that would be if the upfront costs were these.
+pub spec fn Model.best_case_at(self, set: [Bool], upfront: Linear) -> Int {
+  @best_case(set) + (upfront.value(set) - @upfront.value(set)) * @scale
+}
+
 pub spec fn Model.is_evaluated(self, set: [Bool]) -> Bool {
   every known in @scenarios { known.costs.has(set) }
 }
@@ -388,11 +423,37 @@ pub spec fn Model.admits(self, set: [Bool], costs: [Int]) -> Bool {
 
 // Whether the problem is the same, and everything that was known earlier is still known.
 pub spec fn Model.extends(self, earlier: Model) -> Bool {
-  @upfront == earlier.upfront
+  @upfront == earlier.upfront and @remembers(earlier)
+}
+
+// Whether that's so, except perhaps for the prices.
+pub spec fn Model.remembers(self, earlier: Model) -> Bool {
+  @upfront.slopes.size == earlier.upfront.slopes.size
+    and @upfront.constant == earlier.upfront.constant
     and @weights == earlier.weights
     and @scale == earlier.scale
     and @scenarios.size == earlier.scenarios.size
     and every scenario, known in @scenarios { known.extends(earlier.scenarios[scenario]) }
+}
+
+// Whether what was known earlier also comes first, in the same order.
+pub spec fn Model.grew_from(self, earlier: Model) -> Bool {
+  @remembers(earlier)
+    and every scenario, known in @scenarios { known.grew_from(earlier.scenarios[scenario]) }
+}
+
+// Whether two models differ in nothing but their prices.
+pub spec fn Model.knows_the_same_as(self, other: Model) -> Bool {
+  @upfront.slopes.size == other.upfront.slopes.size
+    and @upfront.constant == other.upfront.constant
+    and @weights == other.weights
+    and @scale == other.scale
+    and identical(@scenarios, other.scenarios)
+}
+
+pub spec fn Model.has_extents(self, extents: [Extent]) -> Bool {
+  extents.size == @scenarios.size
+    and every scenario, known in @scenarios { known.has_extent(extents[scenario]) }
 }
 
 // Whether nothing has been learned but what an outcome says, and that only of its own scenario.

@@ -8,13 +8,20 @@
 
 pub module
 
+part lemmas/recourse
+
 import ./blame
-import ./bound { Bookmark }
+import ./bound {
+  Bookmark, bookmark_stays_behind, floors_follow_prices, floors_last, floors_outlast_a_rise,
+  is_best_score, is_floor, is_floor_at,
+}
 import ./cut
 import ./evidence
 import ./linear { clears }
 import ./model { Model, evaluations_last, fewer_are_unsettled, unsettled_count }
-import ./rules { NamedRule, broken_by, is_allowed, obeys, repriced, walls_of }
+import ./rules {
+  NamedRule, are_kept_in, are_priced_at, broken_by, is_allowed, obeys, obeys_at, repriced, walls_of,
+}
 import ./search { Candidate }
 
 pub type Cut = cut.Cut
@@ -110,6 +117,10 @@ pub type Planner {
   }
   claim is_first_cheapest(@best, @completed, @rules)
 
+  // Each rule means what its words say at today's prices.
+  claim are_priced_at(@rules, @model.upfront)
+  claim if @bookmark is some(mark) { mark.is_behind(@model, @rules) }
+
 pub fn Planner.new(problem: Problem) -> Planner fails InvalidProblem {
   claim succeeds == problem.is_valid()
   claim if succeeds { result.model.is_for(problem) and result.rules.is_empty() }
@@ -151,6 +162,11 @@ pub fn Planner.report(edit self, commitments: [Bool], scenario: Int, outcome: Ou
     evaluations_last(old @model, @model, set)
   }
 
+  proof if @bookmark is some(mark) {
+    floors_last(old @model, @rules, @model, @rules)
+    bookmark_stays_behind(mark, old @model, @rules, @model, @rules)
+  }
+
   // Scoring a set takes a pass over the scenarios, so only the report that completes it does that.
   if was_complete or not @model.is_complete(commitments) { return }
   score = @model.reported_score(commitments) else panic("the set is complete")
@@ -167,12 +183,14 @@ pub fn Planner.add_rule(edit self, name: Str, rule: Rule) fails InvalidRule {
     == (rule.is_valid(@model.size()) and every kept in old @rules { kept.name != name })
   claim if fails { identical(self, old self) }
   claim identical(@model, old @model) and @completed == old @completed
+  claim @keeps_bound_of(old self)
 
   // The rule goes after the others, and is broken by just the sets that its words rule out.
   claim if succeeds {
     @rules.size == old @rules.size + 1
       and (old @rules).is_prefix_of(@rules)
       and @rules[@rules.size - 1].name == name
+      and @rules[@rules.size - 1].rule == rule
       and every set: List<Bool> {
         if set.size == @model.size() {
           clears(set, @rules[@rules.size - 1].walls) == rule.allows(set, @model.upfront)
@@ -181,10 +199,17 @@ pub fn Planner.add_rule(edit self, name: Str, rule: Rule) fails InvalidRule {
   }
 
   if @rules.any(kept => kept.name == name) { fail :name_taken }
+  proof cheapest_has_best_score(@best, @completed, @model, @rules)
   @rules.push(NamedRule { name, rule, walls: rule.walls(@model.upfront) })
+  prove @rules[..@rules.size - 1] == old @rules
   if @best is some(best) and not is_allowed(best.set, @rules) {
     @bookmark = Bookmark.new(@model, @rules[..@rules.size - 1], best.score)
     @best = first_cheapest(@completed, @rules)
+  }
+
+  proof floors_last(@model, old @rules, @model, @rules)
+  proof if @bookmark is some(mark) {
+    bookmark_stays_behind(mark, @model, old @rules, @model, @rules)
   }
 }
 
@@ -192,32 +217,79 @@ pub fn Planner.add_rule(edit self, name: Str, rule: Rule) fails InvalidRule {
 // kept, and budgets count the new price. The lower bound never falls, so a price is refused if some
 // set could then cost less than the last one. Checking a price cut for that takes two searches.
 pub fn Planner.change_price(edit self, commitment: Int, price: Int) fails InvalidPrice {
+  spec was = old self
+  spec upfront = was.model.upfront.with_slope(commitment, price)
+  claim terminates
+
+  // A price is accepted unless it would let a set cost less than the lower bound has been.
+  claim succeeds
+    == (0 <= commitment < was.model.size() and every cost: i128 {
+      if was.has_reached(cost) { is_floor_at(cost, was.model, was.rules, upfront) }
+    })
+
+  claim @keeps_bound_of(was)
+  claim if was.model.upfront.slopes.get(commitment) is some(least) and least <= price { succeeds }
+  claim if fails or was.model.upfront.slopes.get(commitment) == price { identical(self, was) }
+
+  // Just that price changes. Every answer, cut and rule is kept, and so is the order of completion.
+  claim if succeeds { @model.upfront == upfront }
+  claim @model.knows_the_same_as(was.model)
+  claim @rules.size == was.rules.size and are_kept_in(was.rules, @rules)
+  claim @completed.size == was.completed.size and come_first_in(was.completed, @completed)
+
   old_price = @model.upfront.slopes.get(commitment) else fail :no_such_commitment(commitment)
+  prove every cost: i128 {
+    if was.has_reached(cost) { is_floor(cost, @model, @rules) }
+  }
+
+  proof if price >= old_price { floors_outlast_a_rise(@model, @rules, commitment, price) }
   if price == old_price { return }
 
   known = @model.with_price(commitment, price)
   kept = repriced(@rules, known.upfront)
   completed = rescored(@completed, known)
   best = first_cheapest(completed, kept)
+  prove are_priced_at(kept, known.upfront)
+  prove known.grew_from(@model)
+  proof cheapest_has_best_score(best, completed, known, kept)
+  proof cheapest_has_best_score(@best, @completed, @model, @rules)
+  proof floors_follow_prices(@model, @rules, known, kept)
 
   if price < old_price
       and @last_lower_bound() is some(lower_bound)
       and bound.lower_bound(known, kept, best?.score) is some(least_cost)
       and least_cost < lower_bound {
+    prove was.has_reached(lower_bound) and not is_floor(lower_bound, known, kept)
+    prove not is_floor_at(lower_bound, was.model, was.rules, upfront)
     fail :lower_bound_would_fall(Undercut { least_cost, lower_bound })
   }
 
+  prove every cost: i128 {
+    if was.has_reached(cost) { is_floor(cost, known, kept) }
+  }
+
   if @best is some(last) { @bookmark = Bookmark.new(@model, @rules, last.score) }
+  proof if @bookmark is some(mark) { bookmark_stays_behind(mark, @model, @rules, known, kept) }
   (@model, @rules, @completed, @best) = (known, kept, completed, best)
 }
 
 // Returns the lower bound that propose gives, or else would have given when it last had one.
 fn Planner.last_lower_bound(self) -> i128? {
+  claim every cost: i128 {
+    @has_reached(cost) == (result is some(found) and cost <= found)
+  }
+
+  proof cheapest_has_best_score(@best, @completed, @model, @rules)
   if @best is some(best) { return bound.lower_bound(@model, @rules, best.score) }
   (try @bookmark).lower_bound(@model, @rules)
 }
 
 fn rescored(completed: [Candidate], known: Model) -> List<Candidate> {
+  claim result.size == completed.size and come_first_in(completed, result)
+  claim every done in result {
+    known.is_evaluated(done.set) and done.score == known.best_case(done.set)
+  }
+
   completed.map(done => {
     score = known.reported_score(done.set) else panic("the set is complete")
     Candidate { set: done.set, score }
@@ -510,11 +582,31 @@ spec fn is_first_cheapest(best: Candidate?, candidates: [Candidate], kept: [Name
   }
 }
 
-// Whether the rules are the same, and the best set has only given way to a cheaper one.
+// Whether the rules and the bookmark are the same, and the best set has only given way to a cheaper
+// one.
 internal spec fn Planner.keeps_or_beats(self, earlier: Planner) -> Bool {
   if @rules != earlier.rules or not earlier.completed.is_prefix_of(@completed) { return false }
+  if not identical(@bookmark, earlier.bookmark) { return false }
   was = earlier.best else return true
   @best is some(now) and (now == was or now.score < was.score)
+}
+
+// Whether the later candidates begin with the earlier ones' sets, whatever their scores.
+internal spec fn come_first_in(earlier: [Candidate], later: [Candidate]) -> Bool {
+  earlier.size <= later.size and every i, done in earlier { later[i].set == done.set }
+}
+
+// Whether the lower bound is at least this, or else was when there last was one.
+internal spec fn Planner.has_reached(self, cost: Int) -> Bool {
+  if @best is not none { return is_floor(cost, @model, @rules) }
+  @bookmark is some(mark) and mark.had_floor(cost)
+}
+
+// Whether the lower bound hasn't fallen.
+internal spec fn Planner.keeps_bound_of(self, earlier: Planner) -> Bool {
+  every cost: i128 {
+    if earlier.has_reached(cost) { @has_reached(cost) }
+  }
 }
 
 // Whether the cost, the lower bound and the gap come from a set that no other set could beat

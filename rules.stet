@@ -43,6 +43,13 @@ pub data NamedRule { name: Text, rule: Rule, walls: List<Linear> }
 
 // Returns the same rules, with their walls at other upfront costs.
 pub fn repriced(rules: [NamedRule], upfront: Linear) -> List<NamedRule> {
+  claim result.size == rules.size and are_kept_in(rules, result)
+  claim every earlier: Linear {
+    if earlier.slopes.size == upfront.slopes.size and are_priced_at(rules, earlier) {
+      are_priced_at(result, upfront)
+    }
+  }
+
   rules.map(rule => rule.repriced(upfront))
 }
 
@@ -144,6 +151,29 @@ pub fn walls_of(rules: [NamedRule]) -> List<Linear> {
 
 pub spec fn obeys(set: [Bool], rules: [NamedRule]) -> Bool {
   every rule in rules { clears(set, rule.walls) }
+}
+
+// Whether a set obeys the rules by their own words, if the upfront costs are these.
+pub spec fn obeys_at(set: [Bool], rules: [NamedRule], upfront: Linear) -> Bool {
+  every named in rules { named.rule.allows(set, upfront) }
+}
+
+// Whether each rule's walls stand for its words, at these upfront costs.
+pub spec fn are_priced_at(rules: [NamedRule], upfront: Linear) -> Bool {
+  opaque
+  every named in rules {
+    every set: List<Bool> {
+      if set.size == upfront.slopes.size {
+        clears(set, named.walls) == named.rule.allows(set, upfront)
+      }
+    }
+  }
+}
+
+// Whether the later rules begin with the earlier ones, going by their names and words.
+pub spec fn are_kept_in(earlier: [NamedRule], later: [NamedRule]) -> Bool {
+  earlier.size <= later.size
+    and every i, named in earlier { later[i].name == named.name and later[i].rule == named.rule }
 }
 
 // What each kind of rule means, in its own terms.
