@@ -1,15 +1,18 @@
 // The package's promises about whole runs of a planner. This file is only here for its proofs.
+import ./bound { floors_last }
 import ./evidence { Evidence }
 import ./linear { Linear }
-import ./model { Model, best_case_is_a_lower_bound, best_case_never_falls, evaluations_last }
-import ./recourse { Outcome, Planner, Problem, Progress, Rule }
-import ./rules { NamedRule, obeys }
+import ./model { Model, best_case_is_a_lower_bound, evaluations_last }
+import ./recourse {
+  Outcome, Planner, Problem, Progress, Rule, come_first_in, right_bound_is_highest_floor,
+}
+import ./rules { NamedRule, are_kept_in, obeys, obeys_at }
 
 pub data Report { commitments: List<Bool>, scenario: Int, outcome: Outcome }
-pub type Call = report(Report) | add_rule(Text, Rule) | solve(Int, Size?)
+pub type Call = report(Report) | add_rule(Text, Rule) | change_price(Int, Int) | solve(Int, Size?)
 
 // What a caller can tell a planner without a solver.
-pub type Entry = report(Report) | rule(Text, Rule)
+pub type Entry = report(Report) | rule(Text, Rule) | price(Int, Int)
 
 // A generic function is only proved for the closures that are passed to it. This port stands for
 // any solver, since it may give any answer or fail, and needn't do the same twice.
@@ -21,33 +24,65 @@ pub data SolverFailed {}
 
 // Makes any calls at all, and carries on past those that fail.
 fn call_all(edit planner: Planner, calls: [Call]) {
-  claim carries_on(planner, old planner)
+  claim loses_nothing(planner, old planner)
+  claim changes_a_price(calls) or carries_on(planner, old planner)
 
-  // Only add_rule changes the rules.
-  claim planner.rules == old planner.rules or any call in calls { call is :add_rule(_, _) }
+  // Only add_rule adds a rule.
+  claim planner.rules.size == old planner.rules.size
+    or any call in calls { call is :add_rule(_, _) }
 
   for call in calls {
-    invariant carries_on(planner, old planner)
-    invariant planner.rules == old planner.rules or any other in calls { other is :add_rule(_, _) }
+    invariant loses_nothing(planner, old planner)
+    invariant changes_a_price(calls) or carries_on(planner, old planner)
+    invariant planner.rules.size == old planner.rules.size
+      or any other in calls { other is :add_rule(_, _) }
 
-    match call {
-      :report(report) => planner.report(
-        report.commitments, report.scenario, report.outcome,
-      ) catch _ {}
-      :add_rule(name, rule) => planner.add_rule(name, rule) catch _ {}
-      :solve(max_gap, max_proposals) => {
-        _ = planner.solve(
-          (set, scenario) => Solver.answer(set, scenario),
-          max_gap,
-          max_proposals,
-        ) catch _ {}
-      }
-    }
+    spec was = planner
+    make_call(edit planner, call)
+    proof if not changes_a_price(calls) { carrying_on_adds_up(old planner, was, planner) }
   }
 }
 
-// Whether a planner has kept all that it knew and all its rules, and its best set has only given
-// way to a cheaper one or to a rule.
+fn make_call(edit planner: Planner, call: Call) {
+  claim loses_nothing(planner, old planner)
+  claim call is :change_price(_, _) or carries_on(planner, old planner)
+  claim call is :add_rule(_, _) or planner.rules.size == old planner.rules.size
+
+  match call {
+    :report(report) => planner.report(
+      report.commitments, report.scenario, report.outcome,
+    ) catch _ {}
+    :add_rule(name, rule) => planner.add_rule(name, rule) catch _ {}
+    :change_price(commitment, price) => planner.change_price(commitment, price) catch _ {}
+    :solve(max_gap, max_proposals) => {
+      _ = planner.solve(
+        (set, scenario) => Solver.answer(set, scenario),
+        max_gap,
+        max_proposals,
+      ) catch _ {}
+    }
+  }
+
+  proof if call is not :change_price(_, _) {
+    floors_last(old planner.model, old planner.rules, planner.model, planner.rules)
+  }
+}
+
+spec fn changes_a_price(calls: [Call]) -> Bool {
+  any call in calls { call is :change_price(_, _) }
+}
+
+// Whether a planner has kept all that it knew, all its rules, the order in which its sets were
+// completed and its lower bound, whatever its prices are now.
+spec fn loses_nothing(now: Planner, earlier: Planner) -> Bool {
+  now.model.remembers(earlier.model)
+    and are_kept_in(earlier.rules, now.rules)
+    and come_first_in(earlier.completed, now.completed)
+    and now.keeps_bound_of(earlier)
+}
+
+// Whether a planner has kept its prices, all that it knew and all its rules, and its best set has
+// only given way to a cheaper one or to a rule.
 spec fn carries_on(now: Planner, earlier: Planner) -> Bool {
   now.model.extends(earlier.model)
     and earlier.rules.is_prefix_of(now.rules)
@@ -59,9 +94,15 @@ spec fn carries_on(now: Planner, earlier: Planner) -> Bool {
     }
 }
 
-// Makes any reports and adds any rules, and carries on past those that are refused.
+proof fn carrying_on_adds_up(first: Planner, second: Planner, third: Planner) {
+  require carries_on(second, first), carries_on(third, second)
+  claim carries_on(third, first)
+}
+
+// Enters any reports, rules and prices, and carries on past those that are refused.
 fn enter_all(edit planner: Planner, entries: [Entry]) {
-  claim planner.model.extends(old planner.model)
+  claim planner.model.remembers(old planner.model)
+  claim gives_a_price(entries) or planner.model.upfront == old planner.model.upfront
   claim every set: List<Bool> {
     every costs: List<Int> {
       if (old planner.model).admits(set, costs) and are_true_of(entries, set, costs) {
@@ -71,15 +112,18 @@ fn enter_all(edit planner: Planner, entries: [Entry]) {
   }
 
   claim every set: List<Bool> {
-    if set.size == planner.model.size()
-        and obeys(set, old planner.rules)
-        and are_obeyed_by(entries, set, planner.model.upfront) {
-      obeys(set, planner.rules)
+    every upfront: Linear {
+      if set.size == planner.model.size()
+          and obeys_at(set, old planner.rules, upfront)
+          and are_obeyed_by(entries, set, upfront) {
+        obeys_at(set, planner.rules, upfront)
+      }
     }
   }
 
   for entry in entries {
-    invariant planner.model.extends(old planner.model)
+    invariant planner.model.remembers(old planner.model)
+    invariant gives_a_price(entries) or planner.model.upfront == old planner.model.upfront
     invariant every set: List<Bool> {
       every costs: List<Int> {
         if (old planner.model).admits(set, costs) and are_true_of(entries, set, costs) {
@@ -89,10 +133,12 @@ fn enter_all(edit planner: Planner, entries: [Entry]) {
     }
 
     invariant every set: List<Bool> {
-      if set.size == planner.model.size()
-          and obeys(set, old planner.rules)
-          and are_obeyed_by(entries, set, planner.model.upfront) {
-        obeys(set, planner.rules)
+      every upfront: Linear {
+        if set.size == planner.model.size()
+            and obeys_at(set, old planner.rules, upfront)
+            and are_obeyed_by(entries, set, upfront) {
+          obeys_at(set, planner.rules, upfront)
+        }
       }
     }
 
@@ -101,8 +147,13 @@ fn enter_all(edit planner: Planner, entries: [Entry]) {
         report.commitments, report.scenario, report.outcome,
       ) catch _ {}
       :rule(name, rule) => planner.add_rule(name, rule) catch _ {}
+      :price(commitment, price) => planner.change_price(commitment, price) catch _ {}
     }
   }
+}
+
+spec fn gives_a_price(entries: [Entry]) -> Bool {
+  any entry in entries { entry is :price(_, _) }
 }
 
 // Whether no report is wrong about a set that works in every scenario, at these follow-up costs.
@@ -226,6 +277,18 @@ pub fn evaluated_set_stays_settled(edit planner: Planner, calls: [Call]) -> Prog
   planner.propose()
 }
 
+// The solver is never asked what has been answered, whatever rules and prices come in between.
+pub fn answer_is_never_asked_again(edit planner: Planner, answer: Report, later: [Call]) {
+  claim before Solver.answer(set, scenario) {
+    set != answer.commitments or scenario != answer.scenario
+  }
+
+  planner.report(answer.commitments, answer.scenario, answer.outcome)
+  spec known = planner.model.scenarios[answer.scenario]
+  prove known.costs.has(answer.commitments) or known.failures.has(answer.commitments)
+  call_all(edit planner, later)
+}
+
 // A set that has failed a scenario is never recommended, or even proposed. Nor is any set for which
 // the failure's cut is positive.
 pub fn failed_set_stays_out(edit planner: Planner, failure: Report, later: [Call]) -> Progress {
@@ -243,7 +306,8 @@ pub fn failed_set_stays_out(edit planner: Planner, failure: Report, later: [Call
   planner.propose()
 }
 
-// A set that breaks a rule is never proposed or recommended, going by the rule's own words.
+// A set that breaks a rule is never proposed or recommended, going by the rule's own words and
+// today's prices.
 pub fn broken_rule_stays_out(
   edit planner: Planner,
   name: Str,
@@ -263,12 +327,39 @@ pub fn broken_rule_stays_out(
   planner.propose()
 }
 
-// Nor is it put to the solver.
+// Nor is it put to the solver. For a budget whose prices change, see solve_keeps_the_rules.
 pub fn broken_rule_is_never_asked(edit planner: Planner, name: Str, rule: Rule, later: [Call]) {
-  claim before Solver.answer(set, _) { rule.allows(set, old planner.model.upfront) }
+  claim before Solver.answer(set, _) {
+    rule.allows(set, old planner.model.upfront) or (rule is :budget(_) and changes_a_price(later))
+  }
+
+  claim if succeeds {
+    any kept in planner.rules { kept.name == name and kept.rule == rule }
+  }
 
   planner.add_rule(name, rule)
   call_all(edit planner, later)
+}
+
+// Whatever happens to the prices, I'm never told to spend more than a budget.
+pub fn budget_is_never_overspent(
+  edit planner: Planner,
+  name: Str,
+  most: Int,
+  later: [Call],
+) -> Progress {
+  claim if succeeds and result.best is some(best) { best.upfront_cost <= most }
+
+  planner.add_rule(name, :budget(most))
+  call_all(edit planner, later)
+  prove planner.rules[old planner.rules.size].rule == :budget(most)
+  prove every set: List<Bool> {
+    if set.size == planner.model.size() and obeys(set, planner.rules) {
+      planner.model.upfront.value(set) <= most
+    }
+  }
+
+  planner.propose()
 }
 
 // A set that obeys the rules is never passed over for one that was completed later and is no
@@ -286,19 +377,22 @@ pub fn first_completed_wins_a_tie(edit planner: Planner, calls: [Call]) -> Progr
   planner.propose()
 }
 
-// The lower bound never falls, even if the cuts are invalid or there was no recommendation for a
-// while. The best cost only rises if a new rule is broken by the set that was recommended.
+// The lower bound never falls, even if the cuts are invalid, prices change or there was no
+// recommendation for a while. The best cost only rises if a price changes, or a new rule is broken
+// by the set that was recommended.
 pub fn bounds_only_close_in(edit planner: Planner, calls: [Call]) -> (Progress, Progress) {
   claim if result.0.best is some(earlier) and result.1.best is some(later) {
     earlier.lower_bound <= later.lower_bound <= later.cost
   }
 
   claim if result.0.best is some(earlier) and not obeys(earlier.commitments, planner.rules) {
-    any call in calls { call is :add_rule(_, _) }
+    changes_a_price(calls) or any call in calls { call is :add_rule(_, _) }
   }
 
   // A set that only ties with the recommended one doesn't take its place.
-  claim if result.0.best is some(earlier) and obeys(earlier.commitments, planner.rules) {
+  claim if not changes_a_price(calls)
+      and result.0.best is some(earlier)
+      and obeys(earlier.commitments, planner.rules) {
     result.1.best is some(later)
       and later.cost <= earlier.cost
       and (later.commitments == earlier.commitments
@@ -309,18 +403,14 @@ pub fn bounds_only_close_in(edit planner: Planner, calls: [Call]) -> (Progress, 
   first = planner.propose()
   call_all(edit planner, calls)
   spec (was, now) = (old planner.model, planner.model)
-  prove every set: List<Bool> {
-    if now.may_work(set) {
-      was.may_work(set) and was.best_case(set) <= now.best_case(set)
-    }
-  } by {
-    best_case_never_falls(was, now, set)
-  }
-
   second = planner.propose()
   if first.best is some(earlier) and second.best is some(later) {
+    proof right_bound_is_highest_floor(earlier, was, old planner.rules)
+    proof right_bound_is_highest_floor(later, now, planner.rules)
+    prove (old planner).has_reached(earlier.lower_bound)
+    prove planner.has_reached(earlier.lower_bound)
     spec (low, high) = (now.best_case(later.commitments), was.best_case(earlier.commitments))
-    proof if obeys(earlier.commitments, planner.rules) {
+    proof if not changes_a_price(calls) and obeys(earlier.commitments, planner.rules) {
       rounding_keeps_order(low, high, now.scale)
     }
   }
@@ -344,7 +434,8 @@ pub fn no_better_set_is_missed(
 ) -> (Planner, Progress) {
   proved require rival.size == problem.upfront_costs.size and costs.size == problem.scenario_count
   proved require are_true_of(entries, rival, costs)
-  claim if succeeds { result.0.model.is_for(problem) }
+  claim if succeeds { result.0.model.is_for_repriced(problem) }
+  claim if succeeds and not gives_a_price(entries) { result.0.model.is_for(problem) }
   claim if succeeds and are_obeyed_by(entries, rival, result.0.model.upfront) {
     result.1.best is not none or result.1.proposal is not none
   }
@@ -364,6 +455,11 @@ pub fn no_better_set_is_missed(
   enter_all(edit planner, entries)
   proof best_case_is_a_lower_bound(planner.model, rival, costs)
   progress = planner.propose()
+  prove if are_obeyed_by(entries, rival, planner.model.upfront) { obeys(rival, planner.rules) }
+  proof if obeys(rival, planner.rules) {
+    gap_covers_rival(planner.model, planner.rules, progress, rival, costs)
+  }
+
   (planner, progress)
 }
 
@@ -378,6 +474,9 @@ pub fn solve_keeps_the_rules(
   claim if succeeds and result.proposal is some(next) {
     not planner.model.is_evaluated(next.commitments)
   }
+
+  // A set that breaks a rule at today's prices is never asked about.
+  claim before Solver.answer(set, _) { obeys_at(set, old planner.rules, old planner.model.upfront) }
 
   // A set that fails any scenario is never recommended.
   claim if succeeds and result.best is some(best) {
@@ -433,7 +532,8 @@ pub fn solve_misses_no_better_set(
 ) -> (Planner, Progress) {
   proved require rival.size == problem.upfront_costs.size and costs.size == problem.scenario_count
   proved require are_true_of(entries, rival, costs)
-  claim if succeeds { result.0.model.is_for(problem) }
+  claim if succeeds { result.0.model.is_for_repriced(problem) }
+  claim if succeeds and not gives_a_price(entries) { result.0.model.is_for(problem) }
   claim if succeeds and are_obeyed_by(entries, rival, result.0.model.upfront) {
     known = result.0.model
     (any recourse.ask(_, set, scenario) returned outcome {
@@ -475,6 +575,10 @@ proof fn gap_covers_rival(
   }
 
   claim known.may_work(rival)
+  claim if progress.best is some(best) {
+    best.lower_bound * known.scale <= known.exact_score(rival, costs)
+  }
+
   claim if progress.best is some(best) {
     known.exact_score(best.commitments, best.scenario_costs) - known.exact_score(rival, costs)
       <= best.gap * known.scale
