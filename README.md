@@ -49,6 +49,7 @@ example, with weights, scenarios that can fail, and the bounds closing in. Build
 | `propose()` | Returns the next `proposal` and the `best` commitments so far, as `solve` does. With no proposal, the search is over. With neither, every set breaks a rule or fails some scenario. |
 | `report(commitments, scenario, outcome)` | Records one result, in any order, so that you can run the scenarios side by side or begin with a plan of your own. |
 | `add_rule(name, rule)` | Adds a rule for good, before the search, partway or after its end. |
+| `change_price(commitment, price)` | Gives a commitment a new upfront cost, at any of those times, unless the lower bound would fall. |
 | `broken_rules(commitments)` | Returns the names of the rules that a set breaks, in the order added. A set of the wrong size fails with `WrongSize`. |
 | `why_no_set()` | Says which rules are to blame when no set is left. |
 | `Cut.from_floats(constant, slopes)` | Rounds a cost's cut from a linear programming solver. It stays valid if you round costs to the nearest unit, and the errors in the cut and a cost add up to under a quarter of one. |
@@ -87,7 +88,7 @@ That prints `[false, false, true] 380`, then `[true, false, true] 420`, and then
 
 | Rule | A set obeys it if |
 |-|-|
-| `:budget(most)` | its upfront costs add up to no more than this. |
+| `:budget(most)` | its upfront costs, at today's prices, add up to no more than this. |
 | `:count(commitments, limits)` | the number of these that it makes is within the limits. |
 | `:needs(a, b)` | it makes b, or doesn't make a. |
 | `:must_make(a)`, `:must_not_make(a)` | it makes a, or doesn't. |
@@ -115,6 +116,39 @@ fail, since that failure would be rejected.
 amounts = banned.map(is_made => if is_made { 1 } else { -1 })
 planner.add_rule("not that one", :total(amounts, :at_most(banned.count(is_made => is_made) - 1)))
 ```
+
+## Correcting a price
+
+A new price keeps every answer, cut and rule. From then on, the proposal, the recommendation and the
+gap go by it. So does every `:budget`, while a `:total` keeps the amounts that you gave it.
+
+```stet
+fn main() {
+  var planner = Planner.new(Problem { upfront_costs: fees, scenario_count: 3, objective: :average })
+  planner.add_rule("budget", :budget(250))
+  if planner.solve(follow_up).best is some(best) { Console.print("{best.commitments} {best.cost}") }
+
+  // A new quote for the first truck puts those two over the budget.
+  planner.change_price(0, 101)
+  if planner.solve(follow_up).best is some(best) { Console.print("{best.commitments} {best.cost}") }
+
+  planner.change_price(1, 140) catch reason { Console.print("refused: {reason}") }
+}
+```
+
+That prints `[true, true, false] 355`, then `[false, true, false] 360`, and then
+`refused: the lower bound would fall from 360 to 346`.
+
+A search that had ended carries on if another set could now be better. Like a new rule, a new price
+may raise the best cost, or leave no `best`.
+
+**A price cut is refused if the lower bound would fall.** That's when some set that obeys the rules
+and isn't known to fail could then cost less than the last lower bound, even one from before a spell
+with no `best`. A set that isn't fully evaluated counts at its estimate. So once the search has
+ended, you can't cut the price of a commitment that's recommended: for that, start a new planner and
+repeat your reports. A rise is always accepted, and so is any price until there has been a set to
+recommend. A refused price, or one for a commitment that doesn't exist, fails with `InvalidPrice`
+and changes nothing.
 
 ## What your solver returns
 
@@ -165,20 +199,27 @@ long, such as many `:exactly` rules on lists that overlap, or a conflict that co
 even. So can a rule whose amounts are all huge and nearly equal. `why_no_set` makes a search for
 each rule, and takes 0.5 s with 1,000 banned sets, and 18 s with 5,000.
 
+`change_price` works on a copy of what the planner knows, so it can briefly triple the memory.
+Checking a price cut against a lower bound also takes two searches. With 200,000 reports, a rise
+took 0.1 s and a price cut about 1 s.
+
 ## What's proved
 
 The claims are in recourse.stet, proved.stet and cut.stet. These hold after any calls of `report`,
-`add_rule` and `solve`, in any order, for what `propose` or `solve` returns.
+`add_rule`, `change_price` and `solve`, in any order, for what `propose` or `solve` returns. Costs
+and budgets are at today's prices.
 
-- A set that breaks a rule is never proposed or recommended.
+- A set that breaks a rule is never proposed or recommended. So the recommended upfront cost is
+  never over a budget.
 - A fully evaluated set is never proposed again. A proposal lists just the scenarios that it lacks.
 - A set whose failure was accepted is never recommended or proposed, and nor is a set for which that
   failure's cut is positive.
 - The recommended set is the cheapest of those that obey the rules and were solved in every
   scenario, and the first completed if several tie. It comes with its upfront cost and the costs
   that were reported for it.
-- The lower bound never falls, even across a spell with no recommendation, and the best cost only
-  rises if the recommended set breaks a new rule. Both hold even if your cuts are invalid.
+- The lower bound never falls, even across new prices or a spell with no recommendation. The best
+  cost only rises if a price changes, or the recommended set breaks a new rule. Both hold even if
+  your cuts are invalid.
 - A cut that exceeds a cost observed in its scenario is rejected, and so is a cost below an accepted
   cut. A report is rejected only if it doesn't fit the problem, or contradicts itself or an earlier
   one, and then nothing changes.
@@ -206,11 +247,14 @@ Also:
 
 - `add_rule` refuses a rule for just the reasons above, and then nothing changes. Otherwise the rule
   is kept for good, along with every answer and cut, and means exactly what the table says.
+- `change_price` refuses a price for just the reasons above, and never refuses a rise. A refused
+  price changes nothing, and nor does the one that a commitment already has. Otherwise just that
+  price changes, and every answer, cut and rule is kept.
 - `broken_rules` names just the rules that a set breaks, in order, and refuses just a set of the
   wrong size.
 - `why_no_set` gives the right one of its three answers. The rules that it blames are in order,
   really leave no set, and are each needed for that.
-- `report`, `propose` and those three always come to an end, and so does `solve` if your solver's
+- `report`, `propose` and those four always come to an end, and so does `solve` if your solver's
   calls do.
 - `Planner.new` refuses a problem exactly if it has no scenarios, or its weights are all 0 or aren't
   one for each scenario.
@@ -228,11 +272,11 @@ Also:
 
 - That a cut from `Cut.from_floats` stays valid as a whole, with thousands of numbers or huge ones.
 - `Cut.failure_from_floats`, in units from 1e-12 to 1e12, against the sets that really fail.
-- That a `Rejected` names the right report and gives a true reason, and which `InvalidProblem` or
-  `InvalidRule` you get.
+- That a `Rejected` names the right report and gives a true reason, and which `InvalidProblem`,
+  `InvalidRule` or `InvalidPrice` you get, with what numbers.
 - That calls don't panic, even with costs and weights at the ends of their ranges.
 - That easy problems stay quick with 100,000 scenarios, or with a few numbers of up to 2^60 among
   small ones (scale.tests), or with 100 commitments and three dozen rules (advisor.tests).
 
 The tests also compare whole runs with trying every set, and with a plain planner that works
-straight from the rules and the reports, some of which are wrong (plain.tests).
+straight from the prices, the rules and the reports, some of which are wrong (plain.tests).
