@@ -2,10 +2,8 @@
 part lemmas/bound
 
 import ./evidence { Extent }
-import ./linear { Linear, higher_slope_lowers_no_value }
-import ./model {
-  Model, best_case_never_falls, evaluations_last, growth_adds_up, prices_only_shift_scores,
-}
+import ./linear { Linear }
+import ./model { Model, best_case_never_falls, evaluations_last, growth_adds_up }
 import ./rules { NamedRule, are_kept_in, are_priced_at, obeys, obeys_at, repriced, walls_of }
 import ./search
 

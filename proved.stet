@@ -407,8 +407,6 @@ pub fn bounds_only_close_in(edit planner: Planner, calls: [Call]) -> (Progress, 
   if first.best is some(earlier) and second.best is some(later) {
     proof right_bound_is_highest_floor(earlier, was, old planner.rules)
     proof right_bound_is_highest_floor(later, now, planner.rules)
-    prove (old planner).has_reached(earlier.lower_bound)
-    prove planner.has_reached(earlier.lower_bound)
     spec (low, high) = (now.best_case(later.commitments), was.best_case(earlier.commitments))
     proof if not changes_a_price(calls) and obeys(earlier.commitments, planner.rules) {
       rounding_keeps_order(low, high, now.scale)

@@ -201,7 +201,6 @@ pub fn Planner.add_rule(edit self, name: Str, rule: Rule) fails InvalidRule {
   if @rules.any(kept => kept.name == name) { fail :name_taken }
   proof cheapest_has_best_score(@best, @completed, @model, @rules)
   @rules.push(NamedRule { name, rule, walls: rule.walls(@model.upfront) })
-  prove @rules[..@rules.size - 1] == old @rules
   if @best is some(best) and not is_allowed(best.set, @rules) {
     @bookmark = Bookmark.new(@model, @rules[..@rules.size - 1], best.score)
     @best = first_cheapest(@completed, @rules)
@@ -238,10 +237,6 @@ pub fn Planner.change_price(edit self, commitment: Int, price: Int) fails Invali
   claim @completed.size == was.completed.size and come_first_in(was.completed, @completed)
 
   old_price = @model.upfront.slopes.get(commitment) else fail :no_such_commitment(commitment)
-  prove every cost: i128 {
-    if was.has_reached(cost) { is_floor(cost, @model, @rules) }
-  }
-
   proof if price >= old_price { floors_outlast_a_rise(@model, @rules, commitment, price) }
   if price == old_price { return }
 
@@ -249,23 +244,16 @@ pub fn Planner.change_price(edit self, commitment: Int, price: Int) fails Invali
   kept = repriced(@rules, known.upfront)
   completed = rescored(@completed, known)
   best = first_cheapest(completed, kept)
-  prove are_priced_at(kept, known.upfront)
-  prove known.grew_from(@model)
   proof cheapest_has_best_score(best, completed, known, kept)
-  proof cheapest_has_best_score(@best, @completed, @model, @rules)
   proof floors_follow_prices(@model, @rules, known, kept)
 
+  // A rise makes no set cheaper and brings none within a budget, so it needs no check.
   if price < old_price
       and @last_lower_bound() is some(lower_bound)
       and bound.lower_bound(known, kept, best?.score) is some(least_cost)
       and least_cost < lower_bound {
     prove was.has_reached(lower_bound) and not is_floor(lower_bound, known, kept)
-    prove not is_floor_at(lower_bound, was.model, was.rules, upfront)
     fail :lower_bound_would_fall(Undercut { least_cost, lower_bound })
-  }
-
-  prove every cost: i128 {
-    if was.has_reached(cost) { is_floor(cost, known, kept) }
   }
 
   if @best is some(last) { @bookmark = Bookmark.new(@model, @rules, last.score) }

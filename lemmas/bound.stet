@@ -1,6 +1,6 @@
 part of bound
 
-pub proof fn least_score_gives_the_floors(score: Int, model: Model, kept: [NamedRule]) {
+proof fn least_score_gives_the_floors(score: Int, model: Model, kept: [NamedRule]) {
   require every set: List<Bool> {
     if model.may_work(set) and obeys_at(set, kept, model.upfront) { score <= model.best_case(set) }
   }
@@ -12,8 +12,6 @@ pub proof fn least_score_gives_the_floors(score: Int, model: Model, kept: [Named
   claim every cost: i128 {
     is_floor(cost, model, kept) == (cost <= score.floor_div(model.scale))
   }
-
-  prove every cost: i128 { is_floor(cost, model, kept) == (cost * model.scale <= score) }
 }
 
 // Neither a report nor a rule lowers the bound.
@@ -46,8 +44,6 @@ proof fn same_knowledge_has_same_floors(
   claim every cost: i128 { is_floor(cost, was, its_rules) == is_floor(cost, now, kept) }
 
   floors_last(was, its_rules, now, kept)
-  floors_last(now, kept, was, its_rules)
-  prove every set: List<Bool> { now.is_evaluated(set) == was.is_evaluated(set) }
   prove every set: List<Bool> {
     obeys_at(set, kept, now.upfront) == obeys_at(set, its_rules, was.upfront)
   }
@@ -77,8 +73,6 @@ pub proof fn floors_follow_prices(
   prove every set: List<Bool> {
     now.may_work(set) == was.may_work(set)
       and now.best_case(set) == was.best_case_at(set, now.upfront)
-  } by {
-    prices_only_shift_scores(was, now, set)
   }
 }
 
@@ -90,14 +84,7 @@ pub proof fn floors_outlast_a_rise(model: Model, kept: [NamedRule], commitment: 
     if is_floor(cost, model, kept) { is_floor_at(cost, model, kept, upfront) }
   }
 
-  prove every set: List<Bool> { model.upfront.value(set) <= upfront.value(set) } by {
-    higher_slope_lowers_no_value(model.upfront, commitment, price, set)
-  }
-
-  prove every set: List<Bool> { model.best_case(set) <= model.best_case_at(set, upfront) }
-  prove every set: List<Bool> {
-    if obeys_at(set, kept, upfront) { obeys_at(set, kept, model.upfront) }
-  }
+  prove every set: List<Bool> { model.upfront.value(set) <= upfront.value(set) }
 }
 
 pub proof fn bookmark_stays_behind(

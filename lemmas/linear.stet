@@ -86,22 +86,3 @@ proof fn total_is_a_multiple(slopes: [i128], set: [Bool], step: Int, count: Int)
 
   if count > 0 { total_is_a_multiple(slopes, set, step, count - 1) }
 }
-
-pub proof fn higher_slope_lowers_no_value(linear: Linear, at: Int, slope: i128, set: [Bool]) {
-  require 0 <= at < linear.slopes.size, linear.slopes[at] <= slope
-  claim linear.value(set) <= linear.with_slope(at, slope).value(set)
-
-  higher_slopes_total_higher(
-    linear.slopes,
-    linear.with_slope(at, slope).slopes,
-    set,
-    linear.slopes.size,
-  )
-}
-
-proof fn higher_slopes_total_higher(low: [i128], high: [i128], set: [Bool], count: Int) {
-  require low.size == high.size, every i in 0..low.size { low[i] <= high[i] }
-  claim chosen_total(low, set, count) <= chosen_total(high, set, count)
-
-  if count > 0 { higher_slopes_total_higher(low, high, set, count - 1) }
-}

@@ -87,13 +87,6 @@ pub proof fn fewer_are_unsettled(earlier: Model, later: Model, start: [Bool], se
   }
 }
 
-pub proof fn prices_only_shift_scores(earlier: Model, later: Model, set: [Bool]) {
-  require later.knows_the_same_as(earlier)
-  claim later.may_work(set) == earlier.may_work(set)
-  claim later.is_evaluated(set) == earlier.is_evaluated(set)
-  claim later.best_case(set) == earlier.best_case_at(set, later.upfront)
-}
-
 pub proof fn growth_adds_up(first: Model, second: Model, third: Model) {
   require second.grew_from(first), third.grew_from(second)
   claim third.grew_from(first)

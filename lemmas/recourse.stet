@@ -18,10 +18,6 @@ proof fn cheapest_has_best_score(
   }
 
   claim is_best_score(best?.score, known, kept)
-
-  prove every set: List<Bool> {
-    if known.is_evaluated(set) { obeys(set, kept) == obeys_at(set, kept, known.upfront) }
-  }
 }
 
 internal proof fn right_bound_is_highest_floor(
@@ -34,19 +30,5 @@ internal proof fn right_bound_is_highest_floor(
 
   prove every set: List<Bool> {
     if known.may_work(set) { obeys(set, kept) == obeys_at(set, kept, known.upfront) }
-  }
-
-  prove every lowest: List<Bool> {
-    if known.may_work(lowest) and obeys(lowest, kept) and every set: List<Bool> {
-      if known.may_work(set) and obeys(set, kept) {
-        known.best_case(lowest) <= known.best_case(set)
-      }
-    } {
-      every cost: i128 {
-        is_floor(cost, known, kept) == (cost <= known.best_case(lowest).floor_div(known.scale))
-      }
-    }
-  } by {
-    bound.least_score_gives_the_floors(known.best_case(lowest), known, kept)
   }
 }
