@@ -124,6 +124,9 @@ pub type Planner {
 pub fn Planner.new(problem: Problem) -> Planner fails InvalidProblem {
   claim succeeds == problem.is_valid()
   claim if succeeds { result.model.is_for(problem) and result.rules.is_empty() }
+  claim if succeeds {
+    every cost: i128 { not result.has_reached(cost) }
+  }
 
   Planner { model: Model.new(problem) }
 }
@@ -183,7 +186,7 @@ pub fn Planner.add_rule(edit self, name: Str, rule: Rule) fails InvalidRule {
     == (rule.is_valid(@model.size()) and every kept in old @rules { kept.name != name })
   claim if fails { identical(self, old self) }
   claim identical(@model, old @model) and @completed == old @completed
-  claim @keeps_bound_of(old self)
+  claim @keeps_bound_of(old self) and @holds_bound_in_a_spell(old self)
 
   // The rule goes after the others, and is broken by just the sets that its words rule out.
   claim if succeeds {
@@ -226,7 +229,7 @@ pub fn Planner.change_price(edit self, commitment: Int, price: Int) fails Invali
       if was.has_reached(cost) { is_floor_at(cost, was.model, was.rules, upfront) }
     })
 
-  claim @keeps_bound_of(was)
+  claim @keeps_bound_of(was) and @holds_bound_in_a_spell(was)
   claim if was.model.upfront.slopes.get(commitment) is some(least) and least <= price { succeeds }
   claim if fails or was.model.upfront.slopes.get(commitment) == price { identical(self, was) }
 
@@ -595,6 +598,11 @@ internal spec fn Planner.keeps_bound_of(self, earlier: Planner) -> Bool {
   every cost: i128 {
     if earlier.has_reached(cost) { @has_reached(cost) }
   }
+}
+
+// Whether, if there's no best set now, the bound that prices are held to is just what it was.
+spec fn Planner.holds_bound_in_a_spell(self, earlier: Planner) -> Bool {
+  @best is not none or every cost: i128 { @has_reached(cost) == earlier.has_reached(cost) }
 }
 
 // Whether the cost, the lower bound and the gap come from a set that no other set could beat
