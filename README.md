@@ -207,7 +207,7 @@ took 0.1 s and a price cut about 1 s.
 
 The claims are in recourse.stet, proved.stet and cut.stet. These hold after any calls of `report`,
 `add_rule`, `change_price` and `solve`, in any order, for what `propose` or `solve` returns. Costs
-and budgets are at today's prices.
+and budgets are at today's prices, which are the last ones that were accepted.
 
 - A set that breaks a rule is never proposed or recommended. So the recommended upfront cost is
   never over a budget.
@@ -217,9 +217,10 @@ and budgets are at today's prices.
 - The recommended set is the cheapest of those that obey the rules and were solved in every
   scenario, and the first completed if several tie. It comes with its upfront cost and the costs
   that were reported for it.
-- The lower bound never falls, even across new prices or a spell with no recommendation. The best
-  cost only rises if a price changes, or the recommended set breaks a new rule. Both hold even if
-  your cuts are invalid.
+- The lower bound never falls, even if your cuts are invalid or there's no recommendation for a
+  while. Each price cut is checked against this, and is refused if the bound would fall.
+- The best cost only rises if a price changes, or the recommended set breaks a new rule. That too
+  holds if your cuts are invalid.
 - A cut that exceeds a cost observed in its scenario is rejected, and so is a cost below an accepted
   cut. A report is rejected only if it doesn't fit the problem, or contradicts itself or an earlier
   one, and then nothing changes.
@@ -228,34 +229,35 @@ and budgets are at today's prices.
 - Each proposal has the least estimate of the sets that obey the rules, and are neither fully
   evaluated nor known to fail.
 - If your reports are true, no set that works and obeys the rules costs less than the lower bound or
-  saves more than the gap, and if there is one, the search doesn't end without a recommendation.
-  The gap is 0 exactly when it ends.
+  saves more than the gap. If there's such a set at all, the search can't end without a
+  recommendation.
+- The gap is 0 exactly when the search is over.
 
 These hold for `solve`, whatever your solver answers, and even if it fails.
 
-- It never asks a question that has been answered, or asks about a set that breaks a rule or is
-  known to fail.
+- It never repeats a question whose answer was accepted. If the answer was rejected, the next
+  `solve` may ask again.
+- It never asks about a set that breaks a rule or is known to fail.
 - It stops when the search is over or it reaches `max_gap` or `max_proposals`, and not before or
   after. It then returns what `propose` would.
 - It fails exactly if your solver fails or gives an answer that has to be rejected. The planner
   keeps what it knew and every other answer, and learns nothing else.
 - If your answers are true and some set works and obeys the rules, `solve` with no `max_proposals`
-  recommends a set that's within `max_gap` of the best. That's for a new planner, after any rules
-  and true reports.
+  recommends a set that's within `max_gap` of the best. That's proved for a planner's first `solve`,
+  after any rules, prices and true reports.
 
 Also:
 
-- `add_rule` refuses a rule for just the reasons above, and then nothing changes. Otherwise the rule
-  is kept for good, along with every answer and cut, and means exactly what the table says.
-- `change_price` refuses a price for just the reasons above, and never refuses a rise. A refused
-  price changes nothing, and nor does the one that a commitment already has. Otherwise just that
-  price changes, and every answer, cut and rule is kept.
+- `add_rule` refuses a rule for just the reasons under "Rules", and then nothing changes. Otherwise
+  the rule is kept for good, along with every answer and cut, and means exactly what the table says.
+- `change_price` refuses a price exactly if there's no such commitment, or the lower bound would
+  fall. It never refuses a rise. A refused price changes nothing, and nor does the one that a
+  commitment already has. Otherwise just that price changes, and every answer, cut and rule is kept.
 - `broken_rules` names just the rules that a set breaks, in order, and refuses just a set of the
   wrong size.
 - `why_no_set` gives the right one of its three answers. The rules that it blames are in order,
   really leave no set, and are each needed for that.
-- `report`, `propose` and those four always come to an end, and so does `solve` if your solver's
-  calls do.
+- No call on a planner loops forever, unless your solver does.
 - `Planner.new` refuses a problem exactly if it has no scenarios, or its weights are all 0 or aren't
   one for each scenario.
 - `Cut.from_floats` rounds each number down, or else up by no more than an equal share of a quarter
@@ -263,10 +265,11 @@ Also:
 
 ### Where the proofs stop
 
-- They don't rule out a panic, and don't say how long a call takes. Sums are 128 bits wide, and are
-  checked for overflow at run time. So are indexes, and the depth of the search.
-- Floats guide the search, and so do some heuristics. The proofs hold whatever they advise, so that
-  the advice is good is only tested.
+- They don't say how long a call takes. With as few as 50 trucks and a budget, `solve` or a price
+  cut can run for over five minutes. REVIEWS.md has examples.
+- They don't rule out a panic. Sums are 128 bits wide, and are checked for overflow at run time. So
+  are indexes, and the depth of the search.
+- Floats and heuristics guide the search. Poor guidance can make it slow, but can't make it wrong.
 
 ### Only tested
 
@@ -275,8 +278,9 @@ Also:
 - That a `Rejected` names the right report and gives a true reason, and which `InvalidProblem`,
   `InvalidRule` or `InvalidPrice` you get, with what numbers.
 - That calls don't panic, even with costs and weights at the ends of their ranges.
-- That easy problems stay quick with 100,000 scenarios, or with a few numbers of up to 2^60 among
-  small ones (scale.tests), or with 100 commitments and three dozen rules (advisor.tests).
+- That some easy problems stay quick with 100,000 scenarios, or with a few numbers of up to 2^60
+  among small ones (scale.tests), or with 100 commitments and three dozen rules (advisor.tests).
+  None of those tests changes a price.
 
 The tests also compare whole runs with trying every set, and with a plain planner that works
 straight from the prices, the rules and the reports, some of which are wrong (plain.tests).
