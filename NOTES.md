@@ -1,17 +1,13 @@
 # Notes
 
 ## Open questions
-1. May a price cut make the lower bound fall? I can give any price at any time, but SPEC.md and rule
-   3 say that the bound never falls, and the ticket on prices doesn't lift that. Holding the bound
-   up would break rule 5. So for now, just those price cuts are refused. That includes ordinary
-   ones: once the README's search has ended at 355, A can't go from 100 to 99, nor C from 260 to
-   234, and I'd need a new planner. If rule 3 only had to hold between price cuts, they could all be
-   accepted.
+None.
 
 ## Rules that must always hold
 1. I'm never asked about a set of commitments that I've already evaluated in every scenario.
 2. I'm never recommended commitments that failed a scenario, or weren't tried in all of them.
-3. The lower bound never falls, even across a spell with no recommendation.
+3. The lower bound never falls, even across a spell with no recommendation. A price cut that would
+   lower it is refused.
 4. A cut that exceeds a cost that I've reported is rejected, and a rejected report changes nothing.
 5. If my cuts are valid, no set that obeys my rules costs less than the lower bound. So the gap is
    never understated, and the search never ends while something better is left.

@@ -150,6 +150,13 @@ repeat your reports. A rise is always accepted, and so is any price until there 
 recommend. A refused price, or one for a commitment that doesn't exist, fails with `InvalidPrice`
 and changes nothing.
 
+**A mistyped rise can't always be undone.** End the trucks' search at 355, and change the first fee
+to 1000 by mistake. The lower bound rises to 360, so going back to 100 is refused. Check a price
+before you enter it, or keep a copy of the planner.
+
+**The order of two quotes can decide whether both are accepted.** Once that search has ended at 355,
+a quote of 90 for the first truck is refused, but it's accepted after a quote of 200 for the second.
+
 ## What your solver returns
 
 A cut's value for a set is its constant, plus the slope of each commitment that the set makes.

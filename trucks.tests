@@ -330,6 +330,21 @@ test "a price can be cut as far as the lower bound, and no further" {
   planner.expect_ended_with("AB", 355)
 }
 
+test "a mistyped rise can't always be undone" {
+  var planner = new_planner()
+  planner.expect_to_end_with("AB", 355)
+  planner.change_price(a, 1000)
+  planner.expect_refusal(a, 100, Undercut { least_cost: 355, lower_bound: 360 })
+}
+
+test "the order of two quotes can decide whether both are accepted" {
+  var planner = new_planner()
+  planner.expect_to_end_with("AB", 355)
+  planner.expect_refusal(a, 90, Undercut { least_cost: 345, lower_bound: 355 })
+  planner.change_price(b, 200)
+  expect planner.change_price(a, 90) succeeds
+}
+
 test "a price cut is refused if it brings a set that's below the lower bound within a budget" {
   var planner = new_planner()
   planner.add_rule("budget", :budget(248))
