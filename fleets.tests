@@ -1,5 +1,6 @@
 // The README's problem with fleets that are far too large to enumerate, but are easy. The proofs
 // don't say how long a search takes, so these tests fail by running out of time.
+import random
 import ./helpers { value_of }
 import ./recourse { Cut, Objective, Outcome, Planner, Problem, Recommendation }
 
@@ -50,6 +51,67 @@ fn Fleet.finish(self, edit planner: Planner) -> Recommendation {
 fn Fleet.best(self) -> Recommendation {
   var planner = @planner()
   @finish(edit planner)
+}
+
+// Works out the least cost from a table of the least fee for each total of tons.
+fn Fleet.least_cost(self) -> i128? {
+  var least_fees = Map.of_pairs([(0, 0)])
+  for truck, its_fee in @fees {
+    for carried, fee in copy least_fees {
+      edit least = least_fees.get_or_insert(carried + @tons[truck], fee + its_fee)
+      least = min(least, fee + its_fee)
+    }
+  }
+
+  least_fees.retain((carried, _) => carried >= @least_tons)
+  least_fees.map((carried, fee) => fee + @cost_later(carried)).min()
+}
+
+fn Fleet.cost_later(self, carried: Int) -> i128 {
+  costs = @demands.map(demand => i128(@penalty) * max(demand - carried, 0))
+  match @objective {
+    :average => costs.sum() / costs.size
+    :weighted_average(weights) => List.filled_by(costs.size, at => costs[at] * weights[at]).sum()
+      / weights.sum(each => Int(each))
+    :worst_case => costs.max() else panic("there's a demand")
+  }
+}
+
+// Draws demands, a penalty and an objective for some trucks that cost about this much a ton.
+fn Fleet.around(edit rng: random.Rng, fees: [Int], tons: [Int], rate: Int) -> Fleet {
+  total = tons.sum()
+  demands = List.filled_by(rng.between(1, 4), _ => rng.between(total / 6, total * 4 / 5))
+  objective: Objective = match rng.below(3) {
+    0 => :average
+    1 => :weighted_average(demands.map(_ => u32(rng.between(1, 9))))
+    else => :worst_case
+  }
+
+  least_tons = if rng.chance(0.2) { rng.between(total / 6, total * 2 / 3) } else { 0 }
+  Fleet { fees, tons, demands, objective, penalty: rate + rng.between(2, 10), least_tons }
+}
+
+type Sizes = one_size | three_sizes | nearly_one_size | one_fee
+
+fn Fleet.of_sizes(edit rng: random.Rng, sizes: Sizes) -> Fleet {
+  (count, rate) = (rng.between(40, 80), rng.between(2, 9))
+  usual = List.filled_by(3, _ => rng.between(20, 90))
+  tons = List.filled_by(count, i => match sizes {
+    :one_size => usual[0]
+    :three_sizes => usual[rng.below(3)]
+    :nearly_one_size => 100 + usual[0] + rng.below(5)
+    :one_fee => 100 + usual[0] + i / 2
+  })
+
+  fees =
+    tons.map(each => if sizes is :one_fee { rate * tons[0] } else { rate * each + rng.below(20) })
+  Fleet.around(edit rng, fees, tons, rate)
+}
+
+test "trucks that are alike get the least cost in good time" (seed: u64, sizes: Sizes) {
+  var rng = random.new(seed)
+  fleet = Fleet.of_sizes(edit rng, sizes)
+  expect fleet.best().cost == fleet.least_cost()
 }
 
 test "a hundred trucks of one size are booked from the cheapest up" {
