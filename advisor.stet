@@ -1,23 +1,24 @@
-// Advises a search that has walls on what to decide next. The advice only affects its speed.
+// Advises a search on what to decide next. The advice only affects its speed.
 //
-// Rules tell apart commitments that cost the same, so the search can't treat those as twins. If the
-// relaxation wants 29.5 of them, deciding one only moves the half to another, and the search would
-// try all their arrangements. Counting them, as at most 29 and then at least 30, takes one step.
+// If the relaxation wants 60.5 trucks of one size, deciding one only moves the half to another, and
+// the search would try all their arrangements. Splitting on a measure, such as their count, into at
+// most 60 and then at least 61, takes one step.
+//
+// Rules also tell apart commitments that cost the same, so the search can't treat those as twins.
+// So a search that has walls counts groups of commitments that are alike, too.
 //
 // A few rules may also conflict in a way that fractions get around. The search would find that out
 // again for each arrangement of the other commitments. So until it has found a set, it first
 // decides whatever has been a fraction at the most dead ends.
 import math
 import ./linear { Choice, Linear, are_twins_in }
+import ./measure { crowd_size, measures_of }
 import ./model { Model }
 import ./relaxation { Relaxation }
 import ./sketch { plane_in }
 
 // A count that's this close to a whole number may only be a rounding error away from it.
 const nearly_whole = 1e-4
-
-// This many commitments that are alike have too many arrangements to try.
-const crowd_size = 8
 
 // A crowd is counted whenever its count is a fraction. Any other group is only counted if that
 // raises the score as much as deciding one commitment would.
@@ -26,13 +27,14 @@ data Group { members: List<Size>, is_crowd: Bool, dead_ends: Int = 0 }
 // Two walls, one of which every set clears. The first is nearer the relaxation's point.
 pub data Split { nearer: Linear, further: Linear }
 
-// If there are no walls, both lists are empty, and the advice is just the relaxation's.
-pub type Advisor { groups: List<Group> = [], dead_ends: List<Int> = [] }
+// If there are no walls, there are no groups, and dead ends aren't counted.
+pub type Advisor { measures: List<Linear>, groups: List<Group> = [], dead_ends: List<Int> = [] }
 
 // The groups are all the commitments, and then those that are alike in the walls, in the cuts, in
 // their upfront costs, or in both of the last two.
 pub fn Advisor.new(model: Model, walls: [Linear]) -> Advisor {
-  if walls.is_empty() { return Advisor {} }
+  measures = measures_of(model)
+  if walls.is_empty() { return Advisor { measures } }
   size = model.size()
   alike = classes(size, (a, b) => are_twins_in(walls, a, b))
     + classes(size, (a, b) => model.scenarios.all(known => known.are_twins(a, b)))
@@ -46,7 +48,7 @@ pub fn Advisor.new(model: Model, walls: [Linear]) -> Advisor {
     }
   }
 
-  Advisor { groups, dead_ends: List.filled(size, 0) }
+  Advisor { measures, groups, dead_ends: List.filled(size, 0) }
 }
 
 fn classes(size: Size, are_alike: fn(Size, Size) -> Bool) -> List<List<Size>> {
@@ -62,7 +64,7 @@ fn classes(size: Size, are_alike: fn(Size, Size) -> Bool) -> List<List<Size>> {
   found
 }
 
-// Splits on the first group that's worth counting at the relaxation's point, if there is one.
+// Splits on a measure, or else on the first group that's worth counting at the relaxation's point.
 pub fn Advisor.split(self, relaxation: Relaxation, region: [Choice]) -> Split? {
   claim if result is some(split) {
     every set: List<Bool> {
@@ -70,26 +72,49 @@ pub fn Advisor.split(self, relaxation: Relaxation, region: [Choice]) -> Split? {
     }
   }
 
-  if @groups.is_empty() { return none }
   point = relaxation.point()
   most_dead_ends = @dead_ends_of_fractions(point).max() else 0
+  if most_dead_ends == 0 and @best_measure(relaxation, region, point) is some(total) {
+    return split_around(total, plane_in(region, total).at(point))
+  }
+
+  if @groups.is_empty() { return none }
   most_urgency = relaxation.urgencies(region).max() else 0.0
   for group in @groups {
     total = group.count_at(point)
     if not is_fraction(total) or group.dead_ends < most_dead_ends { continue }
 
-    // A count that's out of range comes from a relaxation that gave up.
-    below = total.floor().to_int(0, region.size) else continue
     var count = Linear.flat(region.size, 0)
     for i in group.members { count.slopes[i] = 1 }
     if group.is_crowd or relaxation.urgency_of(plane_in(region, count), region) >= most_urgency {
-      (fewer, more) = (count.excess_over(below), count.shortfall_from(below + 1))
-      if total.round() < total { return Split { nearer: fewer, further: more } }
-      return Split { nearer: more, further: fewer }
+      return split_around(count, total)
     }
   }
 
   none
+}
+
+// Returns the measure that's sure to raise the score most, if it does much better than deciding one
+// commitment.
+fn Advisor.best_measure(self, relaxation: Relaxation, region: [Choice], point: [F64]) -> Linear? {
+  var found: Linear? = none, to_beat = 2.0 * relaxation.surest_rise(region)
+  for measure in @measures {
+    plane = plane_in(region, measure)
+    if not is_fraction(plane.at(point)) { continue }
+    rise = relaxation.sure_rise_of(plane, region)
+    if rise > to_beat { (found, to_beat) = (measure, rise) }
+  }
+
+  found
+}
+
+// Splits the sets into those whose total is below a fraction, and those whose total is above it.
+fn split_around(total: Linear, fraction: F64) -> Split? {
+  // A value that's out of range comes from a relaxation that gave up.
+  below = try fraction.floor().to_int(-Int.max_value(), Int.max_value() - 1)
+  (fewer, more) = (total.excess_over(below), total.shortfall_from(below + 1))
+  if fraction.round() < fraction { return Split { nearer: fewer, further: more } }
+  Split { nearer: more, further: fewer }
 }
 
 // Says how much it would tell to decide each commitment.

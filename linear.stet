@@ -97,6 +97,44 @@ pub fn Linear.tighten(edit self) {
   }
 }
 
+// Returns the greatest number that divides each undecided slope, or 0 if those are all 0.
+pub fn Linear.step_in(self, region: [Choice]) -> i128 {
+  require region.size == @slopes.size
+  claim every i, slope in @slopes {
+    if region[i] is :undecided { divides(result, slope) }
+  }
+
+  var step = i128(0)
+  for i, slope in @slopes {
+    if region[i] is :undecided { step = gcd(step, slope) }
+    if step == 1 { return 1 }
+  }
+
+  step
+}
+
+// The prelude's gcd is only for Ints.
+pub fn gcd(a: i128, b: i128) -> i128 {
+  claim result >= 0 and divides(result, a) and divides(result, b)
+
+  var larger = a.abs(), smaller = b.abs()
+  while smaller != 0 {
+    invariant larger >= 0 and smaller >= 0
+    invariant every common: i128 {
+      if divides(common, larger) and divides(common, smaller) {
+        divides(common, a) and divides(common, b)
+      }
+    }
+
+    decreases smaller
+
+    (larger, smaller) = (smaller, larger % smaller)
+  }
+
+  prove divides(larger, larger) and divides(larger, smaller)
+  larger
+}
+
 // Whether none of these functions is positive for a set.
 pub fn is_within(set: [Bool], walls: [Linear]) -> Bool {
   claim result == clears(set, walls)

@@ -26,6 +26,15 @@ test "a region's least value is that of its best set" (numbers: [Int; 4], region
   expect inside.map(set => linear.at(set)).min() == linear.least_in(region)
 }
 
+test "a region's step divides just its undecided slopes" {
+  linear = linear_of([7, 51, -60, 90])
+  expect linear.step_in([:undecided, :undecided, :undecided]) == 3
+  expect linear.step_in([each(Choice.no, Choice.yes), :undecided, :undecided]) == 30
+  expect linear.step_in([:no, :yes, :no]) == 0
+}
+
+expect gcd(i128(6) << 100, i128(-4) << 100) == i128(2) << 100
+
 test "tightening rounds the constant up to a multiple of the slopes' common divisor" {
   (constant, rounded) = each((-255, -250), (-250, -250), (0, 0), (1, 10))
   var wall = linear_of([constant, 20, 0, -30])

@@ -17,9 +17,11 @@ pub data Plane { constant: F64, slopes: List<F64> }
 
 pub fn Plane.at(self, point: [F64]) -> F64 { @constant + math.dot(@slopes, point) }
 
-pub fn Plane.steepness(self) -> F64 {
+pub fn Plane.steepness(self) -> F64 { steepness_of(@slopes) }
+
+fn steepness_of(slopes: [F64]) -> F64 {
   var steepest = 1.0
-  for slope in @slopes { steepest = max(steepest, slope.abs()) }
+  for slope in slopes { steepest = max(steepest, slope.abs()) }
   steepest
 }
 
@@ -152,6 +154,31 @@ pub fn Relaxation.urgency_of(self, plane: Plane, region: [Choice]) -> F64 {
     @least_rise(row, row.value.floor(), region) + @least_rise(row, row.value.ceil(), region),
     tolerance,
   )
+}
+
+// Returns the most that deciding one commitment is sure to add to the score, whichever way it goes.
+pub fn Relaxation.surest_rise(self, region: [Choice]) -> F64 {
+  var most = 0.0
+  for row in @rows {
+    if row.variable is :commitment(_) and 0.0 < row.value < 1.0 {
+      most = max(most, @sure_rise(row, 1.0, region))
+    }
+  }
+
+  most
+}
+
+// Returns what's sure to be added by moving a plane to a whole number, whether up or down.
+pub fn Relaxation.sure_rise_of(self, plane: Plane, region: [Choice]) -> F64 {
+  @sure_rise(@slack_row(0, plane), 1.0 / plane.steepness(), region)
+}
+
+// How much the score has to rise for a row to reach a multiple of a unit, or 0 if that may be only
+// rounding.
+fn Relaxation.sure_rise(self, row: Row, unit: F64, region: [Choice]) -> F64 {
+  below = (row.value / unit).floor() * unit
+  rise = min(@least_rise(row, below, region), @least_rise(row, below + unit, region))
+  if rise > tolerance * steepness_of(@objective.rates) { rise } else { 0.0 }
 }
 
 // How much the score has to rise for a row to reach a bound.

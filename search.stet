@@ -102,18 +102,18 @@ fn estimate_near(model: Model, sketch: Sketch, point: [F64]) -> Linear {
 }
 
 // Splits the region on one choice after another. It recurses into one half, and the loop carries on
-// with the other. It may split on the count of a group instead, up to counts_left levels deep.
-// Each side of a count is one more wall, for as long as that side is explored.
+// with the other. It may split on a total instead, such as a count, up to totals_left levels deep.
+// Each side of a total is one more wall, for as long as that side is explored.
 fn Search.explore(
   edit self,
   model: Model,
   edit walls: List<Linear>,
   take region: List<Choice>,
   take guide: Guide,
-  counts_left: Size,
+  totals_left: Size,
 ) {
   proved require are_valid(@constraints, model, walls) and region.size == model.size()
-  decreases undecided_count(region) + counts_left
+  decreases undecided_count(region) + totals_left
   claim terminates
   claim walls == old walls and @constraints == old @constraints
   claim @follows(old self, model, walls)
@@ -130,17 +130,17 @@ fn Search.explore(
     decreases undecided_count(region)
 
     point = guide.relaxation.point()
-    if counts_left > 0
+    if totals_left > 0
         and guide.too_steep is none
         and @advisor.split(guide.relaxation, region) is some(split) {
       guide.relaxation.drop_loose_planes()
       walls.push(split.nearer)
 
-      // allow(deep-input): each level uses up a count, and there's one for each commitment.
-      @explore(model, edit walls, copy region, copy guide, counts_left - 1)
+      // allow(deep-input): each level uses up a total, and there's one for each commitment.
+      @explore(model, edit walls, copy region, copy guide, totals_left - 1)
       if @ceiling is none { @advisor.note_dead_end(point) }
       walls[walls.size - 1] = split.further
-      @explore(model, edit walls, region, guide, counts_left - 1)
+      @explore(model, edit walls, region, guide, totals_left - 1)
       _ = walls.pop()
       break
     }
@@ -171,7 +171,7 @@ fn Search.explore(
     guide.relaxation.drop_loose_planes()
 
     // allow(deep-input): each level decides at least one more commitment.
-    @explore(model, edit walls, half, copy guide, counts_left)
+    @explore(model, edit walls, half, copy guide, totals_left)
     if @ceiling is none { @advisor.note_dead_end(point) }
     exclude_half(model, walls, edit region, half, branch, is_made)
   }
