@@ -2,7 +2,7 @@
 // don't say how long a search takes, so these tests fail by running out of time.
 import random
 import ./helpers { value_of }
-import ./recourse { Cut, Objective, Outcome, Planner, Problem, Recommendation }
+import ./recourse { Cut, Objective, Outcome, Planner, Problem, Recommendation, Undercut }
 
 type Fleet {
   fees: List<Int>,
@@ -15,6 +15,7 @@ type Fleet {
 
   // A booking that carries less than this fails.
   least_tons: Int = 0,
+  budget: Int? = none,
 }
 
 fn Fleet.follow_up(self, booked: [Bool], scenario: Size) -> Outcome {
@@ -33,11 +34,14 @@ fn Fleet.follow_up(self, booked: [Bool], scenario: Size) -> Outcome {
 }
 
 fn Fleet.planner(self) -> Planner {
-  Planner.new(Problem {
+  var planner = Planner.new(Problem {
     upfront_costs: @fees,
     scenario_count: @demands.size,
     objective: @objective,
   })
+
+  if @budget is some(most) { planner.add_rule("budget", :budget(most)) }
+  planner
 }
 
 // Carries a search on to its end.
@@ -63,7 +67,7 @@ fn Fleet.least_cost(self) -> i128? {
     }
   }
 
-  least_fees.retain((carried, _) => carried >= @least_tons)
+  least_fees.retain((carried, fee) => carried >= @least_tons and fee <= (@budget else fee))
   least_fees.map((carried, fee) => fee + @cost_later(carried)).min()
 }
 
@@ -130,4 +134,34 @@ test "thirty trucks at one fee meet a demand that has to be met" {
 test "three thousand identical trucks meet a demand that isn't a whole number of loads" {
   fleet = Fleet { fees: List.filled(3000, 150), tons: List.filled(3000, 35), demands: [52_510] }
   expect fleet.best().cost == 225_090
+}
+
+fn at_five_a_ton(tons: [Int], demands: [Int]) -> Fleet {
+  Fleet { fees: tons.map(each => 5 * each), tons, demands }
+}
+
+const even_tons: List<Int> = List.filled_by(50, i => 10 + 2 * (i % 26))
+
+test "trucks that are priced by the ton face a demand that they can't meet exactly" {
+  best = at_five_a_ton(List.filled_by(100, i => 20 + 10 * (i % 7)), [2005]).best()
+  expect best.cost == 10_045 and best.upfront_cost == 10_000 and best.scenario_costs == [45]
+  expect at_five_a_ton(even_tons, [801]).best().cost == 4009
+}
+
+test "a price rises by 1 under a budget that can't all be spent" {
+  fleet = Fleet { ..at_five_a_ton(even_tons, [1000, 1500, 2000]), budget: 2005 }
+  var planner = fleet.planner()
+  expect fleet.finish(edit planner).cost == 11_900
+  planner.change_price(0, 51)
+  best = fleet.finish(edit planner)
+  expect best.cost == 11_900 and best.upfront_cost == 2000 and not best.commitments[0]
+}
+
+test "a price cut of 1 is refused under a budget that can't all be spent" {
+  fleet = Fleet { ..at_five_a_ton(even_tons, [1000, 1500, 2000]), budget: 2005 }
+  var planner = fleet.planner()
+  expect fleet.finish(edit planner).cost == 11_900
+  expect planner.change_price(0, 49) fails :lower_bound_would_fall(undercut)
+    and undercut == Undercut { least_cost: 11_899, lower_bound: 11_900 }
+  expect planner.propose().best?.cost == 11_900
 }
