@@ -6,9 +6,8 @@ import ./recourse { Cut, Outcome, Planner, Problem, Recommendation, Rule }
 
 const size = 100
 
-// These are even, as the tons of trucks that are priced by the ton are. A demand that those can't
-// meet exactly takes an endless search even with no rules.
-const demands = [904, 1508, 2202]
+// Trucks that are priced by the ton carry even numbers of tons, so they can meet only one exactly.
+const demands = [905, 1507, 2202]
 
 type Kind =
   | identical_trucks

@@ -118,6 +118,67 @@ test "trucks that are alike get the least cost in good time" (seed: u64, sizes: 
   expect fleet.best().cost == fleet.least_cost()
 }
 
+// Tons come in steps, and fees are a rate a ton, except for this.
+type Quirk =
+  | no_quirk
+  | a_few_odd_trucks
+  | steps_start_off_zero
+  | base_fee
+  | two_rates
+  | rounded_fees
+  | haggled_fees
+
+fn Fleet.by_the_ton(edit rng: random.Rng, quirk: Quirk) -> Fleet {
+  (count, rate) = (rng.between(40, 80), rng.between(2, 9))
+  (step, steps, base) = (rng.between(2, 12), rng.between(4, 20), rng.between(1, 99))
+  offset = if quirk is :steps_start_off_zero { rng.between(1, step - 1) } else { 0 }
+  var tons = List.filled_by(count, _ => offset + step * rng.between(2, steps))
+  if quirk is :a_few_odd_trucks {
+    for _ in 0..rng.between(1, 3) { tons[rng.below(count)] += 1 }
+  }
+
+  fees = tons.map(
+    each => rate * each + match quirk {
+      :no_quirk | :a_few_odd_trucks | :steps_start_off_zero => 0
+      :base_fee => base
+      :two_rates => each * rng.below(2)
+      :rounded_fees => each * 6 / 13
+      :haggled_fees => rng.between(-1, 2)
+    }
+  )
+
+  Fleet.around(edit rng, fees, tons, rate)
+}
+
+test "trucks that are priced by the ton get the least cost in good time" (seed: u64, quirk: Quirk) {
+  var rng = random.new(seed)
+  fleet = Fleet.by_the_ton(edit rng, quirk)
+  expect fleet.best().cost == fleet.least_cost()
+}
+
+// Puts the fleet under a budget, and checks the search's end after each of a few new prices.
+fn Fleet.expect_to_follow_prices(take self, edit rng: random.Rng) {
+  (@budget, @least_tons) = (rng.between(@fees.sum() / 10, @fees.sum() / 2), 0)
+  var planner = @planner()
+  expect @finish(edit planner).cost == @least_cost()
+  for _ in 0..3 {
+    truck = rng.below(@fees.size)
+    price = @fees[truck] + [-2, -1, 1, 2, 7][rng.below(5)]
+    planner.change_price(truck, price) catch _ {
+      expect price < @fees[truck]
+      continue
+    }
+
+    @fees[truck] = price
+    expect @finish(edit planner).cost == @least_cost()
+  }
+}
+
+test "new prices under a budget get the least cost in good time" (seed: u64, quirk: Quirk) {
+  var rng = random.new(seed)
+  Fleet.by_the_ton(edit rng, quirk).expect_to_follow_prices(edit rng)
+}
+
 test "a hundred trucks of one size are booked from the cheapest up" {
   fees = List.filled_by(100, i => 100 + i)
   best = Fleet { fees, tons: List.filled(100, 35), demands: [2120] }.best()
