@@ -12,7 +12,7 @@
 // decides whatever has been a fraction at the most dead ends.
 import math
 import ./linear { Choice, Linear, are_twins_in }
-import ./measure { crowd_size, measures_of }
+import ./measure { Measure, crowd_size, measures_of }
 import ./model { Model }
 import ./relaxation { Relaxation }
 import ./sketch { plane_in }
@@ -28,12 +28,12 @@ data Group { members: List<Size>, is_crowd: Bool, dead_ends: Int = 0 }
 pub data Split { nearer: Linear, further: Linear }
 
 // If there are no walls, there are no groups, and dead ends aren't counted.
-pub type Advisor { measures: List<Linear>, groups: List<Group> = [], dead_ends: List<Int> = [] }
+pub type Advisor { measures: List<Measure>, groups: List<Group> = [], dead_ends: List<Int> = [] }
 
 // The groups are all the commitments, and then those that are alike in the walls, in the cuts, in
 // their upfront costs, or in both of the last two.
 pub fn Advisor.new(model: Model, walls: [Linear]) -> Advisor {
-  measures = measures_of(model)
+  measures = measures_of(model, walls)
   if walls.is_empty() { return Advisor { measures } }
   size = model.size()
   alike = classes(size, (a, b) => are_twins_in(walls, a, b))
@@ -95,14 +95,16 @@ pub fn Advisor.split(self, relaxation: Relaxation, region: [Choice]) -> Split? {
 }
 
 // Returns the measure that's sure to raise the score most, if it does much better than deciding one
-// commitment.
+// commitment. If nothing is sure to, it returns the first coarse one that's a fraction.
 fn Advisor.best_measure(self, relaxation: Relaxation, region: [Choice], point: [F64]) -> Linear? {
   var found: Linear? = none, to_beat = 2.0 * relaxation.surest_rise(region)
   for measure in @measures {
-    plane = plane_in(region, measure)
+    plane = plane_in(region, measure.total)
     if not is_fraction(plane.at(point)) { continue }
     rise = relaxation.sure_rise_of(plane, region)
-    if rise > to_beat { (found, to_beat) = (measure, rise) }
+    if rise > to_beat or (measure.is_coarse and found is none and to_beat == 0.0) {
+      (found, to_beat) = (measure.total, rise)
+    }
   }
 
   found

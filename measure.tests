@@ -14,16 +14,36 @@ fn model_of(fees: [Int], cuts: [List<Int>]) -> Model {
 expect direction_of(total_of([0, -180, -315, 45])) == total_of([0, 4, 7, -1])
 expect direction_of(total_of([0, 0])) is none
 
-test "the commitments are counted, and so are those of each common size" {
-  tons = List.filled_by(20, i => if i < 10 { 20 } else if i < 18 { 35 } else { 50 })
-  measures = measures_of(model_of(tons.map(_ => 100), [tons.map(each => -9 * each)]))
-  expect measures.has(total_of(List.filled(20, i128(1))))
-  for size in [20, 35, 50] {
-    expect measures.has(total_of(tons.map(each => i128(Int(each == size))))) == (size != 50)
+test "amounts are counted in their steps, even from an offset or with a few odd ones" {
+  (offset, odd) = (each(0, 3), each(0, 1, -2))
+  steps = List.filled_by(30, i => i128(2 + i % 7))
+  tons = List.filled_by(30, i => offset + 10 * steps[i] + if i % 12 == 0 { odd } else { 0 })
+  expect in_steps(total_of(tons)) == total_of(steps)
+}
+
+expect in_steps(total_of(List.filled_by(30, i => i128(20 + 7 * i % 31)))) is none
+
+fn has_measure(model: Model, amounts: [Int]) -> Bool {
+  measures_of(model, []).any(measure => measure.total.slopes == amounts.map(each => i128(each)))
+}
+
+test "the commitments are counted and weighed, and those of each common size are counted" {
+  tons = List.filled_by(20, i => if i < 10 { 20 } else if i < 18 { 35 } else { 51 })
+  model = model_of(tons.map(_ => 100), [tons.map(each => -9 * each)])
+  expect has_measure(model, List.filled(20, 1)) and has_measure(model, tons)
+  for size in [20, 35, 51] {
+    expect has_measure(model, tons.map(each => Int(each == size))) == (size != 51)
   }
+}
+
+test "the fees are a measure only if they go by size" {
+  tons = List.filled_by(40, i => 20 + i % 9)
+  spread = each(1, 7)
+  fees = List.filled_by(40, i => tons[i] * 70 / 13 + i % spread)
+  expect has_measure(model_of(fees, [tons.map(each => -9 * each)]), fees) == (spread == 1)
 }
 
 test "cuts that all point different ways leave just the count" {
   cuts = List.filled_by(9, at => List.filled_by(20, i => if i < 10 { -1 } else { -2 - at }))
-  expect measures_of(model_of(List.filled(20, 100), cuts)).size == 1
+  expect measures_of(model_of(List.filled(20, 100), cuts), []).size == 1
 }
