@@ -16,6 +16,7 @@ type Fleet {
   // A booking that carries less than this fails.
   least_tons: Int = 0,
   budget: Int? = none,
+  most_trucks: Int? = none,
 }
 
 fn Fleet.follow_up(self, booked: [Bool], scenario: Size) -> Outcome {
@@ -41,6 +42,10 @@ fn Fleet.planner(self) -> Planner {
   })
 
   if @budget is some(most) { planner.add_rule("budget", :budget(most)) }
+  if @most_trucks is some(most) {
+    planner.add_rule("few", :count(List.filled_by(@fees.size, i => i), :at_most(most)))
+  }
+
   planner
 }
 
@@ -225,4 +230,28 @@ test "a price cut of 1 is refused under a budget that can't all be spent" {
   expect planner.change_price(0, 49) fails :lower_bound_would_fall(undercut)
     and undercut == Undercut { least_cost: 11_899, lower_bound: 11_900 }
   expect planner.propose().best?.cost == 11_900
+}
+
+fn mixed_trucks(count: Size, demands: [Int]) -> Fleet {
+  Fleet {
+    fees: List.filled_by(count, i => 100 + 37 * i % 160),
+    tons: List.filled_by(count, i => 20 + 7 * i % 31),
+    demands,
+  }
+}
+
+fn Fleet.in_smaller_units(self, factor: Int) -> Fleet {
+  Fleet { ..self, fees: @fees.map(fee => fee * factor), penalty: @penalty * factor }
+}
+
+test "weights may be in parts per billion, with fees in cents" {
+  (weights, cost) = each(
+    ([u32(1), 2, 1], 47_250_000_000),
+    ([u32(1_000_000_000), 2_000_000_000, 1_000_000_000], 47_250_000_000),
+    ([u32(333_333_333), 333_333_334, 333_333_333], 51_529_999_983),
+  )
+
+  fleet = mixed_trucks(40, [350, 700, 1400]).in_smaller_units(10_000_000)
+  expect Fleet { ..fleet, objective: :weighted_average(weights), most_trucks: 13 }.best().cost
+    == cost
 }
