@@ -62,18 +62,21 @@ fn Fleet.best(self) -> Recommendation {
   @finish(edit planner)
 }
 
-// Works out the least cost from a table of the least fee for each total of tons.
+// Works out the least cost from a table of the least fee for each total of tons. If the number of
+// trucks is limited, the table goes by that too.
 fn Fleet.least_cost(self) -> i128? {
-  var least_fees = Map.of_pairs([(0, 0)])
+  var least_fees = Map.of_pairs([((0, 0), 0)])
   for truck, its_fee in @fees {
-    for carried, fee in copy least_fees {
-      edit least = least_fees.get_or_insert(carried + @tons[truck], fee + its_fee)
+    for (carried, count), fee in copy least_fees {
+      if count == @most_trucks { continue }
+      key = (carried + @tons[truck], count + Int(@most_trucks is not none))
+      edit least = least_fees.get_or_insert(key, fee + its_fee)
       least = min(least, fee + its_fee)
     }
   }
 
-  least_fees.retain((carried, fee) => carried >= @least_tons and fee <= (@budget else fee))
-  least_fees.map((carried, fee) => fee + @cost_later(carried)).min()
+  least_fees.retain((key, fee) => key.0 >= @least_tons and fee <= (@budget else fee))
+  least_fees.map((key, fee) => fee + @cost_later(key.0)).min()
 }
 
 fn Fleet.cost_later(self, carried: Int) -> i128 {
@@ -254,4 +257,36 @@ test "weights may be in parts per billion, with fees in cents" {
   fleet = mixed_trucks(40, [350, 700, 1400]).in_smaller_units(10_000_000)
   expect Fleet { ..fleet, objective: :weighted_average(weights), most_trucks: 13 }.best().cost
     == cost
+}
+
+type Make = mixed | alike(Sizes) | by_the_ton(Quirk)
+
+// Draws a fleet of any make, in tiny units and with weights of up to four billion.
+fn Fleet.with_huge_scores(edit rng: random.Rng, make: Make) -> Fleet {
+  plain = match make {
+    :mixed => {
+      mixed = mixed_trucks(rng.between(40, 80), [])
+      Fleet.around(edit rng, mixed.fees, mixed.tons, 5)
+    }
+    :alike(sizes) => Fleet.of_sizes(edit rng, sizes)
+    :by_the_ton(quirk) => Fleet.by_the_ton(edit rng, quirk)
+  }
+
+  weights = plain.demands.map(_ => u32(rng.between(100_000_000, 4_000_000_000)))
+  Fleet { ..plain.in_smaller_units(10_000_000), objective: :weighted_average(weights) }
+}
+
+test "huge scores get the least cost in good time" (seed: u64, make: Make, is_limited: Bool) {
+  var rng = random.new(seed)
+  var fleet = Fleet.with_huge_scores(edit rng, make)
+  if is_limited {
+    (fleet.most_trucks, fleet.least_tons) = (rng.between(8, 16), 0)
+  }
+
+  expect fleet.best().cost == fleet.least_cost()
+}
+
+test "huge scores under a budget follow new prices in good time" (seed: u64, make: Make) {
+  var rng = random.new(seed)
+  Fleet.with_huge_scores(edit rng, make).expect_to_follow_prices(edit rng)
 }
