@@ -49,7 +49,7 @@ pub fn Linear.at(self, set: [Bool]) -> i128 {
   total
 }
 
-pub fn Linear.add_scaled(edit self, other: Linear, factor: Int) {
+pub fn Linear.add_scaled(edit self, other: Linear, factor: i128) {
   require other.slopes.size == @slopes.size
   claim @slopes.size == old @slopes.size
   claim every set: List<Bool> {

@@ -22,7 +22,8 @@ pub spec fn meets_all(set: [Bool], constraints: [Constraint], ceiling: i128?) ->
 }
 
 // Multipliers are scaled to whole numbers that are as large, and so as precise, as these allow. The
-// first fits in an Int and the second in an i128, with room to spare for rounding.
+// first is only for estimates, since a wall's multiplier is a score for each unit of the wall, and
+// can be larger by as much as a score can. The second fits in an i128, with room for rounding.
 const largest_factor = 1e18
 const largest_total = 1e37
 
@@ -46,7 +47,7 @@ pub fn combine(
     limit = constraint.limit(ceiling) else continue
 
     // A weight that isn't finite is bad advice. Leaving it out only makes the result weaker.
-    factor = (multiplier.weight * scale).to_int(0, Int.max_value()) else continue
+    factor = to_factor(multiplier.weight * scale) else continue
     total.add_scaled(constraint.linear, factor)
     total.constant -= limit * factor
   }
@@ -70,10 +71,20 @@ fn whole_number_scale(constraints: [Constraint], multipliers: [Multiplier], ceil
     var magnitude = limit.abs() + constraint.linear.constant.abs()
     for slope in constraint.linear.slopes { magnitude += slope.abs() }
     total += multiplier.weight * F64(magnitude)
-    weights += multiplier.weight
+    if constraint.kind is :estimate { weights += multiplier.weight }
   }
 
   1.0 / (weights / largest_factor + total / largest_total)
+}
+
+// Drops the fraction from a number that may be too large for an Int, unless it's negative.
+fn to_factor(number: F64) -> i128? {
+  claim if result is some(factor) { factor >= 0 }
+
+  unit = 1 << 62
+  high = try (number / F64(unit)).to_int(0, Int.max_value())
+  low = try (number - F64(high) * F64(unit)).to_int(0, Int.max_value())
+  i128(high) * unit + low
 }
 
 // Shrinks a region, but keeps each of its sets for which a function is at most 0. Returns false if

@@ -21,6 +21,19 @@ test "bad advice can't rule out a set that's below the ceiling" {
   expect has_room_below(3, [each(odd), each(odd)])
 }
 
+test "a wall's multiplier may dwarf an estimate's" {
+  // The commitment would save 1e25, but a wall forbids it.
+  saving = i128(10_000_000_000_000) * 1_000_000_000_000
+  constraints = [
+    Constraint { kind: :estimate, linear: Linear { constant: 2 * saving, slopes: [-saving] } },
+    Constraint { kind: :wall, linear: Linear { constant: 0, slopes: [1] } },
+  ]
+
+  multipliers = [Multiplier { id: 0, weight: 1.0 }, Multiplier { id: 1, weight: 1e25 }]
+  var region = [Choice.undecided]
+  expect not narrow(edit region, combine(1, constraints, multipliers, 3 * saving / 2))
+}
+
 test "narrowing decides just the choices that have no room" {
   var region = [Choice.undecided; 4]
   expect narrow(edit region, Linear { constant: 4, slopes: [3, 4, -3, -4] })
