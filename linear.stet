@@ -97,6 +97,26 @@ pub fn Linear.tighten(edit self) {
   }
 }
 
+// Rounds a limit down to a whole number of steps from the region's least value. No set in the
+// region has a value between the two.
+pub fn Linear.round_down(self, limit: i128, region: [Choice]) -> i128 {
+  require region.size == @slopes.size
+  claim result <= limit
+  claim every set: List<Bool> {
+    if is_inside(set, region) and @value(set) <= limit { @value(set) <= result }
+  }
+
+  step = @step_in(region)
+  if step <= 1 { return limit }
+  prove every set: List<Bool> {
+    if is_inside(set, region) { (@value(set) - @least_value(region)) % step == 0 }
+  } by {
+    excess_is_a_multiple(@slopes, region, set, step, region.size)
+  }
+
+  limit - (limit - @least_in(region)).floor_mod(step)
+}
+
 // Returns the greatest number that divides each undecided slope, or 0 if those are all 0.
 pub fn Linear.step_in(self, region: [Choice]) -> i128 {
   require region.size == @slopes.size

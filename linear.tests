@@ -33,6 +33,13 @@ test "a region's step divides just its undecided slopes" {
   expect linear.step_in([:no, :yes, :no]) == 0
 }
 
+test "a limit is rounded down to the region's steps" {
+  linear = linear_of([7, 51, -60, 90])
+  expect linear.round_down(100, [:no, :undecided, :undecided]) == 97
+  expect linear.round_down(100, [:yes, :undecided, :undecided]) == 88
+  expect linear.round_down(-100, [:yes, :undecided, :undecided]) == -122
+}
+
 expect gcd(i128(6) << 100, i128(-4) << 100) == i128(2) << 100
 
 test "tightening rounds the constant up to a multiple of the slopes' common divisor" {

@@ -27,21 +27,21 @@ pub spec fn meets_all(set: [Bool], constraints: [Constraint], ceiling: i128?) ->
 const largest_factor = 1e18
 const largest_total = 1e37
 
-// Returns a function that's at most 0 for every set that clears the walls, and whose estimates are
-// below the ceiling. With no ceiling, the estimates rule nothing out.
+// Returns a function that's at most 0 for every set in the region that clears the walls, and whose
+// estimates are below the ceiling. With no ceiling, the estimates rule nothing out.
 pub fn combine(
-  size: Size,
+  region: [Choice],
   constraints: [Constraint],
   multipliers: [Multiplier],
   ceiling: i128?,
 ) -> Linear {
-  claim result.slopes.size == size
+  claim result.slopes.size == region.size
   claim every set: List<Bool> {
-    if meets_all(set, constraints, ceiling) { result.value(set) <= 0 }
+    if is_inside(set, region) and meets_all(set, constraints, ceiling) { result.value(set) <= 0 }
   }
 
   scale = whole_number_scale(constraints, multipliers, ceiling)
-  var total = Linear.flat(size, 0)
+  var total = Linear.flat(region.size, 0)
   for multiplier in multipliers {
     constraint = constraints[multiplier.id]
     limit = constraint.limit(ceiling) else continue
@@ -49,7 +49,10 @@ pub fn combine(
     // A weight that isn't finite is bad advice. Leaving it out only makes the result weaker.
     factor = to_factor(multiplier.weight * scale) else continue
     total.add_scaled(constraint.linear, factor)
-    total.constant -= limit * factor
+
+    // Otherwise a set that ties with a huge ceiling would be out by just 1, which is less than the
+    // multipliers' error.
+    total.constant -= constraint.linear.round_down(limit, region) * factor
   }
 
   total

@@ -8,7 +8,7 @@ const crossing: List<Constraint> = [
 fn has_room_below(ceiling: i128?, weights: [F64]) -> Bool {
   multipliers = List.filled_by(weights.size, id => Multiplier { id, weight: weights[id] })
   var region = [Choice.undecided]
-  narrow(edit region, combine(1, crossing, multipliers, ceiling))
+  narrow(edit region, combine(region, crossing, multipliers, ceiling))
 }
 
 // The two estimates cross at 1.5, and scores are whole numbers.
@@ -31,7 +31,7 @@ test "a wall's multiplier may dwarf an estimate's" {
 
   multipliers = [Multiplier { id: 0, weight: 1.0 }, Multiplier { id: 1, weight: 1e25 }]
   var region = [Choice.undecided]
-  expect not narrow(edit region, combine(1, constraints, multipliers, 3 * saving / 2))
+  expect not narrow(edit region, combine(region, constraints, multipliers, 3 * saving / 2))
 }
 
 test "narrowing decides just the choices that have no room" {
@@ -49,7 +49,7 @@ test "no set that meets the constraints is lost" (drawn: [(Kind, [Int; 4], u32);
   }
 
   var region = [Choice.undecided; 3]
-  has_room = narrow(edit region, combine(3, constraints, multipliers, i128(ceiling)))
+  has_room = narrow(edit region, combine(region, constraints, multipliers, i128(ceiling)))
   for set in all_sets(3) {
     if constraints.all(each => each.linear.at(set) < if each.kind is :wall { 1 } else { ceiling }) {
       expect has_room

@@ -245,7 +245,7 @@ fn Search.narrow(
 
     // If no point clears the walls, any weight on an estimate is a rounding error.
     ceiling = if answer.is_feasible { @ceiling } else { none }
-    combined = pruning.combine(region.size, @constraints, answer.multipliers, ceiling)
+    combined = pruning.combine(region, @constraints, answer.multipliers, ceiling)
     if not pruning.narrow(edit region, combined) { return false }
     if not answer.is_feasible {
       // The floats found no point, but exact arithmetic doesn't bear that out.
@@ -283,10 +283,13 @@ fn Search.refine(
   plane = plane_in(region, linear, guide.origin)
   value = plane.at(point)
 
-  // If the point is really below the ceiling, no constraint could rule the region out.
-  if @ceiling is some(ceiling) and value <= F64(ceiling - 1 - guide.origin) { return false }
+  // If the point is really below the ceiling, no constraint could rule the region out. That takes a
+  // whole unit, as near as the floats can tell, and more than their error.
+  rounding = tolerance * plane.steepness()
+  margin = max(1.0 - rounding, rounding)
+  if @ceiling is some(ceiling) and value <= F64(ceiling - guide.origin) - margin { return false }
 
-  if value - guide.relaxation.score() <= tolerance * plane.steepness() {
+  if value - guide.relaxation.score() <= rounding {
     // The lowest point isn't below the ceiling, so finer floats would have ruled the region out.
     if @ceiling is not none { guide.too_steep = plane }
     return false

@@ -86,3 +86,20 @@ proof fn total_is_a_multiple(slopes: [i128], set: [Bool], step: Int, count: Int)
 
   if count > 0 { total_is_a_multiple(slopes, set, step, count - 1) }
 }
+
+proof fn excess_is_a_multiple(
+  slopes: [i128],
+  region: [Choice],
+  set: [Bool],
+  step: Int,
+  count: Int,
+) {
+  require step > 0, slopes.size == region.size, is_inside(set, region), 0 <= count <= slopes.size
+  require every i, slope in slopes {
+    if region[i] is :undecided { divides(step, slope) }
+  }
+
+  claim (chosen_total(slopes, set, count) - least_total(slopes, region, count)) % step == 0
+
+  if count > 0 { excess_is_a_multiple(slopes, region, set, step, count - 1) }
+}
