@@ -4,6 +4,9 @@ import random
 import ./helpers { value_of }
 import ./recourse { Cut, Objective, Outcome, Planner, Problem, Recommendation, Undercut }
 
+// A solver may give no cut with a failure, and perhaps only weak ones with its costs.
+type Solver = thorough | terse | weak
+
 type Fleet {
   fees: List<Int>,
   tons: List<Int>,
@@ -17,11 +20,13 @@ type Fleet {
   least_tons: Int = 0,
   budget: Int? = none,
   most_trucks: Int? = none,
+  solver: Solver = :thorough,
 }
 
 fn Fleet.follow_up(self, booked: [Bool], scenario: Size) -> Outcome {
   carried = Int(value_of(Cut { constant: 0, slopes: @tons }, booked))
   if carried < @least_tons {
+    if @solver is not :thorough { return :failed(none) }
     return :failed(Cut { constant: @least_tons, slopes: @tons.map(each => -each) })
   }
 
@@ -30,8 +35,15 @@ fn Fleet.follow_up(self, booked: [Bool], scenario: Size) -> Outcome {
     return :solved(0, Cut { constant: 0, slopes: @tons.map(_ => 0) })
   }
 
-  cut = Cut { constant: @penalty * demand, slopes: @tons.map(each => -@penalty * each) }
-  :solved(@penalty * (demand - carried), cut)
+  cost = @penalty * (demand - carried)
+  if @solver is :weak {
+    return :solved(cost, Cut {
+      constant: cost,
+      slopes: booked.map(is_booked => if is_booked { 0 } else { -cost }),
+    })
+  }
+
+  :solved(cost, Cut { constant: @penalty * demand, slopes: @tons.map(each => -@penalty * each) })
 }
 
 fn Fleet.planner(self) -> Planner {
@@ -49,9 +61,15 @@ fn Fleet.planner(self) -> Planner {
   planner
 }
 
-// Carries a search on to its end.
+// Carries a search on to its end, without being asked anything twice.
 fn Fleet.finish(self, edit planner: Planner) -> Recommendation {
-  progress = planner.solve((booked, scenario) => @follow_up(booked, scenario))
+  var asked = Set<(List<Bool>, Size)>()
+  progress = planner.solve((booked, scenario) => {
+    expect not asked.has((booked, scenario))
+    asked.add((booked, scenario))
+    @follow_up(booked, scenario)
+  })
+
   best = progress.best else panic("some booking works")
   expect progress.proposal is none and best.gap == 0
   best
@@ -289,4 +307,13 @@ test "huge scores get the least cost in good time" (seed: u64, make: Make, is_li
 test "huge scores under a budget follow new prices in good time" (seed: u64, make: Make) {
   var rng = random.new(seed)
   Fleet.with_huge_scores(edit rng, make).expect_to_follow_prices(edit rng)
+}
+
+test "fourteen trucks are solved although failures have no cuts" {
+  expect Fleet { ..mixed_trucks(14, [0]), least_tons: 350, solver: :terse }.best().cost == 1669
+}
+
+test "twelve trucks are solved although the cuts are weak" {
+  best = Fleet { ..mixed_trucks(12, [100, 200, 400]), solver: :weak }.best()
+  expect best.cost == 1629 and best.commitments == List.filled_by(12, i => i <= 4 or i == 6)
 }
