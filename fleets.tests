@@ -317,3 +317,55 @@ test "twelve trucks are solved although the cuts are weak" {
   best = Fleet { ..mixed_trucks(12, [100, 200, 400]), solver: :weak }.best()
   expect best.cost == 1629 and best.commitments == List.filled_by(12, i => i <= 4 or i == 6)
 }
+
+// Problems that take thousands of questions.
+type Slog = no_cuts | no_cuts_and_identical | no_cuts_and_many_trucks | weak_cuts
+
+fn Fleet.for_slog(edit rng: random.Rng, slog: Slog) -> Fleet {
+  count = match slog {
+    :no_cuts | :no_cuts_and_identical => 13
+    :no_cuts_and_many_trucks => rng.between(30, 50)
+    :weak_cuts => 10
+  }
+
+  mixed = mixed_trucks(count, [])
+  if slog is :no_cuts_and_many_trucks {
+    return Fleet { ..mixed, demands: [0], least_tons: rng.between(170, 200), solver: :terse }
+  }
+
+  var (fees, tons) = (mixed.fees.map(fee => fee + rng.below(50)), mixed.tons)
+  if slog is :no_cuts_and_identical { (fees, tons) = (fees.map(_ => 150), tons.map(_ => 35)) }
+  fleet = Fleet.around(edit rng, fees, tons, 5)
+  if slog is :weak_cuts { return Fleet { ..fleet, solver: :weak } }
+  Fleet { ..fleet, least_tons: tons.sum() * rng.between(50, 70) / 100, solver: :terse }
+}
+
+type Turn = straight_on | by_hand | new_rule | new_price
+
+test "thousands of questions get the least cost in good time" (seed: u64, slog: Slog, turn: Turn) {
+  var rng = random.new(seed)
+  var fleet = Fleet.for_slog(edit rng, slog)
+  var planner = fleet.planner()
+  _ = planner.solve(
+    (booked, at) => fleet.follow_up(booked, at),
+    max_proposals: Size(rng.below(900)),
+  )
+  match turn {
+    :straight_on => {}
+    :by_hand => while planner.propose().proposal is some(next) {
+      for at in next.scenarios {
+        planner.report(next.commitments, at, fleet.follow_up(next.commitments, at))
+      }
+    }
+    :new_rule => {
+      fleet.budget = fleet.fees.sum() * 4 / 5
+      planner.add_rule("budget", :budget(fleet.fees.sum() * 4 / 5))
+    }
+    :new_price => {
+      fleet.fees[0] += rng.between(1, 200)
+      planner.change_price(0, fleet.fees[0])
+    }
+  }
+
+  expect fleet.finish(edit planner).cost == fleet.least_cost()
+}
