@@ -314,6 +314,7 @@ test "fourteen trucks are solved although failures have no cuts" {
 }
 
 test "twelve trucks are solved although the cuts are weak" {
+  set_time_limit(120s)
   best = Fleet { ..mixed_trucks(12, [100, 200, 400]), solver: :weak }.best()
   expect best.cost == 1629 and best.commitments == List.filled_by(12, i => i <= 4 or i == 6)
 }

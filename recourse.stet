@@ -17,10 +17,11 @@ import ./bound {
 }
 import ./cut
 import ./evidence
+import ./frontier { Frontier, covering_lasts }
 import ./linear { clears }
 import ./model { Model, evaluations_last, fewer_are_unsettled, unsettled_count }
 import ./rules {
-  NamedRule, are_kept_in, are_priced_at, broken_by, is_allowed, obeys, obeys_at, repriced, walls_of,
+  NamedRule, are_kept_in, are_priced_at, broken_by, is_allowed, obeys, obeys_at, repriced,
 }
 import ./search { Candidate }
 
@@ -106,6 +107,9 @@ pub type Planner {
 
   // During a spell with no best set, this marks the last time that there was one.
   internal readonly bookmark: Bookmark? = none,
+
+  // The open sets in order, so that each of thousands of proposals needn't start from scratch.
+  frontier: Frontier,
 }
   claim every done in @completed {
     @model.is_evaluated(done.set) and done.score == @model.best_case(done.set)
@@ -120,6 +124,7 @@ pub type Planner {
   // Each rule means what its words say at today's prices.
   claim are_priced_at(@rules, @model.upfront)
   claim if @bookmark is some(mark) { mark.is_behind(@model, @rules) }
+  claim @frontier.covers(@model, @rules)
 
 pub fn Planner.new(problem: Problem) -> Planner fails InvalidProblem {
   claim succeeds == problem.is_valid()
@@ -128,7 +133,8 @@ pub fn Planner.new(problem: Problem) -> Planner fails InvalidProblem {
     every cost: i128 { not result.has_reached(cost) }
   }
 
-  Planner { model: Model.new(problem) }
+  known = Model.new(problem)
+  Planner { frontier: Frontier.new(known), model: known }
 }
 
 // Records how some commitments fared in one scenario. Reports may come in any order, and needn't be
@@ -170,12 +176,22 @@ pub fn Planner.report(edit self, commitments: [Bool], scenario: Int, outcome: Ou
     bookmark_stays_behind(mark, old @model, @rules, @model, @rules)
   }
 
+  proof covering_lasts(@frontier, old @model, @rules, @model, @rules)
+
   // Scoring a set takes a pass over the scenarios, so only the report that completes it does that.
-  if was_complete or not @model.is_complete(commitments) { return }
-  score = @model.reported_score(commitments) else panic("the set is complete")
-  @completed.push(Candidate { set: commitments, score })
-  if @best is some(best) and best.score <= score { return }
-  if is_allowed(commitments, @rules) { @best = Candidate { set: commitments, score } }
+  is_completed = not was_complete and @model.is_complete(commitments)
+  if is_completed {
+    score = @model.reported_score(commitments) else panic("the set is complete")
+    @completed.push(Candidate { set: commitments, score })
+    is_beaten = @best is some(best) and best.score <= score
+    if not is_beaten and is_allowed(commitments, @rules) {
+      @best = Candidate { set: commitments, score }
+    }
+  }
+
+  if is_completed or outcome is :failed(_) {
+    @frontier.move_past(commitments, @model, @rules, @best?.score)
+  }
 }
 
 // Adds a rule for good, at any point in the search. Every answer and cut is kept. If the best set
@@ -209,6 +225,7 @@ pub fn Planner.add_rule(edit self, name: Str, rule: Rule) fails InvalidRule {
     @best = first_cheapest(@completed, @rules)
   }
 
+  proof covering_lasts(@frontier, @model, old @rules, @model, @rules)
   proof floors_last(@model, old @rules, @model, @rules)
   proof if @bookmark is some(mark) {
     bookmark_stays_behind(mark, @model, old @rules, @model, @rules)
@@ -261,6 +278,7 @@ pub fn Planner.change_price(edit self, commitment: Int, price: Int) fails Invali
 
   if @best is some(last) { @bookmark = Bookmark.new(@model, @rules, last.score) }
   proof if @bookmark is some(mark) { bookmark_stays_behind(mark, @model, @rules, known, kept) }
+  @frontier.restart(known)
   (@model, @rules, @completed, @best) = (known, kept, completed, best)
 }
 
@@ -373,7 +391,7 @@ pub fn Planner.propose(self) -> Progress {
     every set: List<Bool> { not (@model.may_work(set) and obeys(set, @rules)) }
   }
 
-  next = search.most_promising(@model, walls_of(@rules), @best?.score)
+  next = @frontier.most_promising(@model, @rules, @best?.score)
   Progress {
     proposal: next.map(candidate => @proposal_of(candidate.set)),
     best: @best.map(best => @recommendation_of(best, next?.score else best.score)),
