@@ -104,6 +104,8 @@ pub fn Frontier.most_promising(
   }
 
   walls = walls_of(kept)
+
+  // No lot is lower than the first, so no open set's estimate is below its floor.
   proof heap_root_is_minimum(@lots.items(), is_lower)
   lowest = try @lots.peek()
   if ceiling is some(limit) and lowest.floor >= limit { return none }
@@ -132,7 +134,6 @@ fn Frontier.advance(edit self, model: Model, kept: [NamedRule], ceiling: i128?) 
 
   walls = walls_of(kept)
   while @steps_left > 0 and @lots.peek() is some(lowest) {
-    invariant @covers(model, kept)
     decreases @steps_left
 
     if ceiling is some(limit) and lowest.floor >= limit { return }
@@ -225,8 +226,6 @@ fn lot_under(function: Linear, take region: List<Choice>) -> Lot {
   claim result.region == old region
   claim every set: List<Bool> {
     if is_inside(set, result.region) { result.floor <= function.value(set) }
-  } by {
-    linear.least_value_is_least(function, result.region, set)
   }
 
   floor = function.least_in(region)

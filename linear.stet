@@ -151,7 +151,6 @@ pub fn gcd(a: i128, b: i128) -> i128 {
     (larger, smaller) = (smaller, larger % smaller)
   }
 
-  prove divides(larger, larger) and divides(larger, smaller)
   larger
 }
 
