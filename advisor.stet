@@ -97,17 +97,17 @@ pub fn Advisor.split(self, relaxation: Relaxation, region: [Choice]) -> Split? {
 // Returns the measure that's sure to raise the score most, if it does much better than deciding one
 // commitment. If nothing is sure to, it returns the first coarse one that's a fraction.
 fn Advisor.best_measure(self, relaxation: Relaxation, region: [Choice], point: [F64]) -> Linear? {
-  var found: Linear? = none, to_beat = 2.0 * relaxation.surest_rise(region)
+  var found: Linear? = none, best_rise = 0.0
   for measure in @measures {
     plane = plane_in(region, measure.total)
     if not is_fraction(plane.at(point)) { continue }
     rise = relaxation.sure_rise_of(plane, region)
-    if rise > to_beat or (measure.is_coarse and found is none and to_beat == 0.0) {
-      (found, to_beat) = (measure.total, rise)
+    if rise > best_rise or (measure.is_coarse and found is none) {
+      (found, best_rise) = (measure.total, rise)
     }
   }
 
-  found
+  if found is none or relaxation.has_choice_worth(best_rise / 2.0, region) { none } else { found }
 }
 
 // Splits the sets into those whose total is below a fraction, and those whose total is above it.

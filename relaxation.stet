@@ -156,16 +156,11 @@ pub fn Relaxation.urgency_of(self, plane: Plane, region: [Choice]) -> F64 {
   )
 }
 
-// Returns the most that deciding one commitment is sure to add to the score, whichever way it goes.
-pub fn Relaxation.surest_rise(self, region: [Choice]) -> F64 {
-  var most = 0.0
-  for row in @rows {
-    if row.variable is :commitment(_) and 0.0 < row.value < 1.0 {
-      most = max(most, @sure_rise(row, 1.0, region))
-    }
-  }
-
-  most
+// Whether deciding some commitment is sure to add more than this to the score, either way.
+pub fn Relaxation.has_choice_worth(self, rise: F64, region: [Choice]) -> Bool {
+  @rows.any(row => {
+    row.variable is :commitment(_) and 0.0 < row.value < 1.0 and @sure_rise(row, 1.0, region) > rise
+  })
 }
 
 // Returns what's sure to be added by moving a plane to a whole number, whether up or down.
