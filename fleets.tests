@@ -309,6 +309,11 @@ test "huge scores under a budget follow new prices in good time" (seed: u64, mak
   Fleet.with_huge_scores(edit rng, make).expect_to_follow_prices(edit rng)
 }
 
+test "a price cut of 2 among huge fees doesn't hide that sets tie" {
+  var rng = random.new(6_553_633)
+  Fleet.with_huge_scores(edit rng, :by_the_ton(:a_few_odd_trucks)).expect_to_follow_prices(edit rng)
+}
+
 test "fourteen trucks are solved although failures have no cuts" {
   expect Fleet { ..mixed_trucks(14, [0]), least_tons: 350, solver: :terse }.best().cost == 1669
 }
