@@ -27,6 +27,9 @@ pub spec fn meets_all(set: [Bool], constraints: [Constraint], ceiling: i128?) ->
 const largest_factor = 1e18
 const largest_total = 1e37
 
+// A correction that adds more than this is no rounding error, and could overflow.
+const largest_correction = 1e30
+
 // Returns a function that's at most 0 for every set in the region that clears the walls, and whose
 // estimates are below the ceiling. With no ceiling, the estimates rule nothing out.
 pub fn combine(
@@ -46,8 +49,15 @@ pub fn combine(
     constraint = constraints[multiplier.id]
     limit = constraint.limit(ceiling) else continue
 
-    // A weight that isn't finite is bad advice. Leaving it out only makes the result weaker.
-    factor = to_factor(multiplier.weight * scale) else continue
+    // A wild correction or a weight that isn't finite is bad advice. Leaving it out only makes the
+    // result weaker.
+    correction = multiplier.correction.abs()
+    if correction > 0.0
+        and correction * magnitude_of(constraint.linear, limit) > largest_correction {
+      continue
+    }
+
+    factor = factor_of(multiplier, scale) else continue
     total.add_scaled(constraint.linear, factor)
 
     // Otherwise a set that ties with a huge ceiling would be out by just 1, which is less than the
@@ -71,22 +81,30 @@ fn whole_number_scale(constraints: [Constraint], multipliers: [Multiplier], ceil
   for multiplier in multipliers {
     constraint = constraints[multiplier.id]
     limit = constraint.limit(ceiling) else continue
-    var magnitude = limit.abs() + constraint.linear.constant.abs()
-    for slope in constraint.linear.slopes { magnitude += slope.abs() }
-    total += multiplier.weight * F64(magnitude)
+    total += multiplier.weight * magnitude_of(constraint.linear, limit)
     if constraint.kind is :estimate { weights += multiplier.weight }
   }
 
   1.0 / (weights / largest_factor + total / largest_total)
 }
 
-// Drops the fraction from a number that may be too large for an Int, unless it's negative.
-fn to_factor(number: F64) -> i128? {
+fn magnitude_of(function: Linear, limit: i128) -> F64 {
+  F64(limit.abs() + function.constant.abs() + function.slopes.sum(slope => slope.abs()))
+}
+
+// Returns a multiplier as a whole number, unless that's negative or out of range.
+fn factor_of(multiplier: Multiplier, scale: F64) -> i128? {
   claim if result is some(factor) { factor >= 0 }
 
+  factor = (try to_wide(multiplier.weight * scale)) + (try to_wide(multiplier.correction))
+  if factor >= 0 { factor } else { none }
+}
+
+// Drops the fraction from a number that may be too large for an Int.
+fn to_wide(number: F64) -> i128? {
   unit = 1 << 62
-  high = try (number / F64(unit)).to_int(0, Int.max_value())
-  low = try (number - F64(high) * F64(unit)).to_int(0, Int.max_value())
+  high = try (number / F64(unit)).to_int()
+  low = try (number - F64(high) * F64(unit)).to_int()
   i128(high) * unit + low
 }
 

@@ -5,8 +5,9 @@ const crossing: List<Constraint> = [
   Constraint { kind: :estimate, linear: Linear { constant: 0, slopes: [2] } },
 ]
 
-fn has_room_below(ceiling: i128?, weights: [F64]) -> Bool {
-  multipliers = List.filled_by(weights.size, id => Multiplier { id, weight: weights[id] })
+fn has_room_below(ceiling: i128?, weights: [F64], correction: F64 = 0.0) -> Bool {
+  multipliers =
+    List.filled_by(weights.size, id => Multiplier { id, weight: weights[id], correction })
   var region = [Choice.undecided]
   narrow(edit region, combine(region, crossing, multipliers, ceiling))
 }
@@ -18,7 +19,7 @@ expect has_room_below(none, [0.25, 0.75])
 
 test "bad advice can't rule out a set that's below the ceiling" {
   odd = [0.0, -1.0, 1.0, 1e-320, 1e308, F64.infinity(), 0.0 / 0.0]
-  expect has_room_below(3, [each(odd), each(odd)])
+  expect has_room_below(3, [each(odd), each(odd)], each(odd[..] + [4e37, -4e37]))
 }
 
 test "a wall's multiplier may dwarf an estimate's" {

@@ -25,8 +25,9 @@ fn steepness_of(slopes: [F64]) -> F64 {
   steepest
 }
 
-// How much one plane contributes to an answer. Its id is the one that it was added with.
-pub data Multiplier { id: Size, weight: F64 }
+// How much one plane contributes to an answer. Its id is the one that it was added with. The
+// correction is added once the weight has been scaled to a whole number.
+pub data Multiplier { id: Size, weight: F64, correction: F64 = 0.0 }
 
 // The multipliers show why the score can't be lower, or else why no point clears the walls.
 pub data Answer { is_feasible: Bool, multipliers: List<Multiplier> }
@@ -131,6 +132,21 @@ pub fn Relaxation.solve(edit self, region: [Choice]) -> Answer {
   }
 
   Answer { is_feasible: true, multipliers: @multipliers_of(@objective) }
+}
+
+// Returns the lowest point's multipliers, given what they added up to in exact arithmetic. That sum
+// should be level along the commitments that are between their bounds, and the corrections cancel
+// the rounding errors that tilt it. They double the digits that the multipliers are good for.
+pub fn Relaxation.corrected_multipliers(self, sum: Plane) -> List<Multiplier> {
+  (tilt, steepness) = (@slack_row(0, sum), sum.steepness())
+  var multipliers = List<Multiplier>()
+  for at, column in @columns {
+    :slack(slack) = column.variable else continue
+    correction = -tilt.rates[at] * steepness / slack.steepness
+    multipliers.push(Multiplier { ..slack.multiplier(@objective.rates[at]), correction })
+  }
+
+  multipliers
 }
 
 // Says how much it would tell to decide each commitment, by what its two choices add to the score.

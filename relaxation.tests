@@ -16,6 +16,18 @@ test "the lowest point is where two estimates cross, until a choice is decided" 
   expect is_near(relaxation.score(), 3.0)
 }
 
+test "corrections level a sum that's tilted along a fraction" {
+  var relaxation = Relaxation.new(0, plane(6.0, [-6.0, 1.0]))
+  relaxation.add_estimate(1, plane(0.0, [2.0, 1.0]))
+  _ = relaxation.solve(anywhere)
+
+  // 26 and 74 of the estimates add up to this, where 25 and 75 would be level.
+  for multiplier in relaxation.corrected_multipliers(plane(156.0, [-8.0, 100.0])) {
+    expect is_near(multiplier.weight, [0.25, 0.75][multiplier.id])
+    expect is_near(multiplier.correction, [-1.0, 1.0][multiplier.id])
+  }
+}
+
 test "walls can leave no point" {
   var relaxation = Relaxation.new(0, plane(0.0, [1.0, 2.0]))
   relaxation.add_wall(1, plane(3.0, [-2.0, -2.0]))

@@ -25,6 +25,9 @@ const nearly_whole = 1e-6
 // A score that's measured from much further away than this has rounding errors above the tolerance.
 const max_drift = 1 << 20
 
+// A plane's value at a point may be off by this much of its steepest slope.
+const value_error = 1e-12
+
 pub data Candidate { set: List<Bool>, score: i128 }
 
 pub spec fn is_wanted(model: Model, walls: [Linear], set: [Bool], ceiling: i128?) -> Bool {
@@ -253,7 +256,12 @@ fn Search.narrow(
       break
     }
 
-    if not @refine(model, walls, region, edit guide) { break }
+    if @refine(model, walls, region, edit guide) { continue }
+    if guide.too_steep is none { break }
+
+    // The region's best sets may only tie with the ceiling, which takes finer multipliers to show.
+    finer = guide.relaxation.corrected_multipliers(plane_in(region, combined))
+    return pruning.narrow(edit region, pruning.combine(region, @constraints, finer, ceiling))
   }
 
   true
@@ -285,11 +293,11 @@ fn Search.refine(
 
   // If the point is really below the ceiling, no constraint could rule the region out. That takes a
   // whole unit, as near as the floats can tell, and more than their error.
-  rounding = tolerance * plane.steepness()
-  margin = max(1.0 - rounding, rounding)
+  error = value_error * plane.steepness()
+  margin = max(1.0 - error, error)
   if @ceiling is some(ceiling) and value <= F64(ceiling - guide.origin) - margin { return false }
 
-  if value - guide.relaxation.score() <= rounding {
+  if value - guide.relaxation.score() <= tolerance * plane.steepness() {
     // The lowest point isn't below the ceiling, so finer floats would have ruled the region out.
     if @ceiling is not none { guide.too_steep = plane }
     return false
