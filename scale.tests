@@ -170,6 +170,15 @@ test "a commitment is decided early if a sliver of it meets a demand" {
   ])
 }
 
+test "the search doesn't try to make the totals of several different supplies whole" {
+  var extremes = List<Placed>(), rng = random.new(1_048_576)
+  for at in 0..6 {
+    extremes.push((:unlimited, 6 * at + rng.below(6), rng.below(3), rng.between(25, 60)))
+  }
+
+  expect_size_is_no_matter(1_048_576, :average, extremes)
+}
+
 test "a huge slope doesn't magnify a rounding error" {
   expect_size_is_no_matter(568, :worst_case, [
     (:penalized_unless_made, 9, 0, 50),
