@@ -33,7 +33,7 @@ pub type Advisor { measures: List<Measure>, groups: List<Group> = [], dead_ends:
 // The groups are all the commitments, and then those that are alike in the walls, in the cuts, in
 // their upfront costs, or in both of the last two.
 pub fn Advisor.new(model: Model, walls: [Linear]) -> Advisor {
-  measures = measures_of(model, walls)
+  measures = measures_of(model)
   if walls.is_empty() { return Advisor { measures } }
   size = model.size()
   alike = classes(size, (a, b) => are_twins_in(walls, a, b))

@@ -8,9 +8,6 @@ import random
 import ./linear { Choice, Linear, gcd }
 import ./model { Model }
 
-// If the cuts weigh the commitments in more ways than this, no one of those matters much.
-const max_directions = 8
-
 // With amounts above this, the floats can't tell whether a total is whole.
 const max_amount = 100_000
 
@@ -21,39 +18,39 @@ pub const crowd_size = 8
 // can carry almost any total, but few totals once their count and their tens are whole.
 pub data Measure { total: Linear, is_coarse: Bool }
 
-pub fn measures_of(model: Model, walls: [Linear]) -> List<Measure> {
-  // A load is what the cuts weigh the commitments by, such as their tons.
-  var loads = List<Linear>(), limits = List<Linear>()
-  for known in model.scenarios {
-    add_directions(edit loads, known.cuts)
-    add_directions(edit loads, known.failure_cuts)
-  }
-
-  if loads.size > max_directions { loads.clear() }
-  add_directions(edit limits, walls)
+pub fn measures_of(model: Model) -> List<Measure> {
+  count = total_of(List.filled(model.size(), i128(1)))
+  load = load_of(model) else return [Measure { total: count, is_coarse: false }]
 
   // The count is only coarse along with some steps.
-  count = total_of(List.filled(model.size(), i128(1)))
-  steps = (loads + limits).filter_map(in_steps)
-  var measures: List<Measure> = [Measure { total: count, is_coarse: not steps.is_empty() }]
-  for at, total in steps + loads.flat_map(load => fine_totals(load, model.upfront)) {
-    if measures.any(measure => measure.total == total) { continue }
-    if total.slopes.all(amount => amount.abs() <= max_amount) {
-      measures.push(Measure { total, is_coarse: at < steps.size })
-    }
+  steps = in_steps(load)
+  var measures: List<Measure> = [Measure { total: count, is_coarse: steps is not none }]
+  if steps is some(total) { measures.push(Measure { total, is_coarse: true }) }
+  for total in fine_totals(load, model.upfront) {
+    if total != count { measures.push_unique(Measure { total, is_coarse: false }) }
   }
 
+  measures.retain(measure => measure.total.slopes.all(amount => amount.abs() <= max_amount))
   measures
 }
 
 fn total_of(amounts: [i128]) -> Linear { Linear { constant: 0, slopes: amounts } }
 
-// Adds the direction of each function, until there are too many.
-fn add_directions(edit directions: List<Linear>, functions: [Linear]) {
-  for function in functions {
-    if directions.size > max_directions { return }
-    if direction_of(function) is some(direction) { directions.push_unique(direction) }
+// Returns what the cuts weigh the commitments by, such as their tons, if they all agree. Making
+// several loads whole at once would be a harder puzzle than the one that the search began with.
+fn load_of(model: Model) -> Linear? {
+  var load: Linear? = none
+  for known in model.scenarios {
+    for cuts in [known.cuts[..], known.failure_cuts[..]] {
+      for cut in cuts {
+        direction = direction_of(cut) else continue
+        if load is some(other) and other != direction { return none }
+        load = direction
+      }
+    }
   }
+
+  load
 }
 
 // Returns the smallest whole amounts that are in proportion to the slopes, unless those are all 0.
@@ -65,7 +62,7 @@ fn direction_of(function: Linear) -> Linear? {
 
 // If most amounts are a whole number of steps apart, returns each one's nearest number of steps. So
 // trucks of 23, 33, 43 and 44 tons count as 2, 3, 4 and 4. The step is guessed from small samples,
-// so that a few odd amounts, such as a fee that was changed by 1, don't hide it.
+// so that a few odd amounts don't hide it.
 fn in_steps(total: Linear) -> Linear? {
   amounts = total.slopes
   var rng = random.new(0), found: Linear? = none, best_fit = 0.4
@@ -98,9 +95,10 @@ fn fine_totals(load: Linear, fees: Linear) -> List<Linear> {
   if sizes > 2 * crowd_size and offers > crowd_size * sizes { return [] }
   var totals = [load] + counts_by_size(load)
 
-  // Unless offers repeat and a size mostly has one fee, the fees say little more than the score.
-  if offers < pairs.size and 2 * offers < 3 * sizes and direction_of(fees) is some(total) {
-    totals.push(total)
+  // Unless offers often repeat and a size mostly has one fee, the fees say little more than the
+  // score. They're counted in steps, since a new price may leave them no common divisor.
+  if 4 * offers <= 3 * pairs.size and 2 * offers < 3 * sizes and direction_of(fees) is some(total) {
+    totals.push(in_steps(total) else total)
   }
 
   totals

@@ -24,7 +24,7 @@ test "amounts are counted in their steps, even from an offset or with a few odd 
 expect in_steps(total_of(List.filled_by(30, i => i128(20 + 7 * i % 31)))) is none
 
 fn has_measure(model: Model, amounts: [Int]) -> Bool {
-  measures_of(model, []).any(measure => measure.total.slopes == amounts.map(each => i128(each)))
+  measures_of(model).any(measure => measure.total.slopes == amounts.map(each => i128(each)))
 }
 
 test "the commitments are counted and weighed, and those of each common size are counted" {
@@ -43,7 +43,7 @@ test "the fees are a measure only if they go by size" {
   expect has_measure(model_of(fees, [tons.map(each => -9 * each)]), fees) == (spread == 1)
 }
 
-test "cuts that all point different ways leave just the count" {
-  cuts = List.filled_by(9, at => List.filled_by(20, i => if i < 10 { -1 } else { -2 - at }))
-  expect measures_of(model_of(List.filled(20, 100), cuts), []).size == 1
+test "cuts that weigh the commitments in two ways leave just the count" {
+  cuts = List.filled_by(2, at => List.filled_by(20, i => if i < 10 { -1 } else { -2 - at }))
+  expect measures_of(model_of(List.filled(20, 100), cuts)).size == 1
 }
