@@ -198,13 +198,39 @@ bench/main.stet, which sites depots, on one core.
 
 You can use a huge number for a penalty, a forbidden commitment or an unlimited capacity. Memory can
 grow with the square of the commitments: covering one demand from 1,000 of them takes 22 MB, and
-from 10,000 it takes 1.9 GB.
+from 10,000 it takes up to 1.9 GB.
 
-With 100 trucks and three dozen of the usual rules, `solve` and `why_no_set` mostly take under a
-tenth of a second, and seldom over three seconds. Rules can still pose a puzzle that takes far too
-long, such as many `:exactly` rules on lists that overlap, or a conflict that comes down to odd and
-even. So can a rule whose amounts are all huge and nearly equal. `why_no_set` makes a search for
-each rule, and takes 0.5 s with 1,000 banned sets, and 18 s with 5,000.
+These kinds of problem are quick, with or without a budget and new prices.
+
+| Problem | Time |
+|-|-:|
+| 100 trucks of one size, a few sizes or one fee | under 0.1 s |
+| 100 trucks that are priced by the ton, whether or not they can meet a demand exactly | under 0.1 s |
+| Either of those, or mixed trucks, with weights in parts per billion and fees in cents | under 0.1 s |
+| 100 trucks and three dozen of the usual rules, for `solve` or `why_no_set` | mostly under 0.1 s |
+| 14 trucks whose failures have no cuts, in 15,000 questions | under 0.1 s |
+| 12 trucks with weak cuts, in 12,000 questions | 1 s |
+
+**These kinds can still take minutes, or far longer.**
+
+- About 100 commitments or more whose cuts all differ, as the depots' do.
+- Many commitments whose fees go by their size, if the scenarios disagree about the sizes, or if
+  there are two unrelated series of sizes, such as multiples of 25 tons and multiples of 9. It's the
+  same if the sizes are large and have no common step, such as weights to the gram.
+- Rarely, a fleet that's priced only roughly by the ton, mostly under rules or with huge scores. In
+  random trials of 30 to 200 trucks, about one in 2,000 took over two seconds.
+- Thousands of mixed trucks, above all under a budget.
+- A solver with little to say, from about 15 commitments with weak cuts, or 25 with failures that
+  have no cuts. Each one more can double the questions, and every cut is checked against every cost,
+  so 14 trucks with weak cuts take 10 to 20 s. Beyond about 20 commitments, a few thousand questions
+  can be too many if a rule asks for at least so many commitments.
+- Rules that pose a puzzle, such as many `:exactly` rules on lists that overlap, a conflict that
+  comes down to odd and even, or amounts that are all huge and nearly equal. One `:count` rule is
+  far quicker than a rule against each pair.
+- Many small plans that have nothing to do with each other. Give each its own planner.
+
+`why_no_set` makes a search for each rule, and takes 0.5 s with 1,000 banned sets, and 18 s with
+5,000.
 
 `change_price` works on a copy of what the planner knows, so it can briefly triple the memory.
 Checking a price cut against a lower bound also takes two searches. With 200,000 reports, a rise
@@ -272,8 +298,7 @@ Also:
 
 ### Where the proofs stop
 
-- They don't say how long a call takes. With as few as 50 trucks and a budget, `solve` or a price
-  cut can run for over five minutes. REVIEWS.md has examples.
+- They don't say how long a call takes. "Speed" lists the kinds of problem that can take minutes.
 - They don't rule out a panic. Sums are 128 bits wide, and are checked for overflow at run time. So
   are indexes, and the depth of the search.
 - Floats and heuristics guide the search. Poor guidance can make it slow, but can't make it wrong.
@@ -287,7 +312,8 @@ Also:
 - That calls don't panic, even with costs and weights at the ends of their ranges.
 - That some easy problems stay quick with 100,000 scenarios, or with a few numbers of up to 2^60
   among small ones (scale.tests), or with 100 commitments and three dozen rules (advisor.tests).
-  None of those tests changes a price.
+- That the other kinds which "Speed" calls quick are so, with random fleets and new prices
+  (fleets.tests).
 
 The tests also compare whole runs with trying every set, and with a plain planner that works
 straight from the prices, the rules and the reports, some of which are wrong (plain.tests).
