@@ -314,6 +314,11 @@ test "a price cut of 2 among huge fees doesn't hide that sets tie" {
   Fleet.with_huge_scores(edit rng, :by_the_ton(:a_few_odd_trucks)).expect_to_follow_prices(edit rng)
 }
 
+test "a budget that leaves only a sliver of a huge fee is no harder after a new price" {
+  var rng = random.new(65_535)
+  Fleet.with_huge_scores(edit rng, :by_the_ton(:two_rates)).expect_to_follow_prices(edit rng)
+}
+
 test "fourteen trucks are solved although failures have no cuts" {
   expect Fleet { ..mixed_trucks(14, [0]), least_tons: 350, solver: :terse }.best().cost == 1669
 }
