@@ -14,11 +14,15 @@ import math
 import ./linear { Choice, Linear, are_twins_in }
 import ./measure { Measure, crowd_size, measures_of }
 import ./model { Model }
-import ./relaxation { Relaxation }
+import ./relaxation { Relaxation, tolerance }
 import ./sketch { plane_in }
 
 // A count that's this close to a whole number may only be a rounding error away from it.
 const nearly_whole = 1e-4
+
+// A measure is split on even for this much of its largest amount, since a budget may leave only a
+// few cents for a truck that costs millions. The relaxation couldn't see the walls of much less.
+const least_sliver = 2.0 * tolerance
 
 // A crowd is counted whenever its count is a fraction. Any other group is only counted if that
 // raises the score as much as deciding one commitment would.
@@ -100,7 +104,7 @@ fn Advisor.best_measure(self, relaxation: Relaxation, region: [Choice], point: [
   var found: Linear? = none, best_rise = 0.0
   for measure in @measures {
     plane = plane_in(region, measure.total)
-    if not is_fraction(plane.at(point)) { continue }
+    if not is_fraction(plane.at(point), least_sliver * plane.steepness()) { continue }
     rise = relaxation.sure_rise_of(plane, region)
     if rise > best_rise or (measure.is_coarse and found is none) {
       (found, best_rise) = (measure.total, rise)
@@ -151,4 +155,7 @@ fn Advisor.dead_ends_of_fractions(self, point: [F64]) -> List<Int> {
 }
 
 fn Group.count_at(self, point: [F64]) -> F64 { math.sum_of(@members, i => point[i]) }
-fn is_fraction(number: F64) -> Bool { (number - number.round()).abs() >= nearly_whole }
+
+fn is_fraction(number: F64, margin: F64 = nearly_whole) -> Bool {
+  (number - number.round()).abs() >= margin
+}
