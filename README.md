@@ -218,7 +218,8 @@ These kinds of problem are quick, with or without a budget and new prices.
   there are two unrelated series of sizes, such as multiples of 25 tons and multiples of 9. It's the
   same if the sizes are large and have no common step, such as weights to the gram.
 - Rarely, a fleet that's priced only roughly by the ton, mostly under rules or with huge scores. In
-  random trials of 30 to 200 trucks, about one in 2,000 took over two seconds.
+  random trials of 30 to 200 trucks, fewer than one in 1,000 took over two seconds.
+- Trucks that are priced by the ton, if fitting a budget comes down to a billionth of a fee.
 - Thousands of mixed trucks, above all under a budget.
 - A solver with little to say, from about 15 commitments with weak cuts, or 25 with failures that
   have no cuts. Each one more can double the questions, and every cut is checked against every cost,
