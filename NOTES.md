@@ -10,8 +10,8 @@ None.
    lower it is refused.
 4. A cut that exceeds a cost that I've reported is rejected, and a rejected report changes nothing.
 5. If my cuts are valid, no set that obeys my rules costs less than the lower bound. So the gap is
-   never understated, and the search never ends while something better is left. Each proposal has the
-   least estimate, however it was found.
+   never understated, and the search never ends while something better is left. Each proposal has
+   the least estimate, however it was found.
 6. I'm recommended the cheapest set that I've fully evaluated and that obeys my rules, at today's
    prices and with the costs that I reported. Only a new rule or price can raise the best cost.
 7. An answer, a cut or a rule that was accepted is never forgotten, even if `solve` then fails or I
