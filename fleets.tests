@@ -380,3 +380,75 @@ test "thousands of questions get the least cost in good time" (seed: u64, slog: 
 
   expect fleet.finish(edit planner).cost == fleet.least_cost()
 }
+
+// Each model is its tons and its fee, and there are this many trucks of each.
+fn from_price_list(models: [(Int, Int)], each_count: Size, demands: [Int]) -> Fleet {
+  trucks = models.flat_map(model => List.filled(each_count, model))
+  (tons, fees) = (trucks.map(truck => truck.0), trucks.map(truck => truck.1))
+  Fleet { fees, tons, demands, penalty: 1500 }
+}
+
+fn short_list() -> Fleet {
+  models = [
+    (9, 4250),
+    (13, 7070),
+    (23, 11_480),
+    (24, 13_410),
+    (28, 15_810),
+    (30, 13_580),
+    (36, 17_760),
+    (37, 18_720),
+    (41, 25_960),
+    (42, 25_330),
+  ]
+
+  from_price_list(models, 10, List.filled_by(20, at => 700 + 40 * at))
+}
+
+fn long_list() -> Fleet {
+  models = [
+    (8, 4210),
+    (11, 6590),
+    (15, 7510),
+    (16, 8810),
+    (19, 9760),
+    (25, 15_480),
+    (26, 16_620),
+    (27, 14_320),
+    (29, 18_840),
+    (30, 13_870),
+    (31, 18_990),
+    (32, 20_000),
+    (34, 16_330),
+    (37, 21_870),
+    (41, 23_030),
+  ]
+
+  from_price_list(models, 20, [2300, 3000, 3800])
+}
+
+test "a short price list meets twenty demands" { expect short_list().best().cost == 655_360 }
+test "a long price list meets three demands" { expect long_list().best().cost == 1_907_920 }
+
+test "a long price list is booked under a budget" {
+  expect Fleet { ..long_list(), budget: 1_400_000 }.best().cost == 1_995_290
+}
+
+test "a long price list is booked with a limit on trucks" {
+  expect Fleet { ..long_list(), most_trucks: 110 }.best().cost == 1_920_370
+}
+
+test "a long price list is booked for the worst case" {
+  expect Fleet { ..long_list(), demands: [2000, 3600], objective: :worst_case }.best().cost
+    == 1_845_900
+}
+
+test "one truck on a price list can't get cheaper, but can get dearer" {
+  fleet = short_list()
+  var planner = fleet.planner()
+  expect fleet.finish(edit planner).cost == 655_360
+  expect planner.change_price(50, 13_579) fails :lower_bound_would_fall(undercut)
+    and undercut == Undercut { least_cost: 655_359, lower_bound: 655_360 }
+  planner.change_price(50, 16_000)
+  expect fleet.finish(edit planner).cost == 656_935
+}
