@@ -1,0 +1,163 @@
+// Times the built planner on fleets that are drawn from price lists. A test only fails once it has
+// run for 30 s, so it wouldn't notice one of these becoming a hundred times slower.
+import random
+import recourse { Cut, Objective, Outcome, Planner, Problem, Rule }
+
+const fleets_of_each_kind = 40
+const penalty = 1500
+
+// These leave room for a machine that's several times slower.
+const slowest_allowed = 2s
+const average_allowed = 100ms
+
+type Pricing = own_rates | discount_for_size | four_sizes
+type Twist = plain | budget | worst_case | few_trucks | usual_rules | new_prices
+
+data Fault { what: Text }
+data Truck { tons: Int, fee: Int }
+data Fleet { trucks: List<Truck>, demands: List<Int>, objective: Objective, budget: Int? }
+
+fn draw_trucks(edit rng: random.Rng, pricing: Pricing) -> List<Truck> {
+  var trucks = List<Truck>()
+  for _ in 0..if pricing is :four_sizes { 4 } else { rng.between(5, 20) } {
+    tons = rng.between(8, 44)
+    match pricing {
+      :own_rates =>
+        trucks.grow_by(rng.between(5, 20), Truck { tons, fee: rng.between(450 * tons, 650 * tons) })
+      :discount_for_size => {
+        fee = tons * (680 - 5 * tons + rng.between(-10, 10)) / 10 * 10
+        trucks.grow_by(rng.between(5, 20), Truck { tons, fee })
+      }
+      :four_sizes => for _ in 0..rng.between(10, 75) {
+        trucks.push(Truck { tons, fee: rng.between(450 * tons, 650 * tons) })
+      }
+    }
+  }
+
+  trucks
+}
+
+fn Fleet.new(edit rng: random.Rng, pricing: Pricing, twist: Twist) -> Fleet {
+  trucks = draw_trucks(edit rng, pricing)
+  (tons, fees) = (trucks.sum(truck => truck.tons), trucks.sum(truck => truck.fee))
+  has_budget = twist is :budget or (twist is not :plain and rng.chance(0.3))
+  Fleet {
+    trucks,
+    demands: List.filled_by(rng.between(3, 20), _ => rng.between(tons / 4, tons * 55 / 100)),
+    objective: if twist is :worst_case { :worst_case } else { :average },
+    budget: if has_budget { rng.between(fees / 5, fees * 2 / 5) } else { none },
+  }
+}
+
+// Returns rules that a few trucks are enough to obey.
+fn draw_rules(edit rng: random.Rng, size: Size, twist: Twist) -> List<Rule> {
+  var trucks: List<Int> = List.filled_by(size, i => i)
+  if twist is :few_trucks {
+    return [:count(trucks, :at_most(rng.between(size / 5, size / 2)))]
+  }
+
+  if twist is not :usual_rules { return [] }
+  rng.shuffle(edit trucks)
+  [
+    :needs(trucks[0], trucks[1]),
+    :must_make(trucks[2]),
+    :must_not_make(trucks[3]),
+    :count(trucks[4..14], :at_most(3)),
+    :count(trucks[10..20], :exactly(1)),
+  ]
+}
+
+fn Fleet.follow_up(self, booked: [Bool], scenario: Size) -> Outcome {
+  var left = @demands[scenario]
+  for i, truck in @trucks {
+    if booked[i] { left -= truck.tons }
+  }
+
+  if left <= 0 {
+    return :solved(0, Cut { constant: 0, slopes: @trucks.map(_ => 0) })
+  }
+
+  slopes = @trucks.map(truck => -penalty * truck.tons)
+  :solved(penalty * left, Cut { constant: penalty * @demands[scenario], slopes })
+}
+
+// Works out the least cost within the budget, from a table of the least fee for each total of tons.
+fn Fleet.least_cost(self) -> Int? {
+  var least_fees: List<Int?> = [0]
+  for truck in @trucks {
+    least_fees.grow_by(truck.tons, none)
+    for carried in reverse truck.tons..least_fees.size {
+      fee = truck.fee + (least_fees[carried - truck.tons] else continue)
+      least_fees[carried] = min(fee, least_fees[carried] else fee)
+    }
+  }
+
+  var costs = List<Int>()
+  for carried, least_fee in least_fees {
+    fee = least_fee else continue
+    if @budget is some(most) and fee > most { continue }
+    later = @demands.map(demand => penalty * max(demand - carried, 0))
+    costs.push(
+      fee + if @objective is :worst_case { try later.max() } else { later.sum() / later.size }
+    )
+  }
+
+  costs.min()
+}
+
+// Returns how long the searches took, having checked where the last one ended.
+fn time_fleet(seed: u64, pricing: Pricing, twist: Twist) -> Duration {
+  var rng = random.new(seed)
+  var fleet = Fleet.new(edit rng, pricing, twist)
+  rules = draw_rules(edit rng, fleet.trucks.size, twist)
+
+  start = Clock.monotonic()
+  var planner = Planner.new(Problem {
+    upfront_costs: fleet.trucks.map(truck => truck.fee),
+    scenario_count: fleet.demands.size,
+    objective: fleet.objective,
+  })
+
+  if fleet.budget is some(most) { planner.add_rule("budget", :budget(most)) }
+  for at, rule in rules { planner.add_rule("{at}", rule) }
+  var progress = planner.solve((booked, scenario) => fleet.follow_up(booked, scenario))
+  for change in if twist is :new_prices { [-1, 1, 2500][..] } else { [] } {
+    truck = rng.below(fleet.trucks.size)
+    planner.change_price(truck, fleet.trucks[truck].fee + change) catch reason {
+      if change > 0 { fail reason }
+      continue
+    }
+
+    fleet.trucks[truck].fee += change
+    progress = planner.solve((booked, scenario) => fleet.follow_up(booked, scenario))
+  }
+
+  elapsed = Clock.monotonic() - start
+  name = "{pricing} {twist}, seed {seed}"
+  best = progress.best else fail Fault { what: "{name} has no booking" }
+  least = fleet.least_cost() else panic("booking nothing is within any budget")
+
+  // The table knows nothing of the other rules, which can only raise the cost.
+  if best.gap != 0 or best.cost < least or (rules.is_empty() and best.cost > least) {
+    fail Fault { what: "{name} ended at {best.cost}, and the table has {least}" }
+  }
+
+  if elapsed > slowest_allowed { fail Fault { what: "{name} took {elapsed}" } }
+  elapsed
+}
+
+fn main() {
+  for pricing in Pricing.all {
+    for twist in Twist.all {
+      var total = 0s, slowest = 0s
+      for seed in 0..fleets_of_each_kind {
+        elapsed = time_fleet(u64(100 * seed + Int(twist)), pricing, twist)
+        (total, slowest) = (total + elapsed, max(slowest, elapsed))
+      }
+
+      average = total / fleets_of_each_kind
+      Console.print("{pricing} {twist}: {average} on average, and at most {slowest}")
+      if average > average_allowed { fail Fault { what: "that's too slow on average" } }
+    }
+  }
+}
