@@ -2,7 +2,8 @@
 //
 // If the relaxation wants 60.5 trucks of one size, deciding one only moves the half to another, and
 // the search would try all their arrangements. Splitting on a measure, such as their count, into at
-// most 60 and then at least 61, takes one step.
+// most 60 and then at least 61, takes one step. In a fleet of several sizes, the real choices are
+// how many to book of each, so another measure has to do much better than those counts.
 //
 // Rules also tell apart commitments that cost the same, so the search can't treat those as twins.
 // So a search that has walls counts groups of commitments that are alike, too.
@@ -12,7 +13,7 @@
 // decides whatever has been a fraction at the most dead ends.
 import math
 import ./linear { Choice, Linear, are_twins_in }
-import ./measure { Measure, crowd_size, measures_of }
+import ./measure { Measure, crowd_size, measures_of, sizes_of }
 import ./model { Model }
 import ./relaxation { Relaxation, tolerance }
 import ./sketch { plane_in }
@@ -32,13 +33,18 @@ data Group { members: List<Size>, is_crowd: Bool, dead_ends: Int = 0 }
 pub data Split { nearer: Linear, further: Linear }
 
 // If there are no walls, there are no groups, and dead ends aren't counted.
-pub type Advisor { measures: List<Measure>, groups: List<Group> = [], dead_ends: List<Int> = [] }
+pub type Advisor {
+  measures: List<Measure>,
+  sizes: List<List<Size>>,
+  groups: List<Group> = [],
+  dead_ends: List<Int> = [],
+}
 
 // The groups are all the commitments, and then those that are alike in the walls, in the cuts, in
 // their upfront costs, or in both of the last two.
 pub fn Advisor.new(model: Model, walls: [Linear]) -> Advisor {
-  measures = measures_of(model)
-  if walls.is_empty() { return Advisor { measures } }
+  (measures, sizes) = (measures_of(model), sizes_of(model))
+  if walls.is_empty() { return Advisor { measures, sizes } }
   size = model.size()
   alike = classes(size, (a, b) => are_twins_in(walls, a, b))
     + classes(size, (a, b) => model.scenarios.all(known => known.are_twins(a, b)))
@@ -52,7 +58,7 @@ pub fn Advisor.new(model: Model, walls: [Linear]) -> Advisor {
     }
   }
 
-  Advisor { measures, groups, dead_ends: List.filled(size, 0) }
+  Advisor { measures, sizes, groups, dead_ends: List.filled(size, 0) }
 }
 
 fn classes(size: Size, are_alike: fn(Size, Size) -> Bool) -> List<List<Size>> {
@@ -68,7 +74,8 @@ fn classes(size: Size, are_alike: fn(Size, Size) -> Bool) -> List<List<Size>> {
   found
 }
 
-// Splits on a measure, or else on the first group that's worth counting at the relaxation's point.
+// Splits on a measure or a size's count, or else on the first group that's worth counting at the
+// relaxation's point.
 pub fn Advisor.split(self, relaxation: Relaxation, region: [Choice]) -> Split? {
   claim if result is some(split) {
     every set: List<Bool> {
@@ -78,18 +85,17 @@ pub fn Advisor.split(self, relaxation: Relaxation, region: [Choice]) -> Split? {
 
   point = relaxation.point()
   most_dead_ends = @dead_ends_of_fractions(point).max() else 0
-  if most_dead_ends == 0 and @best_measure(relaxation, region, point) is some(total) {
+  if most_dead_ends == 0 and @best_total(relaxation, region, point) is some(total) {
     return split_around(total, plane_in(region, total).at(point))
   }
 
   if @groups.is_empty() { return none }
   most_urgency = relaxation.urgencies(region).max() else 0.0
   for group in @groups {
-    total = group.count_at(point)
+    total = count_at(group.members, point)
     if not is_fraction(total) or group.dead_ends < most_dead_ends { continue }
 
-    var count = Linear.flat(region.size, 0)
-    for i in group.members { count.slopes[i] = 1 }
+    count = count_of(group.members, region.size)
     if group.is_crowd or relaxation.urgency_of(plane_in(region, count), region) >= most_urgency {
       return split_around(count, total)
     }
@@ -98,20 +104,31 @@ pub fn Advisor.split(self, relaxation: Relaxation, region: [Choice]) -> Split? {
   none
 }
 
-// Returns the measure that's sure to raise the score most, if it does much better than deciding one
-// commitment. If nothing is sure to, it returns the first coarse one that's a fraction.
-fn Advisor.best_measure(self, relaxation: Relaxation, region: [Choice], point: [F64]) -> Linear? {
+// Returns the measure or the size's count that's sure to raise the score most, unless deciding one
+// commitment would raise it more. A measure only gets credit for half of its rise. If nothing is
+// sure to raise the score, it returns the first coarse measure that's a fraction, or else such a
+// count, unless there are groups to choose from.
+fn Advisor.best_total(self, relaxation: Relaxation, region: [Choice], point: [F64]) -> Linear? {
   var found: Linear? = none, best_rise = 0.0
   for measure in @measures {
     plane = plane_in(region, measure.total)
     if not is_fraction(plane.at(point), least_sliver * plane.steepness()) { continue }
-    rise = relaxation.sure_rise_of(plane, region)
+    rise = relaxation.sure_rise_of(plane, region) / 2.0
     if rise > best_rise or (measure.is_coarse and found is none) {
       (found, best_rise) = (measure.total, rise)
     }
   }
 
-  if found is none or relaxation.has_choice_worth(best_rise / 2.0, region) { none } else { found }
+  for members in @sizes {
+    if not is_fraction(count_at(members, point)) { continue }
+    count = count_of(members, region.size)
+    rise = relaxation.sure_rise_of(plane_in(region, count), region)
+    if rise > best_rise or (found is none and @groups.is_empty()) {
+      (found, best_rise) = (count, rise)
+    }
+  }
+
+  if found is none or relaxation.has_choice_worth(best_rise, region) { none } else { found }
 }
 
 // Splits the sets into those whose total is below a fraction, and those whose total is above it.
@@ -142,7 +159,7 @@ pub fn Advisor.note_dead_end(edit self, point: [F64]) {
   }
 
   for edit group in @groups {
-    if is_fraction(group.count_at(point)) { group.dead_ends += 1 }
+    if is_fraction(count_at(group.members, point)) { group.dead_ends += 1 }
   }
 }
 
@@ -154,7 +171,14 @@ fn Advisor.dead_ends_of_fractions(self, point: [F64]) -> List<Int> {
   List.filled_by(@dead_ends.size, i => if is_fraction(point[i]) { @dead_ends[i] } else { 0 })
 }
 
-fn Group.count_at(self, point: [F64]) -> F64 { math.sum_of(@members, i => point[i]) }
+fn count_at(members: [Size], point: [F64]) -> F64 { math.sum_of(members, i => point[i]) }
+
+// Returns the function that counts these commitments, out of this many.
+fn count_of(members: [Size], size: Size) -> Linear {
+  var count = Linear.flat(size, 0)
+  for i in members { count.slopes[i] = 1 }
+  count
+}
 
 fn is_fraction(number: F64, margin: F64 = nearly_whole) -> Bool {
   (number - number.round()).abs() >= margin

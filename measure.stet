@@ -85,7 +85,7 @@ fn in_steps(total: Linear) -> Linear? {
   found
 }
 
-// Returns a load itself, the counts of its common sizes, and perhaps the total of the fees.
+// Returns a load itself, and perhaps the total of the fees.
 fn fine_totals(load: Linear, fees: Linear) -> List<Linear> {
   pairs = List.filled_by(load.slopes.size, i => (load.slopes[i], fees.slopes[i]))
   (sizes, offers) = (Set.of(load.slopes).size, Set.of(pairs).size)
@@ -93,7 +93,7 @@ fn fine_totals(load: Linear, fees: Linear) -> List<Linear> {
   // With many sizes and many fees for each, some set is close to any point, and splits only slow
   // the search for it.
   if sizes > 2 * crowd_size and offers > crowd_size * sizes { return [] }
-  var totals = [load] + counts_by_size(load)
+  var totals: List<Linear> = [load]
 
   // Unless offers often repeat and a size mostly has one fee, the fees say little more than the
   // score. They're counted in steps, since a new price may leave them no common divisor.
@@ -104,10 +104,19 @@ fn fine_totals(load: Linear, fees: Linear) -> List<Linear> {
   totals
 }
 
-// Returns a count of the commitments of each size that's common.
-fn counts_by_size(load: Linear) -> List<Linear> {
-  var counts = Map<i128, Int>()
-  for amount in load.slopes { counts.increment(amount) }
-  counts.retain((_, count) => count >= max(crowd_size, load.slopes.size / 8))
-  counts.map((size, _) => total_of(load.slopes.map(amount => i128(Int(amount == size)))))
+// Returns the commitments of each size that several have, unless there's only one size. Two are
+// taken to be of one size if their slopes add up to the same over all the cuts.
+pub fn sizes_of(model: Model) -> List<List<Size>> {
+  var sums = List.filled(model.size(), i128(0))
+  for known in model.scenarios {
+    for cuts in [known.cuts[..], known.failure_cuts[..]] {
+      for cut in cuts {
+        for i, slope in cut.slopes { sums[i] += slope }
+      }
+    }
+  }
+
+  var sizes = Map<i128, List<Size>>()
+  for i, sum in sums { sizes.get_or_insert(sum, []).push(i) }
+  sizes.values().filter(members => 1 < members.size < model.size())
 }

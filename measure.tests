@@ -27,13 +27,18 @@ fn has_measure(model: Model, amounts: [Int]) -> Bool {
   measures_of(model).any(measure => measure.total.slopes == amounts.map(each => i128(each)))
 }
 
-test "the commitments are counted and weighed, and those of each common size are counted" {
+test "the commitments are counted and weighed" {
   tons = List.filled_by(20, i => if i < 10 { 20 } else if i < 18 { 35 } else { 51 })
   model = model_of(tons.map(_ => 100), [tons.map(each => -9 * each)])
   expect has_measure(model, List.filled(20, 1)) and has_measure(model, tons)
-  for size in [20, 35, 51] {
-    expect has_measure(model, tons.map(each => Int(each == size))) == (size != 51)
-  }
+}
+
+test "commitments are of one size if the cuts treat them alike, whatever their fees" {
+  fees = [100, 150, 110, 260, 150, 100]
+  tons: List<Int> = [-20, -35, -20, -50, -35, -20]
+  expect sizes_of(model_of(fees, [tons])) == [[0, 2, 5], [1, 4]]
+  expect sizes_of(model_of(fees, [tons, [-7, -9, -7, -1, -9, -8]])) == [[0, 2], [1, 4]]
+  expect sizes_of(model_of(fees, [List.filled(6, -35)])).is_empty()
 }
 
 test "the fees are a measure only if they go by size" {
