@@ -452,3 +452,39 @@ test "one truck on a price list can't get cheaper, but can get dearer" {
   planner.change_price(50, 16_000)
   expect fleet.finish(edit planner).cost == 656_935
 }
+
+test "a price list with discounts is booked quickly although the first sets found are poor" {
+  // Each model's tons, its fee, and how many are on offer.
+  models = [
+    (8, 5240, 6),
+    (10, 6570, 18),
+    (11, 7130, 18),
+    (14, 9000, 9),
+    (17, 10_540, 20),
+    (18, 11_180, 6),
+    (19, 11_570, 20),
+    (24, 14_410, 17),
+    (25, 14_950, 7),
+    (27, 15_750, 15),
+    (31, 16_700, 11),
+    (33, 18_210, 20),
+    (35, 18_860, 17),
+    (36, 18_750, 8),
+    (37, 19_390, 10),
+    (38, 20_380, 10),
+    (39, 20_440, 10),
+    (41, 21_880, 11),
+    (43, 22_110, 9),
+    (44, 22_450, 15),
+  ]
+  fleet = Fleet {
+    fees: models.flat_map(model => List.filled(model.2, model.1)),
+    tons: models.flat_map(model => List.filled(model.2, model.0)),
+    demands: [3751],
+    objective: :worst_case,
+    penalty: 1500,
+    budget: 1_531_197,
+  }
+
+  expect fleet.best().cost == fleet.least_cost()
+}
