@@ -3,7 +3,7 @@
 import random
 import recourse { Cut, Objective, Outcome, Planner, Problem, Rule }
 
-const fleets_of_each_kind = 40
+const fleets_of_each_kind = 120
 const penalty = 1500
 
 // These leave room for a machine that's several times slower.
@@ -19,13 +19,14 @@ data Fleet { trucks: List<Truck>, demands: List<Int>, objective: Objective, budg
 
 fn draw_trucks(edit rng: random.Rng, pricing: Pricing) -> List<Truck> {
   var trucks = List<Truck>()
+  (discount, spread) = (rng.between(2, 6), rng.between(0, 40))
   for _ in 0..if pricing is :four_sizes { 4 } else { rng.between(5, 20) } {
     tons = rng.between(8, 44)
     match pricing {
       :own_rates =>
         trucks.grow_by(rng.between(5, 20), Truck { tons, fee: rng.between(450 * tons, 650 * tons) })
       :discount_for_size => {
-        fee = tons * (680 - 5 * tons + rng.between(-10, 10)) / 10 * 10
+        fee = tons * (680 - discount * tons + rng.between(-spread, spread)) / 10 * 10
         trucks.grow_by(rng.between(5, 20), Truck { tons, fee })
       }
       :four_sizes => for _ in 0..rng.between(10, 75) {
@@ -63,6 +64,7 @@ fn draw_rules(edit rng: random.Rng, size: Size, twist: Twist) -> List<Rule> {
     :must_make(trucks[2]),
     :must_not_make(trucks[3]),
     :count(trucks[4..14], :at_most(3)),
+    :count(trucks[20..25], :at_least(3)),
     :count(trucks[10..20], :exactly(1)),
   ]
 }
