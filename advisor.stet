@@ -13,7 +13,7 @@
 // decides whatever has been a fraction at the most dead ends.
 import math
 import ./linear { Choice, Linear, are_twins_in }
-import ./measure { Measure, crowd_size, measures_of, sizes_of }
+import ./measure { Measure, crowd_size, load_of, measures_of, sizes_of }
 import ./model { Model }
 import ./relaxation { Relaxation, tolerance }
 import ./sketch { plane_in }
@@ -25,6 +25,11 @@ const nearly_whole = 1e-4
 // few cents for a truck that costs millions. The relaxation couldn't see the walls of much less.
 const least_sliver = 2.0 * tolerance
 
+// If the cuts agree on a load, the best set is usually just above the relaxation's least score, so
+// a search that isn't over after this many splits does better to guess. Other problems, such as the
+// depots of bench/main.stet, would lose more time to wrong guesses than they gained.
+const patience_with_a_load = 16
+
 // A crowd is counted whenever its count is a fraction. Any other group is only counted if that
 // raises the score as much as deciding one commitment would.
 data Group { members: List<Size>, is_crowd: Bool, dead_ends: Int = 0 }
@@ -34,6 +39,7 @@ pub data Split { nearer: Linear, further: Linear }
 
 // If there are no walls, there are no groups, and dead ends aren't counted.
 pub type Advisor {
+  pub readonly patience: Size?,
   measures: List<Measure>,
   sizes: List<List<Size>>,
   groups: List<Group> = [],
@@ -44,7 +50,8 @@ pub type Advisor {
 // their upfront costs, or in both of the last two.
 pub fn Advisor.new(model: Model, walls: [Linear]) -> Advisor {
   (measures, sizes) = (measures_of(model), sizes_of(model))
-  if walls.is_empty() { return Advisor { measures, sizes } }
+  patience: Size? = if load_of(model) is none { none } else { patience_with_a_load }
+  if walls.is_empty() { return Advisor { patience, measures, sizes } }
   size = model.size()
   alike = classes(size, (a, b) => are_twins_in(walls, a, b))
     + classes(size, (a, b) => model.scenarios.all(known => known.are_twins(a, b)))
@@ -58,7 +65,7 @@ pub fn Advisor.new(model: Model, walls: [Linear]) -> Advisor {
     }
   }
 
-  Advisor { measures, sizes, groups, dead_ends: List.filled(size, 0) }
+  Advisor { patience, measures, sizes, groups, dead_ends: List.filled(size, 0) }
 }
 
 fn classes(size: Size, are_alike: fn(Size, Size) -> Bool) -> List<List<Size>> {

@@ -38,7 +38,7 @@ fn total_of(amounts: [i128]) -> Linear { Linear { constant: 0, slopes: amounts }
 
 // Returns what the cuts weigh the commitments by, such as their tons, if they all agree. Making
 // several loads whole at once would be a harder puzzle than the one that the search began with.
-fn load_of(model: Model) -> Linear? {
+pub fn load_of(model: Model) -> Linear? {
   var load: Linear? = none
   for known in model.scenarios {
     for cuts in [known.cuts[..], known.failure_cuts[..]] {

@@ -101,7 +101,7 @@ fn factor_of(multiplier: Multiplier, scale: F64) -> i128? {
 }
 
 // Drops the fraction from a number that may be too large for an Int.
-fn to_wide(number: F64) -> i128? {
+pub fn to_wide(number: F64) -> i128? {
   unit = 1 << 62
   high = try (number / F64(unit)).to_int()
   low = try (number - F64(high) * F64(unit)).to_int()

@@ -4,6 +4,10 @@
 // A linear relaxation in floats says where to look and which cuts to combine, but only exact
 // arithmetic rules a set out. The relaxation is given sums of one cut from each scenario, as it
 // needs them, so its size doesn't depend on the number of scenarios.
+//
+// The search goes depth first, so a poor first set can leave it with little to rule out for a long
+// time. It may then give up, and try again with guesses at a lower ceiling. Whatever set is best
+// below a guess is the best of all, and a guess that's too low is soon ruled out.
 part lemmas/search
 
 import ./advisor { Advisor }
@@ -28,6 +32,10 @@ const max_drift = 1 << 20
 // A plane's value at a point may be off by this much of its steepest slope.
 const value_error = 1e-12
 
+// The first guess at a ceiling is just above the floor, and each is four times as far above it as
+// the last. The ceiling itself comes after this many.
+const guess_count = 7
+
 pub data Candidate { set: List<Bool>, score: i128 }
 
 pub spec fn is_wanted(model: Model, walls: [Linear], set: [Bool], ceiling: i128?) -> Bool {
@@ -38,8 +46,11 @@ pub spec fn is_wanted(model: Model, walls: [Linear], set: [Bool], ceiling: i128?
 
 type Search {
   // Only a set that scores less than this is wanted. It falls as better ones are found.
-  ceiling: i128?,
+  ceiling: i128? = none,
   best: Candidate? = none,
+
+  // How many more splits it may make under a ceiling. At 0, it has given up.
+  patience: Size?,
 
   // What the relaxation has been given on the way to this region. Its ids are positions here.
   constraints: List<Constraint> = [],
@@ -71,12 +82,52 @@ pub fn most_promising(model: Model, walls: [Linear], ceiling: i128?) -> Candidat
     }
   }
 
-  var search = Search { ceiling, sketch: Sketch.new(model), advisor: Advisor.new(model, walls) }
+  advisor = Advisor.new(model, walls)
+  var search = Search { patience: advisor.patience, sketch: Sketch.new(model), advisor }
+  first = search.run(model, walls, ceiling)
+  if search.patience != 0 { return first }
+
+  search.patience = none
+  to_beat = first?.score else ceiling
+  if to_beat is some(score) and search.rough_floor(model, walls) is some(floor) and floor < score {
+    for left in reverse 1..=guess_count {
+      guess = floor + (score - floor) / 4.pow(left)
+      if search.run(model, walls, guess) is some(found) { return found }
+    }
+  }
+
+  search.run(model, walls, to_beat) else first
+}
+
+// Searches all the sets from the start. It returns the best one that it finds below the ceiling,
+// which is the best that there is unless it gives up.
+fn Search.run(edit self, model: Model, walls: [Linear], ceiling: i128?) -> Candidate? {
+  claim if old @patience is none { @patience is none }
+  claim if result is some(found) {
+    is_wanted(model, walls, found.set, ceiling) and found.score == model.least_score(found.set)
+  }
+
+  claim every set: List<Bool> {
+    if is_wanted(model, walls, set, ceiling) and @patience != 0 {
+      result is some(found) and found.score <= model.least_score(set)
+    }
+  }
+
+  (@ceiling, @best, @constraints) = (ceiling, none, [])
   everything = List.filled(model.size(), Choice.undecided)
-  guide = search.new_guide(model, walls, everything)
+  guide = @new_guide(model, walls, everything)
   var in_force = copy walls
-  search.explore(model, edit in_force, everything, guide, model.size())
-  search.best
+  @explore(model, edit in_force, everything, guide, model.size())
+  @best
+}
+
+// Returns the relaxation's least score, as near as the floats can tell.
+fn Search.rough_floor(edit self, model: Model, walls: [Linear]) -> i128? {
+  (@ceiling, @constraints) = (none, [])
+  var everything = List.filled(model.size(), Choice.undecided)
+  var guide = @new_guide(model, walls, everything)
+  _ = @narrow(model, walls, edit everything, edit guide)
+  guide.origin + (try pruning.to_wide(guide.relaxation.score()))
 }
 
 // Starts a relaxation from the estimate at the middle of a region.
@@ -120,18 +171,21 @@ fn Search.explore(
   claim terminates
   claim walls == old walls and @constraints == old @constraints
   claim @follows(old self, model, walls)
+  claim if old @patience is none { @patience is none }
+  claim if old @patience == 0 { @patience == 0 }
   claim every set: List<Bool> {
-    if is_inside(set, old region) { not is_wanted(model, walls, set, @ceiling) }
+    if is_inside(set, old region) and @patience != 0 { not is_wanted(model, walls, set, @ceiling) }
   }
 
   inherited = @constraints.size
-  while @narrow(model, walls, edit region, edit guide) {
+  while @patience != 0 and @narrow(model, walls, edit region, edit guide) {
     // The constraints stay valid, and no wanted set leaves the region without being considered.
     invariant are_valid(@constraints, model, walls) and @follows(old self, model, walls)
     invariant walls == old walls and (old @constraints).is_prefix_of(@constraints)
-    invariant keeps_wanted(model, walls, old region, region, @ceiling)
+    invariant @patience == 0 or keeps_wanted(model, walls, old region, region, @ceiling)
     decreases undecided_count(region)
 
+    if @ceiling is not none and @patience is some(left) { @patience = left - 1 }
     point = guide.relaxation.point()
     if totals_left > 0
         and guide.too_steep is none
