@@ -381,11 +381,15 @@ test "thousands of questions get the least cost in good time" (seed: u64, slog: 
   expect fleet.finish(edit planner).cost == fleet.least_cost()
 }
 
-// Each model is its tons and its fee, and there are this many trucks of each.
-fn from_price_list(models: [(Int, Int)], each_count: Size, demands: [Int]) -> Fleet {
-  trucks = models.flat_map(model => List.filled(each_count, model))
-  (tons, fees) = (trucks.map(truck => truck.0), trucks.map(truck => truck.1))
+// Each model is its tons, its fee, and how many of it are on offer.
+fn from_stock(models: [(Int, Int, Int)], demands: [Int]) -> Fleet {
+  tons = models.flat_map(model => List.filled(model.2, model.0))
+  fees = models.flat_map(model => List.filled(model.2, model.1))
   Fleet { fees, tons, demands, penalty: 1500 }
+}
+
+fn from_price_list(models: [(Int, Int)], each_count: Size, demands: [Int]) -> Fleet {
+  from_stock(models.map(model => (model.0, model.1, Int(each_count))), demands)
 }
 
 fn short_list() -> Fleet {
@@ -454,7 +458,6 @@ test "one truck on a price list can't get cheaper, but can get dearer" {
 }
 
 test "a price list with discounts is booked quickly although the first sets found are poor" {
-  // Each model's tons, its fee, and how many are on offer.
   models = [
     (8, 5240, 6),
     (10, 6570, 18),
@@ -477,14 +480,44 @@ test "a price list with discounts is booked quickly although the first sets foun
     (43, 22_110, 9),
     (44, 22_450, 15),
   ]
-  fleet = Fleet {
-    fees: models.flat_map(model => List.filled(model.2, model.1)),
-    tons: models.flat_map(model => List.filled(model.2, model.0)),
-    demands: [3751],
-    objective: :worst_case,
-    penalty: 1500,
-    budget: 1_531_197,
-  }
-
+  fleet = Fleet { ..from_stock(models, [3751]), objective: :worst_case, budget: 1_531_197 }
   expect fleet.best().cost == fleet.least_cost()
+}
+
+test "a price list at nearly one rate is booked quickly under a budget and some rules" {
+  models = [
+    (14, 7720, 9),
+    (42, 23_010, 10),
+    (21, 11_630, 8),
+    (40, 21_840, 5),
+    (33, 18_010, 17),
+    (17, 9280, 5),
+    (22, 12_100, 14),
+    (26, 14_220, 19),
+    (39, 21_250, 9),
+    (21, 11_440, 20),
+    (22, 12_180, 6),
+    (32, 17_720, 17),
+    (41, 22_630, 15),
+    (35, 19_070, 11),
+    (35, 19_320, 20),
+    (39, 21_370, 13),
+    (37, 20_160, 9),
+    (15, 8260, 17),
+    (22, 12_180, 18),
+    (40, 21_800, 7),
+  ]
+  demands = [
+    3553, 2395, 3563, 3730, 2871, 2240, 2149, 3949, 2242, 2701, 2217, 3396, 3685, 3344, 2840, 3127,
+    2229,
+  ]
+  fleet = Fleet { ..from_stock(models, demands), budget: 1_353_779 }
+  var planner = fleet.planner()
+  planner.add_rule("needs", :needs(105, 141))
+  planner.add_rule("booked", :must_make(85))
+  planner.add_rule("broken", :must_not_make(8))
+  planner.add_rule("few", :count([7, 20, 30, 47, 75, 134, 159, 164, 179, 186], :at_most(3)))
+  planner.add_rule("some", :count([84, 88, 111, 118, 153], :at_least(3)))
+  planner.add_rule("one", :count([20, 29, 30, 75, 96, 101, 109, 113, 140, 159], :exactly(1)))
+  expect fleet.finish(edit planner).cost == 2_187_631
 }
