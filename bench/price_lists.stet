@@ -10,12 +10,17 @@ const penalty = 1500
 const slowest_allowed = 2s
 const average_allowed = 100ms
 
-type Pricing = own_rates | discount_for_size | four_sizes
+type Pricing = own_rates | discount_for_size | nearly_one_rate | four_sizes
 type Twist = plain | budget | worst_case | few_trucks | usual_rules | new_prices
 
 data Fault { what: Text }
 data Truck { tons: Int, fee: Int }
 data Fleet { trucks: List<Truck>, demands: List<Int>, objective: Objective, budget: Int? }
+
+// At nearly one rate, a fleet can come close to the puzzles that README.md warns of.
+fn leeway(pricing: Pricing) -> Int {
+  if pricing is :nearly_one_rate { 8 } else { 1 }
+}
 
 fn draw_trucks(edit rng: random.Rng, pricing: Pricing) -> List<Truck> {
   var trucks = List<Truck>()
@@ -27,6 +32,10 @@ fn draw_trucks(edit rng: random.Rng, pricing: Pricing) -> List<Truck> {
         trucks.grow_by(rng.between(5, 20), Truck { tons, fee: rng.between(450 * tons, 650 * tons) })
       :discount_for_size => {
         fee = tons * (680 - discount * tons + rng.between(-spread, spread)) / 10 * 10
+        trucks.grow_by(rng.between(5, 20), Truck { tons, fee })
+      }
+      :nearly_one_rate => {
+        fee = tons * (550 + rng.between(-spread, spread) / 2) / 10 * 10
         trucks.grow_by(rng.between(5, 20), Truck { tons, fee })
       }
       :four_sizes => for _ in 0..rng.between(10, 75) {
@@ -144,7 +153,7 @@ fn time_fleet(seed: u64, pricing: Pricing, twist: Twist) -> Duration {
     fail Fault { what: "{name} ended at {best.cost}, and the table has {least}" }
   }
 
-  if elapsed > slowest_allowed { fail Fault { what: "{name} took {elapsed}" } }
+  if elapsed > slowest_allowed * leeway(pricing) { fail Fault { what: "{name} took {elapsed}" } }
   elapsed
 }
 
@@ -159,7 +168,9 @@ fn main() {
 
       average = total / fleets_of_each_kind
       Console.print("{pricing} {twist}: {average} on average, and at most {slowest}")
-      if average > average_allowed { fail Fault { what: "that's too slow on average" } }
+      if average > average_allowed * leeway(pricing) {
+        fail Fault { what: "that's too slow on average" }
+      }
     }
   }
 }
