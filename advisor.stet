@@ -25,6 +25,9 @@ const nearly_whole = 1e-4
 // few cents for a truck that costs millions. The relaxation couldn't see the walls of much less.
 const least_sliver = 2.0 * tolerance
 
+// A fine measure is only split on if it gets credit for this share of the room below the ceiling.
+const least_fine_share = 1.0 / 512.0
+
 // If the cuts agree on a load, the best set is usually just above the relaxation's least score, so
 // a search that isn't over after this many splits does better to guess. Other problems, such as the
 // depots of bench/main.stet, would lose more time to wrong guesses than they gained.
@@ -82,8 +85,8 @@ fn classes(size: Size, are_alike: fn(Size, Size) -> Bool) -> List<List<Size>> {
 }
 
 // Splits on a measure or a size's count, or else on the first group that's worth counting at the
-// relaxation's point.
-pub fn Advisor.split(self, relaxation: Relaxation, region: [Choice]) -> Split? {
+// relaxation's point. The room is how far its score is below the ceiling, or 0 if there's none.
+pub fn Advisor.split(self, relaxation: Relaxation, region: [Choice], room: F64) -> Split? {
   claim if result is some(split) {
     every set: List<Bool> {
       split.nearer.value(set) <= 0 or split.further.value(set) <= 0
@@ -92,7 +95,7 @@ pub fn Advisor.split(self, relaxation: Relaxation, region: [Choice]) -> Split? {
 
   point = relaxation.point()
   most_dead_ends = @dead_ends_of_fractions(point).max() else 0
-  if most_dead_ends == 0 and @best_total(relaxation, region, point) is some(total) {
+  if most_dead_ends == 0 and @best_total(relaxation, region, point, room) is some(total) {
     return split_around(total, plane_in(region, total).at(point))
   }
 
@@ -115,13 +118,20 @@ pub fn Advisor.split(self, relaxation: Relaxation, region: [Choice]) -> Split? {
 // commitment would raise it more. A measure only gets credit for half of its rise. If nothing is
 // sure to raise the score, it returns the first coarse measure that's a fraction, or else such a
 // count, unless there are groups to choose from.
-fn Advisor.best_total(self, relaxation: Relaxation, region: [Choice], point: [F64]) -> Linear? {
+fn Advisor.best_total(
+  self,
+  relaxation: Relaxation,
+  region: [Choice],
+  point: [F64],
+  room: F64,
+) -> Linear? {
   var found: Linear? = none, best_rise = 0.0
   for measure in @measures {
     plane = plane_in(region, measure.total)
     if not is_fraction(plane.at(point), least_sliver * plane.steepness()) { continue }
     rise = relaxation.sure_rise_of(plane, region) / 2.0
-    if rise > best_rise or (measure.is_coarse and found is none) {
+    if measure.grain is :fine and rise < least_fine_share * room { continue }
+    if rise > best_rise or (measure.grain is :coarse and found is none) {
       (found, best_rise) = (measure.total, rise)
     }
   }

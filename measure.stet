@@ -16,18 +16,24 @@ pub const crowd_size = 8
 
 // A coarse measure is worth making whole even if that costs nothing. Trucks of 23, 33 and 43 tons
 // can carry almost any total, but few totals once their count and their tens are whole.
-pub data Measure { total: Linear, is_coarse: Bool }
+//
+// A fine one, which is the fees, is only worth it near the ceiling. Further below, the search would
+// climb a unit at a time, and look for the sets that cost exactly each amount.
+pub type Grain = coarse | medium | fine
+pub data Measure { total: Linear, grain: Grain }
 
 pub fn measures_of(model: Model) -> List<Measure> {
   count = total_of(List.filled(model.size(), i128(1)))
-  load = load_of(model) else return [Measure { total: count, is_coarse: false }]
+  load = load_of(model) else return [Measure { total: count, grain: :medium }]
 
   // The count is only coarse along with some steps.
-  steps = in_steps(load)
-  var measures: List<Measure> = [Measure { total: count, is_coarse: steps is not none }]
-  if steps is some(total) { measures.push(Measure { total, is_coarse: true }) }
-  for total in fine_totals(load, model.upfront) {
-    if total != count { measures.push_unique(Measure { total, is_coarse: false }) }
+  var measures: List<Measure> = match in_steps(load) {
+    some(total) => [Measure { total: count, grain: :coarse }, Measure { total, grain: :coarse }]
+    none => [Measure { total: count, grain: :medium }]
+  }
+
+  for measure in exact_measures(load, model.upfront) {
+    if measures.all(other => other.total != measure.total) { measures.push(measure) }
   }
 
   measures.retain(measure => measure.total.slopes.all(amount => amount.abs() <= max_amount))
@@ -86,22 +92,22 @@ fn in_steps(total: Linear) -> Linear? {
 }
 
 // Returns a load itself, and perhaps the total of the fees.
-fn fine_totals(load: Linear, fees: Linear) -> List<Linear> {
+fn exact_measures(load: Linear, fees: Linear) -> List<Measure> {
   pairs = List.filled_by(load.slopes.size, i => (load.slopes[i], fees.slopes[i]))
   (sizes, offers) = (Set.of(load.slopes).size, Set.of(pairs).size)
 
   // With many sizes and many fees for each, some set is close to any point, and splits only slow
   // the search for it.
   if sizes > 2 * crowd_size and offers > crowd_size * sizes { return [] }
-  var totals: List<Linear> = [load]
+  var measures: List<Measure> = [Measure { total: load, grain: :medium }]
 
   // Unless offers often repeat and a size mostly has one fee, the fees say little more than the
   // score. They're counted in steps, since a new price may leave them no common divisor.
   if 4 * offers <= 3 * pairs.size and 2 * offers < 3 * sizes and direction_of(fees) is some(total) {
-    totals.push(in_steps(total) else total)
+    measures.push(Measure { total: in_steps(total) else total, grain: :fine })
   }
 
-  totals
+  measures
 }
 
 // Returns the commitments of each size that several have, unless there's only one size. Two are

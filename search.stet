@@ -70,6 +70,11 @@ data Guide {
   too_steep: Plane? = none,
 }
 
+fn Guide.room_below(self, ceiling: i128?) -> F64 {
+  limit = ceiling else return 0.0
+  F64(limit - @origin) - @relaxation.score()
+}
+
 // Returns the open set with the least estimate, unless there's none below the ceiling.
 pub fn most_promising(model: Model, walls: [Linear], ceiling: i128?) -> Candidate? {
   claim if result is some(found) {
@@ -189,7 +194,7 @@ fn Search.explore(
     point = guide.relaxation.point()
     if totals_left > 0
         and guide.too_steep is none
-        and @advisor.split(guide.relaxation, region) is some(split) {
+        and @advisor.split(guide.relaxation, region, guide.room_below(@ceiling)) is some(split) {
       guide.relaxation.drop_loose_planes()
       walls.push(split.nearer)
 
