@@ -521,3 +521,28 @@ test "a price list at nearly one rate is booked quickly under a budget and some 
   planner.add_rule("one", :count([20, 29, 30, 75, 96, 101, 109, 113, 140, 159], :exactly(1)))
   expect fleet.finish(edit planner).cost == 2_187_631
 }
+
+test "no time is spent just above the floor of huge scores, where the floats can't tell" {
+  tons: List<Int> = [
+    45, 10, 25, 15, 45, 45, 45, 35, 65, 20, 55, 10, 35, 55, 40, 60, 60, 45, 25, 25, 30, 20, 20, 25,
+    25, 55, 55, 15, 50, 30, 25, 15, 35, 35, 20, 60, 56, 10, 30, 30, 45, 40, 10, 40, 50, 10, 35, 45,
+    40, 36, 65, 10, 20, 20, 30, 45, 35, 20, 65, 55, 40, 40, 20, 20, 45, 15, 55, 65, 20, 40, 35, 10,
+    20, 10, 40, 55, 30, 30, 50, 55, 55, 50, 65, 40, 30, 20, 11, 45, 35, 20, 30, 50, 65, 55, 50, 20,
+    55, 25, 10, 40, 60, 30, 25, 40, 15, 60, 30,
+  ]
+  var fleet = Fleet {
+    fees: tons.map(each => 70_000_000 * each),
+    tons,
+    demands: [2302, 1583, 1293, 1704],
+    objective: :weighted_average([3_803_375_935, 2_626_493_577, 1_645_711_613, 877_357_577]),
+    penalty: 110_000_000,
+    budget: 129_912_865_586,
+  }
+
+  var planner = fleet.planner()
+  expect fleet.finish(edit planner).cost == fleet.least_cost()
+  fleet.fees[103] += 1
+  planner.change_price(103, fleet.fees[103])
+  expect fleet.finish(edit planner).cost == fleet.least_cost()
+  expect planner.change_price(79, fleet.fees[79] - 2) fails :lower_bound_would_fall(_)
+}
