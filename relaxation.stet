@@ -61,6 +61,9 @@ pub fn Relaxation.new(id: Size, estimate: Plane) -> Relaxation {
 
 pub fn Relaxation.score(self) -> F64 { @objective.value }
 
+// A change in the score that's no more than this may be only rounding.
+pub fn Relaxation.blur(self) -> F64 { tolerance * steepness_of(@objective.rates) }
+
 // A fraction that's all but whole is made so, or a huge slope would magnify its rounding error.
 pub fn Relaxation.point(self) -> List<F64> {
   var point = List.filled(@columns.size - 1, 0.0)
@@ -189,7 +192,7 @@ pub fn Relaxation.sure_rise_of(self, plane: Plane, region: [Choice]) -> F64 {
 fn Relaxation.sure_rise(self, row: Row, unit: F64, region: [Choice]) -> F64 {
   below = (row.value / unit).floor() * unit
   rise = min(@least_rise(row, below, region), @least_rise(row, below + unit, region))
-  if rise > tolerance * steepness_of(@objective.rates) { rise } else { 0.0 }
+  if rise > @blur() { rise } else { 0.0 }
 }
 
 // How much the score has to rise for a row to reach a bound.

@@ -94,9 +94,8 @@ pub fn most_promising(model: Model, walls: [Linear], ceiling: i128?) -> Candidat
 
   search.patience = none
   to_beat = first?.score else ceiling
-  if to_beat is some(score) and search.rough_floor(model, walls) is some(floor) and floor < score {
-    for left in reverse 1..=guess_count {
-      guess = floor + (score - floor) / 4.pow(left)
+  if to_beat is some(score) {
+    for guess in search.guesses_below(score, model, walls) {
       if search.run(model, walls, guess) is some(found) { return found }
     }
   }
@@ -126,13 +125,24 @@ fn Search.run(edit self, model: Model, walls: [Linear], ceiling: i128?) -> Candi
   @best
 }
 
-// Returns the relaxation's least score, as near as the floats can tell.
-fn Search.rough_floor(edit self, model: Model, walls: [Linear]) -> i128? {
+// Returns rising guesses between the relaxation's least score and a ceiling. It leaves out any that
+// the floats couldn't tell from that score, since the search would be without a guide.
+fn Search.guesses_below(edit self, ceiling: i128, model: Model, walls: [Linear]) -> List<i128> {
+  claim every guess in result { guess <= ceiling }
+
   (@ceiling, @constraints) = (none, [])
   var everything = List.filled(model.size(), Choice.undecided)
   var guide = @new_guide(model, walls, everything)
   _ = @narrow(model, walls, edit everything, edit guide)
-  guide.origin + (try pruning.to_wide(guide.relaxation.score()))
+  floor = guide.origin + (pruning.to_wide(guide.relaxation.score()) else return [])
+
+  var guesses = List<i128>()
+  for left in reverse 1..=guess_count {
+    rise = (ceiling - floor) / 4.pow(left)
+    if rise > 0 and F64(rise) > guide.relaxation.blur() { guesses.push(floor + rise) }
+  }
+
+  guesses
 }
 
 // Starts a relaxation from the estimate at the middle of a region.
