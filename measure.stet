@@ -14,6 +14,9 @@ const max_amount = 100_000
 // This many commitments that are alike have too many arrangements to try.
 pub const crowd_size = 8
 
+// With fewer of a size than this, deciding them one by one is quicker than counting them.
+const least_of_a_size = 4
+
 // A coarse measure is worth making whole even if that costs nothing. Trucks of 23, 33 and 43 tons
 // can carry almost any total, but few totals once their count and their tens are whole.
 //
@@ -110,8 +113,8 @@ fn exact_measures(load: Linear, fees: Linear) -> List<Measure> {
   measures
 }
 
-// Returns the commitments of each size that several have, unless there's only one size. Two are
-// taken to be of one size if their slopes add up to the same over all the cuts.
+// Returns the commitments of each common size, unless there's only one size. Two are taken to be of
+// one size if their slopes add up to the same over all the cuts.
 pub fn sizes_of(model: Model) -> List<List<Size>> {
   var sums = List.filled(model.size(), i128(0))
   for known in model.scenarios {
@@ -124,5 +127,5 @@ pub fn sizes_of(model: Model) -> List<List<Size>> {
 
   var sizes = Map<i128, List<Size>>()
   for i, sum in sums { sizes.get_or_insert(sum, []).push(i) }
-  sizes.values().filter(members => 1 < members.size < model.size())
+  sizes.values().filter(members => least_of_a_size <= members.size < model.size())
 }

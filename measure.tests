@@ -33,12 +33,14 @@ test "the commitments are counted and weighed" {
   expect has_measure(model, List.filled(20, 1)) and has_measure(model, tons)
 }
 
-test "commitments are of one size if the cuts treat them alike, whatever their fees" {
-  fees = [100, 150, 110, 260, 150, 100]
-  tons: List<Int> = [-20, -35, -20, -50, -35, -20]
-  expect sizes_of(model_of(fees, [tons])) == [[0, 2, 5], [1, 4]]
-  expect sizes_of(model_of(fees, [tons, [-7, -9, -7, -1, -9, -8]])) == [[0, 2], [1, 4]]
-  expect sizes_of(model_of(fees, [List.filled(6, -35)])).is_empty()
+test "four commitments are of one size if the cuts treat them alike, whatever their fees" {
+  fees = List.filled_by(12, i => 100 + i / 2)
+  tons: List<Int> = [-20, -35, -20, -50, -35, -20, -35, -50, -20, -35, -50, -20]
+  expect sizes_of(model_of(fees, [tons])) == [[0, 2, 5, 8, 11], [1, 4, 6, 9]]
+
+  first_two_differ = List.filled_by(12, i => if i < 2 { -1 } else { -2 })
+  expect sizes_of(model_of(fees, [tons, first_two_differ])) == [[2, 5, 8, 11]]
+  expect sizes_of(model_of(fees, [List.filled(12, -35)])).is_empty()
 }
 
 test "the fees are a measure only if they go by size" {
