@@ -207,9 +207,14 @@ These kinds of problem are quick, with or without a budget and new prices.
 | 100 trucks of one size, a few sizes or one fee | under 0.1 s |
 | 100 trucks that are priced by the ton, whether or not they can meet a demand exactly | under 0.1 s |
 | Either of those, or mixed trucks, with weights in parts per billion and fees in cents | under 0.1 s |
+| A price list of up to 20 models and 20 of each, with or without discounts or a few rules | mostly under 0.1 s |
+| Up to 300 trucks of four sizes, each with its own fee | mostly under 0.1 s |
 | 100 trucks and three dozen of the usual rules, for `solve` or `why_no_set` | mostly under 0.1 s |
 | 14 trucks whose failures have no cuts, in 15,000 questions | under 0.1 s |
 | 12 trucks with weak cuts, in 12,000 questions | 1 s |
+
+Of 18,000 random fleets from price lists or of four sizes, the usual one took 0.01 s, and one took
+over a second. test/price_lists.sh prints the times of such fleets.
 
 **These kinds can still take minutes, or far longer.**
 
@@ -217,8 +222,9 @@ These kinds of problem are quick, with or without a budget and new prices.
 - Many commitments whose fees go by their size, if the scenarios disagree about the sizes, or if
   there are two unrelated series of sizes, such as multiples of 25 tons and multiples of 9. It's the
   same if the sizes are large and have no common step, such as weights to the gram.
-- Rarely, a fleet that's priced only roughly by the ton, mostly under rules or with huge scores. In
-  random trials of 30 to 200 trucks, fewer than one in 1,000 took over two seconds.
+- Rarely, a fleet that's priced only roughly by the ton, such as a price list whose rates are all
+  within a few percent, mostly under rules or with huge scores. In random trials of up to 400
+  trucks, fewer than one in 1,000 took over two seconds.
 - Trucks that are priced by the ton, if fitting a budget comes down to a billionth of a fee.
 - Thousands of mixed trucks, above all under a budget.
 - A solver with little to say, from about 15 commitments with weak cuts, or 25 with failures that
@@ -314,7 +320,8 @@ Also:
 - That some easy problems stay quick with 100,000 scenarios, or with a few numbers of up to 2^60
   among small ones (scale.tests), or with 100 commitments and three dozen rules (advisor.tests).
 - That the other kinds which "Speed" calls quick are so, with random fleets and new prices
-  (fleets.tests).
+  (fleets.tests). Price lists and fleets of four sizes are timed in a built program
+  (test/price_lists.sh).
 
 The tests also compare whole runs with trying every set, and with a plain planner that works
 straight from the prices, the rules and the reports, some of which are wrong (plain.tests).
