@@ -41,6 +41,18 @@ test "a set that fails a scenario of no weight isn't recommended" {
   expect planner.propose() == Progress { proposal: none, best: none }
 }
 
+test "with no commitments, the empty set is recommended until a budget rules it out" {
+  var planner = planner_for([])
+  progress = planner.solve((_, scenario) => solved([10, 15][scenario], [10, 15][scenario], []))
+  best = progress.best else panic("the empty set works")
+  expect best.commitments.is_empty() and best.cost == 12
+  expect best.gap == 0 and progress.proposal is none
+
+  planner.add_rule("budget", :budget(-1))
+  expect planner.propose() == Progress { proposal: none, best: none }
+  expect planner.why_no_set() == :rules_conflict(["budget"])
+}
+
 test "a cut is checked against the costs of a set that failed elsewhere" {
   var planner = planner_for([5])
   planner.report([false], 0, solved(1, 0, [0]))

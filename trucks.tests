@@ -383,3 +383,66 @@ test "what's learned during a spell with no recommendation doesn't count against
   planner.change_price(c, 150)
   planner.expect_to_end_with("C", 270)
 }
+
+test "for the worst case, a search ends with the large trucks, and carries on at a new price" {
+  var planner =
+    Planner.new(Problem { upfront_costs: fees, scenario_count: 3, objective: :worst_case })
+  planner.expect_to_end_with("BC", 455)
+  expect planner.recommended().scenario_costs == [0, 0, 45]
+  planner.change_price(c, 380)
+  planner.expect_to_end_with("AB", 565)
+}
+
+test "a price cut is accepted if the lower bound only falls within the same whole unit" {
+  objective = recourse.Objective.weighted_average([2, 1, 1])
+  var planner = Planner.new(Problem { upfront_costs: fees, scenario_count: 3, objective })
+  for booked in all_sets(3) { planner.report_in_full(booked) }
+
+  // B costs 307.5.
+  planner.expect_ended_with("B", 307)
+  planner.expect_refusal(c, 216, Undercut { least_cost: 306, lower_bound: 307 })
+  planner.change_price(c, 217)
+  planner.expect_ended_with("C", 307)
+}
+
+test "a rule on the booked tons leaves only three questions to ask" {
+  var planner = new_planner(), questions = 0
+  planner.add_rule("tons", :total(tons, :between(56, 84)))
+  _ = planner.solve((booked, scenario) => {
+    questions += 1
+    follow_up(booked, scenario)
+  })
+
+  planner.expect_ended_with("AC", 420)
+  expect questions == 3
+}
+
+test "a rule's name may be empty, or differ from another's only by a capital" {
+  var planner = new_planner()
+  planner.add_rule("Budget", :budget(300))
+  planner.add_rule("budget", :budget(200))
+  planner.add_rule("", :must_not_make(a))
+  expect planner.broken_rules(trucks("AC")) == ["Budget", "budget", ""]
+  expect planner.broken_rules(trucks("C")) == ["budget"]
+  planner.expect_to_end_with("B", 360)
+}
+
+test "a negative price makes room in a budget" {
+  var planner = new_planner()
+  planner.add_rule("budget", :budget(50))
+  planner.change_price(b, -50)
+  planner.expect_to_end_with("AB", 155)
+  expect planner.recommended().upfront_cost == 50
+}
+
+test "a copy of a planner goes its own way" {
+  var original = new_planner()
+  original.expect_to_end_with("AB", 355)
+  var spare = copy original
+  original.change_price(a, 1000)
+  original.expect_to_end_with("B", 360)
+
+  spare.expect_ended_with("AB", 355)
+  spare.change_price(a, 101)
+  spare.expect_to_end_with("AB", 356)
+}
