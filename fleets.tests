@@ -1,65 +1,8 @@
 // The README's problem with fleets that are far too large to enumerate, but are easy. The proofs
 // don't say how long a search takes, so these tests fail by running out of time.
 import random
-import ./helpers { value_of }
-import ./recourse { Cut, Objective, Outcome, Planner, Problem, Recommendation, Undercut }
-
-// A solver may give no cut with a failure, and perhaps only weak ones with its costs.
-type Solver = thorough | terse | weak
-
-type Fleet {
-  fees: List<Int>,
-  tons: List<Int>,
-  demands: List<Int>,
-  objective: Objective = :average,
-
-  // What each ton that's left over costs.
-  penalty: Int = 9,
-
-  // A booking that carries less than this fails.
-  least_tons: Int = 0,
-  budget: Int? = none,
-  most_trucks: Int? = none,
-  solver: Solver = :thorough,
-}
-
-fn Fleet.follow_up(self, booked: [Bool], scenario: Size) -> Outcome {
-  carried = Int(value_of(Cut { constant: 0, slopes: @tons }, booked))
-  if carried < @least_tons {
-    if @solver is not :thorough { return :failed(none) }
-    return :failed(Cut { constant: @least_tons, slopes: @tons.map(each => -each) })
-  }
-
-  demand = @demands[scenario]
-  if carried >= demand {
-    return :solved(0, Cut { constant: 0, slopes: @tons.map(_ => 0) })
-  }
-
-  cost = @penalty * (demand - carried)
-  if @solver is :weak {
-    return :solved(cost, Cut {
-      constant: cost,
-      slopes: booked.map(is_booked => if is_booked { 0 } else { -cost }),
-    })
-  }
-
-  :solved(cost, Cut { constant: @penalty * demand, slopes: @tons.map(each => -@penalty * each) })
-}
-
-fn Fleet.planner(self) -> Planner {
-  var planner = Planner.new(Problem {
-    upfront_costs: @fees,
-    scenario_count: @demands.size,
-    objective: @objective,
-  })
-
-  if @budget is some(most) { planner.add_rule("budget", :budget(most)) }
-  if @most_trucks is some(most) {
-    planner.add_rule("few", :count(List.filled_by(@fees.size, i => i), :at_most(most)))
-  }
-
-  planner
-}
+import ./bench/fleet { Fleet }
+import ./recourse { Objective, Planner, Recommendation, Undercut }
 
 // Carries a search on to its end, without being asked anything twice.
 fn Fleet.finish(self, edit planner: Planner) -> Recommendation {
@@ -78,33 +21,6 @@ fn Fleet.finish(self, edit planner: Planner) -> Recommendation {
 fn Fleet.best(self) -> Recommendation {
   var planner = @planner()
   @finish(edit planner)
-}
-
-// Works out the least cost from a table of the least fee for each total of tons. If the number of
-// trucks is limited, the table goes by that too.
-fn Fleet.least_cost(self) -> i128? {
-  var least_fees = Map.of_pairs([((0, 0), 0)])
-  for truck, its_fee in @fees {
-    for (carried, count), fee in copy least_fees {
-      if count == @most_trucks { continue }
-      key = (carried + @tons[truck], count + Int(@most_trucks is not none))
-      edit least = least_fees.get_or_insert(key, fee + its_fee)
-      least = min(least, fee + its_fee)
-    }
-  }
-
-  least_fees.retain((key, fee) => key.0 >= @least_tons and fee <= (@budget else fee))
-  least_fees.map((key, fee) => fee + @cost_later(key.0)).min()
-}
-
-fn Fleet.cost_later(self, carried: Int) -> i128 {
-  costs = @demands.map(demand => i128(@penalty) * max(demand - carried, 0))
-  match @objective {
-    :average => costs.sum() / costs.size
-    :weighted_average(weights) => List.filled_by(costs.size, at => costs[at] * weights[at]).sum()
-      / weights.sum(each => Int(each))
-    :worst_case => costs.max() else panic("there's a demand")
-  }
 }
 
 // Draws demands, a penalty and an objective for some trucks that cost about this much a ton.

@@ -1,10 +1,10 @@
 // Times the built planner on fleets that are drawn from price lists. A test only fails once it has
 // run for 30 s, so it wouldn't notice one of these becoming a hundred times slower.
 import random
-import recourse { Cut, Objective, Outcome, Planner, Problem, Rule }
+import recourse { Rule }
+import ./fleet { Fleet }
 
 const fleets_of_each_kind = 120
-const penalty = 1500
 
 // These leave room for a machine that's several times slower.
 const slowest_allowed = 2s
@@ -15,7 +15,6 @@ type Twist = plain | budget | worst_case | few_trucks | usual_rules | new_prices
 
 data Fault { what: Text }
 data Truck { tons: Int, fee: Int }
-data Fleet { trucks: List<Truck>, demands: List<Int>, objective: Objective, budget: Int? }
 
 // At nearly one rate, a fleet can come close to the puzzles that README.md warns of.
 fn leeway(pricing: Pricing) -> Int {
@@ -47,15 +46,18 @@ fn draw_trucks(edit rng: random.Rng, pricing: Pricing) -> List<Truck> {
   trucks
 }
 
-fn Fleet.new(edit rng: random.Rng, pricing: Pricing, twist: Twist) -> Fleet {
+fn draw_fleet(edit rng: random.Rng, pricing: Pricing, twist: Twist) -> Fleet {
   trucks = draw_trucks(edit rng, pricing)
   (tons, fees) = (trucks.sum(truck => truck.tons), trucks.sum(truck => truck.fee))
   has_budget = twist is :budget or (twist is not :plain and rng.chance(0.3))
   Fleet {
-    trucks,
+    fees: trucks.map(truck => truck.fee),
+    tons: trucks.map(truck => truck.tons),
     demands: List.filled_by(rng.between(3, 20), _ => rng.between(tons / 4, tons * 55 / 100)),
     objective: if twist is :worst_case { :worst_case } else { :average },
+    penalty: 1500,
     budget: if has_budget { rng.between(fees / 5, fees * 2 / 5) } else { none },
+    other_rules: draw_rules(edit rng, trucks.size, twist),
   }
 }
 
@@ -78,68 +80,22 @@ fn draw_rules(edit rng: random.Rng, size: Size, twist: Twist) -> List<Rule> {
   ]
 }
 
-fn Fleet.follow_up(self, booked: [Bool], scenario: Size) -> Outcome {
-  var left = @demands[scenario]
-  for i, truck in @trucks {
-    if booked[i] { left -= truck.tons }
-  }
-
-  if left <= 0 {
-    return :solved(0, Cut { constant: 0, slopes: @trucks.map(_ => 0) })
-  }
-
-  slopes = @trucks.map(truck => -penalty * truck.tons)
-  :solved(penalty * left, Cut { constant: penalty * @demands[scenario], slopes })
-}
-
-// Works out the least cost within the budget, from a table of the least fee for each total of tons.
-fn Fleet.least_cost(self) -> Int? {
-  var least_fees: List<Int?> = [0]
-  for truck in @trucks {
-    least_fees.grow_by(truck.tons, none)
-    for carried in reverse truck.tons..least_fees.size {
-      fee = truck.fee + (least_fees[carried - truck.tons] else continue)
-      least_fees[carried] = min(fee, least_fees[carried] else fee)
-    }
-  }
-
-  var costs = List<Int>()
-  for carried, least_fee in least_fees {
-    fee = least_fee else continue
-    if @budget is some(most) and fee > most { continue }
-    later = @demands.map(demand => penalty * max(demand - carried, 0))
-    costs.push(
-      fee + if @objective is :worst_case { try later.max() } else { later.sum() / later.size }
-    )
-  }
-
-  costs.min()
-}
-
 // Returns how long the searches took, having checked where the last one ended.
 fn time_fleet(seed: u64, pricing: Pricing, twist: Twist) -> Duration {
   var rng = random.new(seed)
-  var fleet = Fleet.new(edit rng, pricing, twist)
-  rules = draw_rules(edit rng, fleet.trucks.size, twist)
+  var fleet = draw_fleet(edit rng, pricing, twist)
 
   start = Clock.monotonic()
-  var planner = Planner.new(Problem {
-    upfront_costs: fleet.trucks.map(truck => truck.fee),
-    scenario_count: fleet.demands.size,
-    objective: fleet.objective,
-  })
-
-  if fleet.budget is some(most) { planner.add_rule("budget", :budget(most)) }
-  for at, rule in rules { planner.add_rule("{at}", rule) }
+  var planner = fleet.planner()
   var progress = planner.solve((booked, scenario) => fleet.follow_up(booked, scenario))
   for change in if twist is :new_prices { [-1, 1, 2500][..] } else { [] } {
-    truck = rng.below(fleet.trucks.size)
-    planner.change_price(truck, fleet.trucks[truck].fee + change) catch reason {
+    truck = rng.below(fleet.fees.size)
+    planner.change_price(truck, fleet.fees[truck] + change) catch reason {
       if change > 0 { fail reason }
       continue
     }
 
-    fleet.trucks[truck].fee += change
+    fleet.fees[truck] += change
     progress = planner.solve((booked, scenario) => fleet.follow_up(booked, scenario))
   }
 
@@ -149,7 +105,7 @@ fn time_fleet(seed: u64, pricing: Pricing, twist: Twist) -> Duration {
   least = fleet.least_cost() else panic("booking nothing is within any budget")
 
   // The table knows nothing of the other rules, which can only raise the cost.
-  if best.gap != 0 or best.cost < least or (rules.is_empty() and best.cost > least) {
+  if best.gap != 0 or best.cost < least or (fleet.other_rules.is_empty() and best.cost > least) {
     fail Fault { what: "{name} ended at {best.cost}, and the table has {least}" }
   }
 
