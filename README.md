@@ -318,7 +318,7 @@ Also:
   `InvalidRule` or `InvalidPrice` you get, with what numbers.
 - That calls don't panic, even with costs and weights at the ends of their ranges.
 - That some easy problems stay quick with 100,000 scenarios, or with a few numbers of up to 2^60
-  among small ones (scale.tests), or with 100 commitments and three dozen rules (advisor.tests).
+  among small ones (scale.tests), or with 100 commitments and three dozen rules (usual_rules.tests).
 - That the other kinds which "Speed" calls quick are so, with random fleets and new prices
   (fleets.tests). Price lists and fleets of four sizes are timed in a built program
   (test/price_lists.sh).

@@ -1,34 +1,19 @@
 // The README's trucks, with rules and new prices. These use the package as a caller would.
+import ./bench/fleet { Fleet }
 import ./helpers { all_sets }
 import ./recourse {
   Cut, Outcome, Planner, Problem, Proposal, Recommendation, Rejected, Undercut, WrongSize,
 }
 
-const fees = [100, 150, 260]
-const tons = [20, 35, 50]
-const demands = [30, 50, 90]
+const abc = Fleet { fees: [100, 150, 260], tons: [20, 35, 50], demands: [30, 50, 90] }
 const a = 0
 const b = 1
 const c = 2
 
 fn trucks(names: Str) -> List<Bool> { ["A", "B", "C"].map(name => names.contains(name)) }
 
-fn tons_left(booked: [Bool], scenario: Size) -> Int {
-  demands[scenario] - List.filled_by(3, truck => if booked[truck] { tons[truck] } else { 0 }).sum()
-}
-
-fn follow_up(booked: [Bool], scenario: Size) -> Outcome {
-  left = tons_left(booked, scenario)
-  if left <= 0 { return :solved(0, Cut { constant: 0, slopes: [0, 0, 0] }) }
-  :solved(9 * left, Cut { constant: 9 * demands[scenario], slopes: tons.map(each => -9 * each) })
-}
-
-fn new_planner() -> Planner {
-  Planner.new(Problem { upfront_costs: fees, scenario_count: 3, objective: :average })
-}
-
 fn Planner.report_in_full(edit self, booked: [Bool]) {
-  for scenario in 0..3 { @report(booked, scenario, follow_up(booked, scenario)) }
+  for scenario in 0..3 { @report(booked, scenario, abc.follow_up(booked, scenario)) }
 }
 
 fn Planner.recommended(self) -> Recommendation {
@@ -37,11 +22,11 @@ fn Planner.recommended(self) -> Recommendation {
 
 test "a budget is inclusive, and the solver isn't asked about a set that's over it" {
   (budget, names, cost, later) = each((250, "AB", 355, [0, 0, 315]), (249, "B", 360, [0, 135, 495]))
-  var planner = new_planner()
+  var planner = abc.planner()
   planner.add_rule("budget", :budget(budget))
   progress = planner.solve((booked, scenario) => {
     expect not booked[c]
-    follow_up(booked, scenario)
+    abc.follow_up(booked, scenario)
   })
 
   best = progress.best else panic("a set is within the budget")
@@ -50,7 +35,7 @@ test "a budget is inclusive, and the solver isn't asked about a set that's over 
 }
 
 test "a rule that's added after the end doesn't make the solver repeat itself" {
-  var planner = new_planner(), asked = Set<(List<Bool>, Size)>()
+  var planner = abc.planner(), asked = Set<(List<Bool>, Size)>()
   for (name, rule, names, cost) in [
     ("B needs C", recourse.Rule.needs(b, c), "C", 380),
     ("two", recourse.Rule.count([a, b, c], :exactly(2)), "AC", 420),
@@ -59,7 +44,7 @@ test "a rule that's added after the end doesn't make the solver repeat itself" {
     progress = planner.solve((booked, scenario) => {
       expect not asked.has((booked, scenario))
       asked.add((booked, scenario))
-      follow_up(booked, scenario)
+      abc.follow_up(booked, scenario)
     })
 
     expect progress.best?.commitments == trucks(names) and progress.best?.cost == cost
@@ -68,7 +53,7 @@ test "a rule that's added after the end doesn't make the solver repeat itself" {
 }
 
 test "the next best set takes over at once, and a refused rule changes nothing" {
-  var planner = new_planner()
+  var planner = abc.planner()
   for booked in all_sets(3) { planner.report_in_full(booked) }
   planner.add_rule("no B", :must_not_make(b))
   best = planner.recommended()
@@ -85,7 +70,7 @@ test "the next best set takes over at once, and a refused rule changes nothing" 
 }
 
 test "the lower bound doesn't fall across a spell with no recommendation" {
-  var planner = new_planner()
+  var planner = abc.planner()
   planner.report_in_full(trucks("AB"))
   expect planner.recommended().cost == 355 and planner.recommended().lower_bound == 270
 
@@ -102,7 +87,7 @@ test "the lower bound doesn't fall across a spell with no recommendation" {
 }
 
 test "a report on a set that breaks a rule is checked and learned from" {
-  var planner = new_planner()
+  var planner = abc.planner()
   planner.add_rule("budget", :budget(249))
   planner.report_in_full(trucks("AB"))
   expect planner.propose().best is none and planner.broken_rules(trucks("AB")) == ["budget"]
@@ -139,12 +124,12 @@ test "of the sets that tie, the first to be completed takes over, and not the fi
 
 test "a set of the wrong size can't be checked against the rules, even if there are none" {
   size = Size(each(0, 2, 4))
-  expect new_planner().broken_rules(List.filled(size, true)) fails WrongSize { expected: 3, given }
+  expect abc.planner().broken_rules(List.filled(size, true)) fails WrongSize { expected: 3, given }
     and given == size
 }
 
 test "rules that conflict are blamed without a call of the solver" {
-  var planner = new_planner()
+  var planner = abc.planner()
   planner.add_rule("signed", :must_make(c))
   planner.add_rule("few", :count([a, b, c], :at_most(2)))
   planner.add_rule("budget", :budget(200))
@@ -155,13 +140,13 @@ test "rules that conflict are blamed without a call of the solver" {
   expect planner.broken_rules(trucks("ABC")) == ["few", "budget"]
 }
 
+// A solver for which nothing may be left over.
 fn carry_everything(booked: [Bool], scenario: Size) -> Outcome {
-  if tons_left(booked, scenario) <= 0 { return :solved(0, Cut { constant: 0, slopes: [0, 0, 0] }) }
-  :failed(Cut { constant: demands[scenario], slopes: tons.map(each => -each) })
+  Fleet { ..abc, least_tons: abc.demands[scenario] }.follow_up(booked, scenario)
 }
 
 test "a rule is blamed if the sets that obey it all fail" {
-  var planner = new_planner()
+  var planner = abc.planner()
   planner.add_rule("signed", :must_make(a))
   planner.add_rule("few", :count([a, b, c], :at_most(2)))
   expect planner.why_no_set() == :set_is_left
@@ -171,7 +156,7 @@ test "a rule is blamed if the sets that obey it all fail" {
 }
 
 test "a rule is blamed for breaking the only set that works, which is fully evaluated" {
-  var planner = new_planner()
+  var planner = abc.planner()
   expect planner.solve(carry_everything).best?.commitments == trucks("ABC")
   expect planner.why_no_set() == :set_is_left
   planner.add_rule("no B", :must_not_make(b))
@@ -179,7 +164,7 @@ test "a rule is blamed for breaking the only set that works, which is fully eval
 }
 
 test "no rule is blamed if the failures alone leave no set, unless the rules conflict" {
-  var planner = new_planner()
+  var planner = abc.planner()
   for at, booked in all_sets(3) { planner.report(booked, at % 3, :failed(none)) }
   expect planner.why_no_set() == :scenarios_fail([])
   planner.add_rule("signed", :must_make(a))
@@ -190,7 +175,7 @@ test "no rule is blamed if the failures alone leave no set, unless the rules con
 
 test "a rule can ban just one set, whose failure is rejected since it was solved" {
   banned = each(all_sets(3))
-  var planner = new_planner()
+  var planner = abc.planner()
   planner.report_in_full(banned)
   expect planner.report(banned, 0, :failed(none)) fails Rejected { reason: :answer_changed, .. }
 
@@ -204,7 +189,7 @@ test "a rule can ban just one set, whose failure is rejected since it was solved
 
 // Runs the search to its end, and checks which trucks it recommends and what they cost.
 fn Planner.expect_to_end_with(edit self, names: Str, cost: Int) {
-  _ = @solve(follow_up)
+  _ = @solve((booked, scenario) => abc.follow_up(booked, scenario))
   @expect_ended_with(names, cost)
 }
 
@@ -215,26 +200,26 @@ fn Planner.expect_ended_with(self, names: Str, cost: Int) {
 }
 
 fn fully_reported_planner() -> Planner {
-  var planner = new_planner()
+  var planner = abc.planner()
   for booked in all_sets(3) { planner.report_in_full(booked) }
   planner
 }
 
 test "a price can be cut before any report" {
-  var planner = new_planner()
+  var planner = abc.planner()
   planner.change_price(c, 200)
   planner.expect_to_end_with("C", 320)
   expect planner.recommended().upfront_cost == 200
 }
 
 test "a search that had ended carries on at a new price, and the solver doesn't repeat itself" {
-  var planner = new_planner(), asked = Set<(List<Bool>, Size)>()
+  var planner = abc.planner(), asked = Set<(List<Bool>, Size)>()
   for (price, names, cost) in [(100, "AB", 355), (110, "B", 360)] {
     planner.change_price(a, price)
     _ = planner.solve((booked, scenario) => {
       expect not asked.has((booked, scenario))
       asked.add((booked, scenario))
-      follow_up(booked, scenario)
+      abc.follow_up(booked, scenario)
     })
 
     planner.expect_ended_with(names, cost)
@@ -265,7 +250,7 @@ test "a set that isn't recommended takes over later at its new price" {
 
 test "of the sets that tie at a new price, the first to be completed wins" {
   (first, second, upfront_cost) = each(("B", "AB", 150), ("AB", "B", 255))
-  var planner = new_planner()
+  var planner = abc.planner()
   planner.report_in_full(trucks(first))
   planner.report_in_full(trucks(second))
   expect planner.recommended().commitments == trucks("AB") and planner.recommended().cost == 355
@@ -278,8 +263,11 @@ test "of the sets that tie at a new price, the first to be completed wins" {
 
 test "a budget counts a new price, and a rule with its own amounts doesn't" {
   is_ready_made = each(true, false)
-  var planner = new_planner()
-  planner.add_rule("budget", if is_ready_made { :budget(250) } else { :total(fees, :at_most(250)) })
+  var planner = abc.planner()
+  planner.add_rule(
+    "budget",
+    if is_ready_made { :budget(250) } else { :total(abc.fees, :at_most(250)) },
+  )
   planner.expect_to_end_with("AB", 355)
   planner.change_price(a, 101)
   if is_ready_made {
@@ -292,14 +280,14 @@ test "a budget counts a new price, and a rule with its own amounts doesn't" {
 }
 
 test "a budget that's added after a new price counts it too" {
-  var planner = new_planner()
+  var planner = abc.planner()
   planner.change_price(a, 101)
   planner.add_rule("budget", :budget(250))
   planner.expect_to_end_with("B", 360)
 }
 
 test "a new price can end a conflict among the rules, or begin one" {
-  var planner = new_planner()
+  var planner = abc.planner()
   planner.add_rule("signed", :must_make(c))
   planner.add_rule("budget", :budget(200))
   expect planner.why_no_set() == :rules_conflict(["signed", "budget"])
@@ -322,7 +310,7 @@ fn Planner.expect_refusal(edit self, truck: Int, price: Int, expected: Undercut)
 }
 
 test "a price can be cut as far as the lower bound, and no further" {
-  var planner = if each(true, false) { fully_reported_planner() } else { new_planner() }
+  var planner = if each(true, false) { fully_reported_planner() } else { abc.planner() }
   planner.expect_to_end_with("AB", 355)
   planner.expect_refusal(a, 99, Undercut { least_cost: 354, lower_bound: 355 })
   planner.expect_refusal(c, 234, Undercut { least_cost: 354, lower_bound: 355 })
@@ -331,14 +319,14 @@ test "a price can be cut as far as the lower bound, and no further" {
 }
 
 test "a mistyped rise can't always be undone" {
-  var planner = new_planner()
+  var planner = abc.planner()
   planner.expect_to_end_with("AB", 355)
   planner.change_price(a, 1000)
   planner.expect_refusal(a, 100, Undercut { least_cost: 355, lower_bound: 360 })
 }
 
 test "the order of two quotes can decide whether both are accepted" {
-  var planner = new_planner()
+  var planner = abc.planner()
   planner.expect_to_end_with("AB", 355)
   planner.expect_refusal(a, 90, Undercut { least_cost: 345, lower_bound: 355 })
   planner.change_price(b, 200)
@@ -346,7 +334,7 @@ test "the order of two quotes can decide whether both are accepted" {
 }
 
 test "a price cut is refused if it brings a set that's below the lower bound within a budget" {
-  var planner = new_planner()
+  var planner = abc.planner()
   planner.add_rule("budget", :budget(248))
   planner.expect_to_end_with("B", 360)
   planner.change_price(a, 99)
@@ -356,7 +344,7 @@ test "a price cut is refused if it brings a set that's below the lower bound wit
 }
 
 test "a price cut can't lower the bound across a spell with no recommendation" {
-  var planner = new_planner()
+  var planner = abc.planner()
   planner.add_rule("signed", :must_make(c))
   planner.add_rule("budget", :budget(260))
   planner.expect_to_end_with("C", 380)
@@ -372,7 +360,7 @@ test "a price cut can't lower the bound across a spell with no recommendation" {
 }
 
 test "what's learned during a spell with no recommendation doesn't count against a price cut" {
-  var planner = new_planner()
+  var planner = abc.planner()
   planner.report_in_full(trucks("AB"))
   expect planner.recommended().lower_bound == 270
   planner.add_rule("signed", :must_make(c))
@@ -385,8 +373,7 @@ test "what's learned during a spell with no recommendation doesn't count against
 }
 
 test "for the worst case, a search ends with the large trucks, and carries on at a new price" {
-  var planner =
-    Planner.new(Problem { upfront_costs: fees, scenario_count: 3, objective: :worst_case })
+  var planner = Fleet { ..abc, objective: :worst_case }.planner()
   planner.expect_to_end_with("BC", 455)
   expect planner.recommended().scenario_costs == [0, 0, 45]
   planner.change_price(c, 380)
@@ -394,8 +381,7 @@ test "for the worst case, a search ends with the large trucks, and carries on at
 }
 
 test "a price cut is accepted if the lower bound only falls within the same whole unit" {
-  objective = recourse.Objective.weighted_average([2, 1, 1])
-  var planner = Planner.new(Problem { upfront_costs: fees, scenario_count: 3, objective })
+  var planner = Fleet { ..abc, objective: :weighted_average([2, 1, 1]) }.planner()
   for booked in all_sets(3) { planner.report_in_full(booked) }
 
   // B costs 307.5.
@@ -406,11 +392,11 @@ test "a price cut is accepted if the lower bound only falls within the same whol
 }
 
 test "a rule on the booked tons leaves only three questions to ask" {
-  var planner = new_planner(), questions = 0
-  planner.add_rule("tons", :total(tons, :between(56, 84)))
+  var planner = abc.planner(), questions = 0
+  planner.add_rule("tons", :total(abc.tons, :between(56, 84)))
   _ = planner.solve((booked, scenario) => {
     questions += 1
-    follow_up(booked, scenario)
+    abc.follow_up(booked, scenario)
   })
 
   planner.expect_ended_with("AC", 420)
@@ -418,7 +404,7 @@ test "a rule on the booked tons leaves only three questions to ask" {
 }
 
 test "a rule's name may be empty, or differ from another's only by a capital" {
-  var planner = new_planner()
+  var planner = abc.planner()
   planner.add_rule("Budget", :budget(300))
   planner.add_rule("budget", :budget(200))
   planner.add_rule("", :must_not_make(a))
@@ -428,7 +414,7 @@ test "a rule's name may be empty, or differ from another's only by a capital" {
 }
 
 test "a negative price makes room in a budget" {
-  var planner = new_planner()
+  var planner = abc.planner()
   planner.add_rule("budget", :budget(50))
   planner.change_price(b, -50)
   planner.expect_to_end_with("AB", 155)
@@ -436,7 +422,7 @@ test "a negative price makes room in a budget" {
 }
 
 test "a copy of a planner goes its own way" {
-  var original = new_planner()
+  var original = abc.planner()
   original.expect_to_end_with("AB", 355)
   var spare = copy original
   original.change_price(a, 1000)

@@ -74,6 +74,10 @@ fn booked_total(amounts: [Int], booked: [Bool]) -> Int {
 
 // The rest says what the planner should find, so it mustn't call the package's code.
 
+pub fn Fleet.cost_of(self, booked: [Bool]) -> i128 {
+  booked_total(@fees, booked) + @cost_later(booked_total(@tons, booked))
+}
+
 // Works out the least cost from a table of the least fee for each total of tons. If the number of
 // trucks is limited, the table has a row for each number.
 pub fn Fleet.least_cost(self) -> i128? {

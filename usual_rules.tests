@@ -1,8 +1,9 @@
-// A hundred commitments under a few dozen of the usual rules. The proofs hold whatever the advice
-// is, so only problems that are far too large to enumerate show that it's good.
+// A hundred trucks under a few dozen of the usual rules. The proofs hold however the search is
+// guided, so only problems that are far too large to enumerate show that it's guided well.
 import random
+import ./bench/fleet { Fleet }
 import ./helpers { is_obeyed, value_of }
-import ./recourse { Cut, Outcome, Planner, Problem, Recommendation, Rule }
+import ./recourse { Cut, Recommendation, Rule }
 
 const size = 100
 
@@ -17,10 +18,7 @@ type Kind =
   | priced_by_the_ton
   | all_different
 
-// The README's problem, with a hundred trucks.
-type Fleet { fees: List<Int>, tons: List<Int>, rules: List<Rule> = [] }
-
-fn Fleet.new(edit rng: random.Rng, kind: Kind) -> Fleet {
+fn draw_fleet(edit rng: random.Rng, kind: Kind) -> Fleet {
   trucks: List<(Int, Int)> = List.filled_by(size, i => {
     (fee, tons) = (rng.between(50, 300), rng.between(10, 60))
     match kind {
@@ -33,31 +31,7 @@ fn Fleet.new(edit rng: random.Rng, kind: Kind) -> Fleet {
     }
   })
 
-  Fleet { fees: trucks.map(truck => truck.0), tons: trucks.map(truck => truck.1) }
-}
-
-fn Fleet.follow_up(self, booked: [Bool], scenario: Size) -> Outcome {
-  cut = Cut { constant: 9 * demands[scenario], slopes: @tons.map(each => -9 * each) }
-  cost = Int(value_of(cut, booked))
-  if cost > 0 {
-    :solved(cost, cut)
-  } else {
-    :solved(0, Cut { constant: 0, slopes: List.filled(size, 0) })
-  }
-}
-
-fn Fleet.cost_of(self, booked: [Bool]) -> i128 {
-  later = demands.sum(
-    demand => max(value_of(Cut { constant: demand, slopes: @tons.map(each => -each) }, booked), 0)
-  )
-  value_of(Cut { constant: 0, slopes: @fees }, booked) + 9 * later / 3
-}
-
-fn Fleet.planner(self) -> Planner {
-  var planner =
-    Planner.new(Problem { upfront_costs: @fees, scenario_count: 3, objective: :average })
-  for at, rule in @rules { planner.add_rule("{at}", rule) }
-  planner
+  Fleet { fees: trucks.map(truck => truck.0), tons: trucks.map(truck => truck.1), demands }
 }
 
 fn Fleet.best(self) -> Recommendation? {
@@ -74,8 +48,8 @@ fn some_trucks(edit rng: random.Rng, count: Size) -> List<Int> {
 // Adds a budget and some other rules, and returns a booking that obeys them.
 fn Fleet.add_usual_rules(edit self, edit rng: random.Rng, count: Size) -> List<Bool> {
   plan = List.filled_by(size, _ => rng.chance(0.35))
-  @rules.push(:budget(Int(value_of(Cut { constant: 5, slopes: @fees }, plan))))
-  while @rules.size < count {
+  @other_rules.push(:budget(Int(value_of(Cut { constant: 5, slopes: @fees }, plan))))
+  while @other_rules.size < count {
     listed = some_trucks(edit rng, rng.between(3, 12))
     made = listed.count(i => plan[i])
     rule: Rule = match rng.below(8) {
@@ -86,7 +60,7 @@ fn Fleet.add_usual_rules(edit self, edit rng: random.Rng, count: Size) -> List<B
       else => if plan[listed[0]] { :must_make(listed[0]) } else { :must_not_make(listed[0]) }
     }
 
-    if is_obeyed(rule, plan, @fees) { @rules.push(rule) }
+    if is_obeyed(rule, plan, @fees) { @other_rules.push(rule) }
   }
 
   plan
@@ -94,39 +68,39 @@ fn Fleet.add_usual_rules(edit self, edit rng: random.Rng, count: Size) -> List<B
 
 test "three dozen usual rules are solved in good time" {
   var rng = random.new(u64(each(1..=3)))
-  var fleet = Fleet.new(edit rng, each(Kind.all))
+  var fleet = draw_fleet(edit rng, each(Kind.all))
   plan = fleet.add_usual_rules(edit rng, 36)
   best = fleet.best() else panic("the plan obeys the rules")
   expect best.gap == 0 and best.cost == fleet.cost_of(best.commitments) <= fleet.cost_of(plan)
-  expect fleet.rules.all(rule => is_obeyed(rule, best.commitments, fleet.fees))
+  expect fleet.other_rules.all(rule => is_obeyed(rule, best.commitments, fleet.fees))
 }
 
 test "rules that only tell identical trucks apart don't make the search try their arrangements" {
   var rng = random.new(1)
-  var fleet = Fleet.new(edit rng, each(Kind.identical_trucks, Kind.three_models))
+  var fleet = draw_fleet(edit rng, each(Kind.identical_trucks, Kind.three_models))
   unruled = fleet.best()?.cost
 
   // Each truck needs another of its own model, so any number of each can still be booked.
-  for i in 0..48 { fleet.rules.push(:needs(i, i + 48)) }
+  for i in 0..48 { fleet.other_rules.push(:needs(i, i + 48)) }
   expect fleet.best()?.cost == unruled
 }
 
 test "a budget that can't all be spent doesn't make the search try every way to spend it" {
   var rng = random.new(1)
-  var fleet = Fleet.new(edit rng, :priced_by_the_ton)
-  fleet.rules.push(:budget(4005))
+  var fleet = draw_fleet(edit rng, :priced_by_the_ton)
+  fleet.other_rules.push(:budget(4005))
   expect fleet.best()?.upfront_cost == 4000
 }
 
 test "a small conflict is found among many other choices" {
   var rng = random.new(u64(each(1..=2)))
-  var fleet = Fleet.new(edit rng, each(Kind.all))
+  var fleet = draw_fleet(edit rng, each(Kind.all))
   _ = fleet.add_usual_rules(edit rng, 30)
 
   // Half of each of five trucks would obey these, but no booking does.
   ring = some_trucks(edit rng, 5)
   for i in 0..5 {
-    fleet.rules.push(:count([ring[i], ring[(i + 1) % 5]], :exactly(1)))
+    fleet.other_rules.push(:count([ring[i], ring[(i + 1) % 5]], :exactly(1)))
   }
 
   expect fleet.best() is none
@@ -135,12 +109,12 @@ test "a small conflict is found among many other choices" {
 
 test "a conflict among long lists is found by counting" {
   var rng = random.new(1)
-  var fleet = Fleet.new(edit rng, each(Kind.all))
+  var fleet = draw_fleet(edit rng, each(Kind.all))
 
   // Each of these trucks is in two lists, so the counts can't add up to an odd number.
   trucks = some_trucks(edit rng, 60)
   for listed in [trucks[..40] + [], trucks[20..] + [], trucks[..20] + trucks[40..]] {
-    fleet.rules.push(:count(listed, :exactly(15)))
+    fleet.other_rules.push(:count(listed, :exactly(15)))
   }
 
   expect fleet.best() is none
