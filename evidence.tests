@@ -1,12 +1,8 @@
-import ./helpers { all_sets }
+import ./helpers { all_sets, solved }
 
 const neither = [false, false]
 const first = [true, false]
 const both = [true, true]
-
-fn solved(cost: Int, constant: Int, slopes: [Int]) -> Outcome {
-  :solved(cost, Cut { constant, slopes })
-}
 
 fn failed(constant: Int, slopes: [Int]) -> Outcome { :failed(Cut { constant, slopes }) }
 

@@ -2,14 +2,14 @@
 // don't say how long a search takes, so these tests fail by running out of time.
 import random
 import ./bench/fleet { Fleet }
+import ./callers { Questions }
 import ./recourse { Objective, Planner, Recommendation, Undercut }
 
 // Carries a search on to its end, without being asked anything twice.
 fn Fleet.finish(self, edit planner: Planner) -> Recommendation {
-  var asked = Set<(List<Bool>, Size)>()
+  var questions = Questions.new()
   progress = planner.solve((booked, scenario) => {
-    expect not asked.has((booked, scenario))
-    asked.add((booked, scenario))
+    questions.expect_new(booked, scenario)
     @follow_up(booked, scenario)
   })
 

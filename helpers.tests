@@ -10,6 +10,10 @@ pub fn all_sets(size: Size) -> List<List<Bool>> {
   List.filled_by(1 << size, bits => List.filled_by(size, i => (bits >> i) & 1 == 1))
 }
 
+pub fn solved(cost: Int, constant: Int, slopes: [Int]) -> Outcome {
+  :solved(cost, Cut { constant, slopes })
+}
+
 // Tiny numbers make ties, huge ones are beyond a float's precision, and mixed ones are badly
 // scaled.
 pub type Magnitude = tiny | ordinary | huge | mixed

@@ -1,16 +1,9 @@
 import random
-import ./helpers { Shape, World, is_obeyed }
+import ./callers { Questions, recommended }
+import ./helpers { Shape, World, is_obeyed, solved }
 
 fn planner_for(upfront_costs: [Int], objective: Objective = :average) -> Planner {
   Planner.new(Problem { upfront_costs, scenario_count: 2, objective })
-}
-
-fn solved(cost: Int, constant: Int, slopes: [Int]) -> Outcome {
-  :solved(cost, Cut { constant, slopes })
-}
-
-fn Planner.recommended(self) -> Recommendation {
-  @propose().best else panic("nothing is recommended")
 }
 
 test "insurance pays in the worst case, but not on average" {
@@ -23,7 +16,7 @@ test "insurance pays in the worst case, but not on average" {
     planner.report(proposal.commitments, 1, solved(loss, 100, [-100]))
   }
 
-  best = planner.recommended()
+  best = recommended(planner)
   expect best.commitments == [is_bought] and best.cost == cost and best.gap == 0
 }
 
@@ -71,7 +64,7 @@ test "a gap of less than one unit isn't rounded away" {
   var planner = planner_for([0])
   planner.report([false], 0, solved(-1, -1, [0]))
   planner.report([false], 1, solved(-2, -2, [-1]))
-  best = planner.recommended()
+  best = recommended(planner)
   expect best.cost == -2 and best.lower_bound == -2 and best.gap == 1
   expect planner.propose().proposal is not none
 }
@@ -83,7 +76,7 @@ test "of two sets that cost the same, the first to be fully evaluated is kept" {
     for scenario in 0..2 { planner.report([is_made], scenario, solved(3, 0, [0])) }
   }
 
-  expect planner.recommended().commitments == [first]
+  expect recommended(planner).commitments == [first]
 }
 
 // Checks a recommendation against the true costs of the sets that were fully evaluated.
@@ -139,10 +132,10 @@ test "the rules hold after each report, in any order, and the end is optimal" (s
 test "solve finds the optimum, and asks nothing twice or after a failure" (shape: Shape) {
   world = World.new(shape)
   var planner = Planner.new(world.problem)
-  var asked = Set<(List<Bool>, Size)>(), failed = Set<List<Bool>>()
+  var questions = Questions.new(), failed = Set<List<Bool>>()
   progress = planner.solve((set, scenario) => {
-    expect not asked.has((set, scenario)) and not failed.has(set)
-    asked.add((set, scenario))
+    expect not failed.has(set)
+    questions.expect_new(set, scenario)
     outcome = world.outcome(set, scenario)
     if outcome is :failed(_) { failed.add(set) }
     outcome
@@ -160,15 +153,15 @@ test "solve finds the optimum, and asks nothing twice or after a failure" (shape
 test "solve finds the best set within each new rule, and asks about no other" (shape: Shape) {
   world = World.new(shape)
   var planner = Planner.new(world.problem), rng = random.new(shape.seed)
-  var allowed = copy world.sets, asked = Set<(List<Bool>, Size)>()
+  var allowed = copy world.sets, questions = Questions.new()
   for round in 0..6 {
     rule = world.random_rule(edit rng, shape)
     planner.add_rule("{round}", rule)
     allowed.retain(set => is_obeyed(rule, set, world.problem.upfront_costs))
     max_proposals = if rng.chance(0.5) { Size.of(rng.below(4)) } else { none }
     progress = planner.solve(max_proposals: max_proposals, solver: (set, scenario) => {
-      expect allowed.has(set) and not asked.has((set, scenario))
-      asked.add((set, scenario))
+      expect allowed.has(set)
+      questions.expect_new(set, scenario)
       world.outcome(set, scenario)
     })
 

@@ -1,5 +1,6 @@
 // The README's trucks, with rules and new prices. These use the package as a caller would.
 import ./bench/fleet { Fleet }
+import ./callers { Questions, recommended }
 import ./helpers { all_sets }
 import ./recourse {
   Cut, Outcome, Planner, Problem, Proposal, Recommendation, Rejected, Undercut, WrongSize,
@@ -14,10 +15,6 @@ fn trucks(names: Str) -> List<Bool> { ["A", "B", "C"].map(name => names.contains
 
 fn Planner.report_in_full(edit self, booked: [Bool]) {
   for scenario in 0..3 { @report(booked, scenario, abc.follow_up(booked, scenario)) }
-}
-
-fn Planner.recommended(self) -> Recommendation {
-  @propose().best else panic("nothing is recommended")
 }
 
 test "a budget is inclusive, and the solver isn't asked about a set that's over it" {
@@ -35,15 +32,14 @@ test "a budget is inclusive, and the solver isn't asked about a set that's over 
 }
 
 test "a rule that's added after the end doesn't make the solver repeat itself" {
-  var planner = abc.planner(), asked = Set<(List<Bool>, Size)>()
+  var planner = abc.planner(), questions = Questions.new()
   for (name, rule, names, cost) in [
     ("B needs C", recourse.Rule.needs(b, c), "C", 380),
     ("two", recourse.Rule.count([a, b, c], :exactly(2)), "AC", 420),
   ] {
     planner.add_rule(name, rule)
     progress = planner.solve((booked, scenario) => {
-      expect not asked.has((booked, scenario))
-      asked.add((booked, scenario))
+      questions.expect_new(booked, scenario)
       abc.follow_up(booked, scenario)
     })
 
@@ -56,7 +52,7 @@ test "the next best set takes over at once, and a refused rule changes nothing" 
   var planner = abc.planner()
   for booked in all_sets(3) { planner.report_in_full(booked) }
   planner.add_rule("no B", :must_not_make(b))
-  best = planner.recommended()
+  best = recommended(planner)
   expect planner.propose().proposal is none
   expect best.commitments == trucks("C") and best.cost == 380 and best.lower_bound == 380
 
@@ -66,13 +62,13 @@ test "the next best set takes over at once, and a refused rule changes nothing" 
   expect planner.add_rule("x", :total([1, 1, 1], :between(2, 1))) fails :least_exceeds_most
   expect planner.add_rule("x", :count([a, a], :at_most(1))) fails :repeated_commitment(0)
   expect planner.add_rule("x", :must_make(3)) fails :no_such_commitment(3)
-  expect planner == before and planner.recommended() == best
+  expect planner == before and recommended(planner) == best
 }
 
 test "the lower bound doesn't fall across a spell with no recommendation" {
   var planner = abc.planner()
   planner.report_in_full(trucks("AB"))
-  expect planner.recommended().cost == 355 and planner.recommended().lower_bound == 270
+  expect recommended(planner).cost == 355 and recommended(planner).lower_bound == 270
 
   planner.add_rule("no B", :must_not_make(b))
   expect planner.propose().best is none
@@ -80,10 +76,10 @@ test "the lower bound doesn't fall across a spell with no recommendation" {
 
   while planner.propose().proposal is some(next) {
     planner.report_in_full(next.commitments)
-    expect planner.recommended().lower_bound >= 270
+    expect recommended(planner).lower_bound >= 270
   }
 
-  expect planner.recommended().commitments == trucks("C") and planner.recommended().cost == 380
+  expect recommended(planner).commitments == trucks("C") and recommended(planner).cost == 380
 }
 
 test "a report on a set that breaks a rule is checked and learned from" {
@@ -119,7 +115,7 @@ test "of the sets that tie, the first to be completed takes over, and not the fi
   }
 
   planner.add_rule("no C", :must_not_make(c))
-  expect planner.recommended().commitments == trucks(first)
+  expect recommended(planner).commitments == trucks(first)
 }
 
 test "a set of the wrong size can't be checked against the rules, even if there are none" {
@@ -194,7 +190,7 @@ fn Planner.expect_to_end_with(edit self, names: Str, cost: Int) {
 }
 
 fn Planner.expect_ended_with(self, names: Str, cost: Int) {
-  best = @recommended()
+  best = recommended(self)
   expect best.commitments == trucks(names) and best.cost == cost
   expect best.lower_bound == cost and best.gap == 0 and @propose().proposal is none
 }
@@ -209,16 +205,15 @@ test "a price can be cut before any report" {
   var planner = abc.planner()
   planner.change_price(c, 200)
   planner.expect_to_end_with("C", 320)
-  expect planner.recommended().upfront_cost == 200
+  expect recommended(planner).upfront_cost == 200
 }
 
 test "a search that had ended carries on at a new price, and the solver doesn't repeat itself" {
-  var planner = abc.planner(), asked = Set<(List<Bool>, Size)>()
+  var planner = abc.planner(), questions = Questions.new()
   for (price, names, cost) in [(100, "AB", 355), (110, "B", 360)] {
     planner.change_price(a, price)
     _ = planner.solve((booked, scenario) => {
-      expect not asked.has((booked, scenario))
-      asked.add((booked, scenario))
+      questions.expect_new(booked, scenario)
       abc.follow_up(booked, scenario)
     })
 
@@ -253,10 +248,10 @@ test "of the sets that tie at a new price, the first to be completed wins" {
   var planner = abc.planner()
   planner.report_in_full(trucks(first))
   planner.report_in_full(trucks(second))
-  expect planner.recommended().commitments == trucks("AB") and planner.recommended().cost == 355
+  expect recommended(planner).commitments == trucks("AB") and recommended(planner).cost == 355
 
   planner.change_price(a, 105)
-  best = planner.recommended()
+  best = recommended(planner)
   expect best.commitments == trucks(first) and best.cost == 360
   expect best.upfront_cost == upfront_cost
 }
@@ -362,7 +357,7 @@ test "a price cut can't lower the bound across a spell with no recommendation" {
 test "what's learned during a spell with no recommendation doesn't count against a price cut" {
   var planner = abc.planner()
   planner.report_in_full(trucks("AB"))
-  expect planner.recommended().lower_bound == 270
+  expect recommended(planner).lower_bound == 270
   planner.add_rule("signed", :must_make(c))
   for names in ["", "A", "B"] { planner.report_in_full(trucks(names)) }
   expect planner.propose().best is none
@@ -375,7 +370,7 @@ test "what's learned during a spell with no recommendation doesn't count against
 test "for the worst case, a search ends with the large trucks, and carries on at a new price" {
   var planner = Fleet { ..abc, objective: :worst_case }.planner()
   planner.expect_to_end_with("BC", 455)
-  expect planner.recommended().scenario_costs == [0, 0, 45]
+  expect recommended(planner).scenario_costs == [0, 0, 45]
   planner.change_price(c, 380)
   planner.expect_to_end_with("AB", 565)
 }
@@ -418,7 +413,7 @@ test "a negative price makes room in a budget" {
   planner.add_rule("budget", :budget(50))
   planner.change_price(b, -50)
   planner.expect_to_end_with("AB", 155)
-  expect planner.recommended().upfront_cost == 50
+  expect recommended(planner).upfront_cost == 50
 }
 
 test "a copy of a planner goes its own way" {
