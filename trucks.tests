@@ -17,6 +17,37 @@ fn Planner.report_in_full(edit self, booked: [Bool]) {
   for scenario in 0..3 { @report(booked, scenario, abc.follow_up(booked, scenario)) }
 }
 
+// A solver for which nothing may be left over.
+fn carry_everything(booked: [Bool], scenario: Size) -> Outcome {
+  Fleet { ..abc, least_tons: abc.demands[scenario] }.follow_up(booked, scenario)
+}
+
+// Runs the search to its end, and checks which trucks it recommends and what they cost.
+fn Planner.expect_to_end_with(edit self, names: Str, cost: Int) {
+  _ = @solve((booked, scenario) => abc.follow_up(booked, scenario))
+  @expect_ended_with(names, cost)
+}
+
+fn Planner.expect_ended_with(self, names: Str, cost: Int) {
+  best = recommended(self)
+  expect best.commitments == trucks(names) and best.cost == cost
+  expect best.lower_bound == cost and best.gap == 0 and @propose().proposal is none
+}
+
+fn fully_reported_planner() -> Planner {
+  var planner = abc.planner()
+  for booked in all_sets(3) { planner.report_in_full(booked) }
+  planner
+}
+
+fn Planner.expect_refusal(edit self, truck: Int, price: Int, expected: Undercut) {
+  before = copy self
+  expect @change_price(truck, price) fails :lower_bound_would_fall(given) and given == expected
+  expect self == before
+}
+
+// Tests of rules.
+
 test "a budget is inclusive, and the solver isn't asked about a set that's over it" {
   (budget, names, cost, later) = each((250, "AB", 355, [0, 0, 315]), (249, "B", 360, [0, 135, 495]))
   var planner = abc.planner()
@@ -29,6 +60,18 @@ test "a budget is inclusive, and the solver isn't asked about a set that's over 
   best = progress.best else panic("a set is within the budget")
   expect best.commitments == trucks(names) and best.cost == cost and best.scenario_costs == later
   expect best.gap == 0 and progress.proposal is none
+}
+
+test "a rule on the booked tons leaves only three questions to ask" {
+  var planner = abc.planner(), questions = 0
+  planner.add_rule("tons", :total(abc.tons, :between(56, 84)))
+  _ = planner.solve((booked, scenario) => {
+    questions += 1
+    abc.follow_up(booked, scenario)
+  })
+
+  planner.expect_ended_with("AC", 420)
+  expect questions == 3
 }
 
 test "a rule that's added after the end doesn't make the solver repeat itself" {
@@ -118,6 +161,16 @@ test "of the sets that tie, the first to be completed takes over, and not the fi
   expect recommended(planner).commitments == trucks(first)
 }
 
+test "a rule's name may be empty, or differ from another's only by a capital" {
+  var planner = abc.planner()
+  planner.add_rule("Budget", :budget(300))
+  planner.add_rule("budget", :budget(200))
+  planner.add_rule("", :must_not_make(a))
+  expect planner.broken_rules(trucks("AC")) == ["Budget", "budget", ""]
+  expect planner.broken_rules(trucks("C")) == ["budget"]
+  planner.expect_to_end_with("B", 360)
+}
+
 test "a set of the wrong size can't be checked against the rules, even if there are none" {
   size = Size(each(0, 2, 4))
   expect abc.planner().broken_rules(List.filled(size, true)) fails WrongSize { expected: 3, given }
@@ -134,11 +187,6 @@ test "rules that conflict are blamed without a call of the solver" {
   expect planner.why_no_set() == :rules_conflict(["signed", "budget"])
   expect planner.broken_rules(trucks("AB")) == ["signed", "budget"]
   expect planner.broken_rules(trucks("ABC")) == ["few", "budget"]
-}
-
-// A solver for which nothing may be left over.
-fn carry_everything(booked: [Bool], scenario: Size) -> Outcome {
-  Fleet { ..abc, least_tons: abc.demands[scenario] }.follow_up(booked, scenario)
 }
 
 test "a rule is blamed if the sets that obey it all fail" {
@@ -183,23 +231,7 @@ test "a rule can ban just one set, whose failure is rejected since it was solved
   }
 }
 
-// Runs the search to its end, and checks which trucks it recommends and what they cost.
-fn Planner.expect_to_end_with(edit self, names: Str, cost: Int) {
-  _ = @solve((booked, scenario) => abc.follow_up(booked, scenario))
-  @expect_ended_with(names, cost)
-}
-
-fn Planner.expect_ended_with(self, names: Str, cost: Int) {
-  best = recommended(self)
-  expect best.commitments == trucks(names) and best.cost == cost
-  expect best.lower_bound == cost and best.gap == 0 and @propose().proposal is none
-}
-
-fn fully_reported_planner() -> Planner {
-  var planner = abc.planner()
-  for booked in all_sets(3) { planner.report_in_full(booked) }
-  planner
-}
+// Tests of new prices.
 
 test "a price can be cut before any report" {
   var planner = abc.planner()
@@ -219,6 +251,14 @@ test "a search that had ended carries on at a new price, and the solver doesn't 
 
     planner.expect_ended_with(names, cost)
   }
+}
+
+test "for the worst case, a search ends with the large trucks, and carries on at a new price" {
+  var planner = Fleet { ..abc, objective: :worst_case }.planner()
+  planner.expect_to_end_with("BC", 455)
+  expect recommended(planner).scenario_costs == [0, 0, 45]
+  planner.change_price(c, 380)
+  planner.expect_to_end_with("AB", 565)
 }
 
 test "a new price counts at once, and a refused or repeated one changes nothing" {
@@ -281,6 +321,14 @@ test "a budget that's added after a new price counts it too" {
   planner.expect_to_end_with("B", 360)
 }
 
+test "a negative price makes room in a budget" {
+  var planner = abc.planner()
+  planner.add_rule("budget", :budget(50))
+  planner.change_price(b, -50)
+  planner.expect_to_end_with("AB", 155)
+  expect recommended(planner).upfront_cost == 50
+}
+
 test "a new price can end a conflict among the rules, or begin one" {
   var planner = abc.planner()
   planner.add_rule("signed", :must_make(c))
@@ -298,12 +346,6 @@ test "a new price can end a conflict among the rules, or begin one" {
   }
 }
 
-fn Planner.expect_refusal(edit self, truck: Int, price: Int, expected: Undercut) {
-  before = copy self
-  expect @change_price(truck, price) fails :lower_bound_would_fall(given) and given == expected
-  expect self == before
-}
-
 test "a price can be cut as far as the lower bound, and no further" {
   var planner = if each(true, false) { fully_reported_planner() } else { abc.planner() }
   planner.expect_to_end_with("AB", 355)
@@ -311,6 +353,17 @@ test "a price can be cut as far as the lower bound, and no further" {
   planner.expect_refusal(c, 234, Undercut { least_cost: 354, lower_bound: 355 })
   planner.change_price(c, 235)
   planner.expect_ended_with("AB", 355)
+}
+
+test "a price cut is accepted if the lower bound only falls within the same whole unit" {
+  var planner = Fleet { ..abc, objective: :weighted_average([2, 1, 1]) }.planner()
+  for booked in all_sets(3) { planner.report_in_full(booked) }
+
+  // B costs 307.5.
+  planner.expect_ended_with("B", 307)
+  planner.expect_refusal(c, 216, Undercut { least_cost: 306, lower_bound: 307 })
+  planner.change_price(c, 217)
+  planner.expect_ended_with("C", 307)
 }
 
 test "a mistyped rise can't always be undone" {
@@ -365,55 +418,6 @@ test "what's learned during a spell with no recommendation doesn't count against
   planner.expect_refusal(c, 149, Undercut { least_cost: 269, lower_bound: 270 })
   planner.change_price(c, 150)
   planner.expect_to_end_with("C", 270)
-}
-
-test "for the worst case, a search ends with the large trucks, and carries on at a new price" {
-  var planner = Fleet { ..abc, objective: :worst_case }.planner()
-  planner.expect_to_end_with("BC", 455)
-  expect recommended(planner).scenario_costs == [0, 0, 45]
-  planner.change_price(c, 380)
-  planner.expect_to_end_with("AB", 565)
-}
-
-test "a price cut is accepted if the lower bound only falls within the same whole unit" {
-  var planner = Fleet { ..abc, objective: :weighted_average([2, 1, 1]) }.planner()
-  for booked in all_sets(3) { planner.report_in_full(booked) }
-
-  // B costs 307.5.
-  planner.expect_ended_with("B", 307)
-  planner.expect_refusal(c, 216, Undercut { least_cost: 306, lower_bound: 307 })
-  planner.change_price(c, 217)
-  planner.expect_ended_with("C", 307)
-}
-
-test "a rule on the booked tons leaves only three questions to ask" {
-  var planner = abc.planner(), questions = 0
-  planner.add_rule("tons", :total(abc.tons, :between(56, 84)))
-  _ = planner.solve((booked, scenario) => {
-    questions += 1
-    abc.follow_up(booked, scenario)
-  })
-
-  planner.expect_ended_with("AC", 420)
-  expect questions == 3
-}
-
-test "a rule's name may be empty, or differ from another's only by a capital" {
-  var planner = abc.planner()
-  planner.add_rule("Budget", :budget(300))
-  planner.add_rule("budget", :budget(200))
-  planner.add_rule("", :must_not_make(a))
-  expect planner.broken_rules(trucks("AC")) == ["Budget", "budget", ""]
-  expect planner.broken_rules(trucks("C")) == ["budget"]
-  planner.expect_to_end_with("B", 360)
-}
-
-test "a negative price makes room in a budget" {
-  var planner = abc.planner()
-  planner.add_rule("budget", :budget(50))
-  planner.change_price(b, -50)
-  planner.expect_to_end_with("AB", 155)
-  expect recommended(planner).upfront_cost == 50
 }
 
 test "a copy of a planner goes its own way" {
