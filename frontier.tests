@@ -1,37 +1,24 @@
 import random
 import ./cut { Cut }
-import ./helpers { Shape, World, is_obeyed }
+import ./helpers { Shape }
 import ./model { Problem }
+import ./trial { Trial }
 
 fn Frontier.singled_out(self) -> List<Bool>? { (try @lots.peek()).only_set() }
 
 test "the frontier agrees with trying every set, however many steps it gets" (shape: Shape) {
-  world = World.new(shape)
-  var model = Model.new(world.problem), rng = random.new(shape.seed)
-  var frontier = Frontier.new(model), kept = List<NamedRule>(), sets = copy world.sets
+  var trial = Trial.new(shape), rng = random.new(shape.seed)
+  var frontier = Frontier.new(trial.model)
   for round in 0..40 {
-    if round % 15 == 14 {
-      rule = world.random_rule(edit rng, shape)
-      kept.push(NamedRule { name: "{round}", rule, walls: rule.walls(model.upfront) })
-      sets.retain(set => is_obeyed(rule, set, world.problem.upfront_costs))
-    }
-
+    if round % 15 == 14 { trial.add_random_rule(edit rng) }
     has_plenty = rng.chance(0.5)
     frontier.steps_left = if has_plenty { 1_000_000 } else { rng.below(10) }
-    frontier.advance(model, kept, none)
+    frontier.advance(trial.model, trial.rules, none)
 
-    best = frontier.most_promising(model, kept, none)
-    expect best?.score
-      == sets.filter(set => model.is_open(set)).map(set => model.estimate(set)).min()
-    if has_plenty { expect frontier.singled_out() == best?.set }
+    best = trial.expect_least(ceiling => frontier.most_promising(trial.model, trial.rules, ceiling))
+    if has_plenty { expect frontier.singled_out() == best }
     found = best else return
-    expect sets.has(found.set) and model.is_open(found.set)
-    expect found.score == model.estimate(found.set)
-    expect frontier.most_promising(model, kept, found.score) is none
-
-    for scenario in 0..shape.scenario_count {
-      model.record(found.set, scenario, world.outcome(found.set, scenario))
-    }
+    trial.report_in_full(found)
   }
 }
 
