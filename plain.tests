@@ -297,16 +297,31 @@ fn altered(edit rng: random.Rng, number: Int) -> Int {
   [number - 1, number + 1, -number, Int.min_value(), Int.max_value()][rng.below(5)]
 }
 
+// Returns the proposal with this chance, if there is one, and otherwise any set.
+fn Pair.draw_set(self, world: World, edit rng: random.Rng, proposal_chance: F64) -> List<Bool> {
+  if @propose().proposal is some(next) and rng.chance(proposal_chance) { return next.commitments }
+  world.sets[rng.below(world.sets.size)]
+}
+
+// Checks each answer that the planner can give, and then reports on a set. It skips each scenario
+// with this chance, and a few of the reports are wrong.
+fn Pair.play_round(edit self, world: World, edit rng: random.Rng, skip_chance: F64) {
+  @plain.expect_true(@planner.why_no_set())
+  set = @draw_set(world, edit rng, 0.5)
+  expect @planner.broken_rules(set) == @plain.broken_rules(set)
+  for scenario in 0..Size(world.problem.scenario_count) {
+    if rng.chance(skip_chance) { continue }
+    report = Report { set, scenario, outcome: world.outcome(set, scenario) }
+    @report(if rng.chance(0.05) { spoil(edit rng, report) } else { report })
+    @note_lower_bound()
+  }
+}
+
 test "the planner agrees with a plain one, when some reports are wrong" (shape: Shape) {
   world = World.new(shape)
   var pair = Pair.new(world.problem, world.total_weight()), rng = random.new(shape.seed)
   for _ in 0..30 {
-    set = if pair.propose().proposal is some(next) and rng.chance(0.7) {
-      next.commitments
-    } else {
-      world.sets[rng.below(world.sets.size)]
-    }
-
+    set = pair.draw_set(world, edit rng, 0.7)
     scenario = Size(rng.below(shape.scenario_count))
     report = Report { set, scenario, outcome: world.outcome(set, scenario) }
     pair.report(if rng.chance(0.3) { spoil(edit rng, report) } else { report })
@@ -316,31 +331,14 @@ test "the planner agrees with a plain one, when some reports are wrong" (shape: 
 test "the planner agrees with a plain one, as rules are added" (shape: Shape) {
   world = World.new(shape)
   var pair = Pair.new(world.problem, world.total_weight()), rng = random.new(shape.seed)
-  var lower_bound = i128.min_value()
   for _ in 0..30 {
     if rng.chance(0.15) {
+      // With so few names, some are already taken.
       pair.add_rule("rule {rng.below(10)}", world.random_rule(edit rng, shape))
+      pair.note_lower_bound()
     }
 
-    pair.plain.expect_true(pair.planner.why_no_set())
-    progress = pair.propose()
-    if progress.best is some(best) {
-      expect best.lower_bound >= lower_bound
-      lower_bound = best.lower_bound
-    }
-
-    set = if progress.proposal is some(next) and rng.chance(0.5) {
-      next.commitments
-    } else {
-      world.sets[rng.below(world.sets.size)]
-    }
-
-    expect pair.planner.broken_rules(set) == pair.plain.broken_rules(set)
-    for scenario in 0..shape.scenario_count {
-      if rng.chance(0.1) { continue }
-      report = Report { set, scenario, outcome: world.outcome(set, scenario) }
-      pair.report(if rng.chance(0.05) { spoil(edit rng, report) } else { report })
-    }
+    pair.play_round(world, edit rng, 0.1)
   }
 }
 
@@ -373,20 +371,7 @@ test "the planner agrees with a plain one, as prices change" (shape: Shape) {
       pair.note_lower_bound()
     }
 
-    pair.plain.expect_true(pair.planner.why_no_set())
-    set = if pair.propose().proposal is some(next) and rng.chance(0.5) {
-      next.commitments
-    } else {
-      world.sets[rng.below(world.sets.size)]
-    }
-
-    expect pair.planner.broken_rules(set) == pair.plain.broken_rules(set)
-    for scenario in 0..shape.scenario_count {
-      if rng.chance(0.2) { continue }
-      report = Report { set, scenario, outcome: world.outcome(set, scenario) }
-      pair.report(if rng.chance(0.05) { spoil(edit rng, report) } else { report })
-      pair.note_lower_bound()
-    }
+    pair.play_round(world, edit rng, 0.2)
   }
 }
 
