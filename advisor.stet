@@ -18,8 +18,10 @@ import ./model { Model }
 import ./relaxation { Relaxation, tolerance }
 import ./sketch { plane_in }
 
-// A count that's this close to a whole number may only be a rounding error away from it.
-const nearly_whole = 1e-4
+// A count, or one commitment's share, is only a fraction if it's this far from a whole number. A
+// count adds up the rounding errors of its members, so this is wider than search.stet's
+// corner_margin.
+const least_fraction = 1e-4
 
 // A measure is split on even for this much of its largest amount, since a budget may leave only a
 // few cents for a truck that costs millions. The relaxation couldn't see the walls of much less.
@@ -197,6 +199,6 @@ fn count_of(members: [Size], size: Size) -> Linear {
   count
 }
 
-fn is_fraction(number: F64, margin: F64 = nearly_whole) -> Bool {
+fn is_fraction(number: F64, margin: F64 = least_fraction) -> Bool {
   (number - number.round()).abs() >= margin
 }

@@ -14,8 +14,24 @@ const max_amount = 100_000
 // This many commitments that are alike have too many arrangements to try.
 pub const crowd_size = 8
 
-// With fewer of a size than this, deciding them one by one is quicker than counting them.
-const least_of_a_size = 4
+// If fewer than this have the same load, deciding them one by one is quicker than counting them.
+const least_with_a_load = 4
+
+// A step is guessed from this many samples, each of this many differences between amounts. It's
+// only used if more than this share of the amounts fit it, beyond those that would by chance.
+const step_samples = 32
+const differences_per_sample = 4
+const least_fit = 0.4
+
+// An offer is a load and a fee that some commitment has. With more different loads than this, and
+// more offers for each, some set is close to any point, and splits only slow the search for it.
+const many_loads = 16
+const many_offers_per_load = 8
+
+// The fees say little more than the score, unless offers often repeat and a load mostly has one
+// fee.
+const few_offers_per_commitment = 0.75
+const few_offers_per_load = 1.5
 
 // A coarse measure is worth making whole even if that costs nothing. Trucks of 23, 33 and 43 tons
 // can carry almost any total, but few totals once their count and their tens are whole.
@@ -74,14 +90,16 @@ fn direction_of(function: Linear) -> Linear? {
 // so that a few odd amounts don't hide it.
 fn in_steps(total: Linear) -> Linear? {
   amounts = total.slopes
-  var rng = random.new(0), found: Linear? = none, best_fit = 0.4
-  for _ in 0..32 {
+  var rng = random.new(0), found: Linear? = none, best_fit = least_fit
+  for _ in 0..step_samples {
     first = amounts[rng.below(amounts.size)]
     var step = i128(0)
-    for _ in 0..4 { step = gcd(step, amounts[rng.below(amounts.size)] - first) }
+    for _ in 0..differences_per_sample {
+      step = gcd(step, amounts[rng.below(amounts.size)] - first)
+    }
+
     if step < 2 { continue }
 
-    // This is the share of the amounts that fit, beyond those that would by chance.
     fitting = amounts.count(amount => (amount - first) % step == 0)
     fit = F64(fitting) / F64(amounts.size) - 1.0 / F64(step)
     if fit <= best_fit { continue }
@@ -97,16 +115,15 @@ fn in_steps(total: Linear) -> Linear? {
 // Returns a load itself, and perhaps the total of the fees.
 fn exact_measures(load: Linear, fees: Linear) -> List<Measure> {
   pairs = List.filled_by(load.slopes.size, i => (load.slopes[i], fees.slopes[i]))
-  (sizes, offers) = (Set.of(load.slopes).size, Set.of(pairs).size)
+  (loads, offers) = (Set.of(load.slopes).size, Set.of(pairs).size)
+  if loads > many_loads and offers > many_offers_per_load * loads { return [] }
 
-  // With many sizes and many fees for each, some set is close to any point, and splits only slow
-  // the search for it.
-  if sizes > 2 * crowd_size and offers > crowd_size * sizes { return [] }
   var measures: List<Measure> = [Measure { total: load, grain: :medium }]
+  is_price_list = F64(offers) <= few_offers_per_commitment * F64(pairs.size)
+    and F64(offers) < few_offers_per_load * F64(loads)
 
-  // Unless offers often repeat and a size mostly has one fee, the fees say little more than the
-  // score. They're counted in steps, since a new price may leave them no common divisor.
-  if 4 * offers <= 3 * pairs.size and 2 * offers < 3 * sizes and direction_of(fees) is some(total) {
+  // The fees are counted in steps, since a new price may leave them no common divisor.
+  if is_price_list and direction_of(fees) is some(total) {
     measures.push(Measure { total: in_steps(total) else total, grain: :fine })
   }
 
@@ -127,5 +144,5 @@ pub fn sizes_of(model: Model) -> List<List<Size>> {
 
   var sizes = Map<i128, List<Size>>()
   for i, sum in sums { sizes.get_or_insert(sum, []).push(i) }
-  sizes.values().filter(members => least_of_a_size <= members.size < model.size())
+  sizes.values().filter(members => least_with_a_load <= members.size < model.size())
 }

@@ -24,7 +24,7 @@ import ./sketch { Sketch, most_violated, plane_in }
 const max_refinements = 50
 
 // A point that's this close to a corner is tried as a set.
-const nearly_whole = 1e-6
+const corner_margin = 1e-6
 
 // A score that's measured from much further away than this has rounding errors above the tolerance.
 const max_drift = 1 << 20
@@ -232,7 +232,7 @@ fn Search.explore(
       break
     }
 
-    is_corner = point.all(value => distance_from_whole(value) < nearly_whole)
+    is_corner = point.all(value => distance_from_whole(value) < corner_margin)
     if is_corner { @consider(model, walls, point.map(value => value > 0.5)) }
 
     // The half that's nearer the point goes first, as it's likelier to lower the ceiling. But a
