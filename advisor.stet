@@ -1,22 +1,20 @@
 // Advises a search on what to decide next. The advice only affects its speed.
 //
-// If the relaxation wants 60.5 trucks of one size, deciding one only moves the half to another, and
-// the search would try all their arrangements. Splitting on a measure, such as their count, into at
-// most 60 and then at least 61, takes one step. In a fleet of several sizes, the real choices are
-// how many to book of each, so another measure has to do much better than those counts.
+// The search can split on one commitment, or on a measure that's a fraction at the relaxation's
+// point. The first of these that applies wins:
+// 1. The contender that bids most, unless deciding some commitment is sure to raise the score more.
+//    The contenders are the coarse, medium and fine measures, and the count of each common load.
+// 2. The first fallback that's a crowd, or a group that's as urgent as any commitment.
+// 3. The most urgent commitment.
 //
-// Rules also tell apart commitments that cost the same, so the search can't treat those as twins.
-// So a search that has walls counts groups of commitments that are alike, too.
-//
-// A few rules may also conflict in a way that fractions get around. The search would find that out
-// again for each arrangement of the other commitments. So until it has found a set, it first
-// decides whatever has been a fraction at the most dead ends.
-import math
-import ./linear { Choice, Linear, are_twins_in }
-import ./measure { Measure, crowd_size, load_of, measures_of, sizes_of }
+// Dead ends come before all that. A few rules may conflict in a way that fractions get around, and
+// the search would find that out again for each arrangement of the other commitments. So until it
+// has found a set, it first decides whichever fallback or commitment has been a fraction at the
+// most dead ends.
+import ./linear { Choice, Linear }
+import ./measure { Measure, groups_of, loads_of, measures_of }
 import ./model { Model }
 import ./relaxation { Relaxation, tolerance }
-import ./sketch { plane_in }
 
 // A count, or one commitment's share, is only a fraction if it's this far from a whole number. A
 // count adds up the rounding errors of its members, so this is wider than search.stet's
@@ -27,67 +25,47 @@ const least_fraction = 1e-4
 // few cents for a truck that costs millions. The relaxation couldn't see the walls of much less.
 const least_sliver = 2.0 * tolerance
 
-// A fine measure is only split on if it gets credit for this share of the room below the ceiling.
+// In a fleet of several loads, the real choices are how many to book of each, so any other
+// contender only gets credit for this share of its rise.
+const credit_for_a_total = 0.5
+
+// A fine measure only bids if it gets credit for this share of the room below the ceiling. Further
+// below, the search would climb a unit at a time, and look for the sets that cost each amount.
 const least_fine_share = 1.0 / 512.0
 
-// If the cuts agree on a load, the best set is usually just above the relaxation's least score, so
-// a search that isn't over after this many splits does better to guess. Other problems, such as the
-// depots of bench/main.stet, would lose more time to wrong guesses than they gained.
-const patience_with_a_load = 16
-
-// A crowd is counted whenever its count is a fraction. Any other group is only counted if that
-// raises the score as much as deciding one commitment would.
-data Group { members: List<Size>, is_crowd: Bool, dead_ends: Int = 0 }
+// If the cuts agree on the loads, the best set is usually just above the relaxation's least score,
+// so a search that isn't over after this many splits does better to guess. Other problems, such as
+// the depots of bench/main.stet, would lose more time to wrong guesses than they gained.
+const patience_with_loads = 16
 
 // Two walls, one of which every set clears. The first is nearer the relaxation's point.
 pub data Split { nearer: Linear, further: Linear }
 
-// If there are no walls, there are no groups, and dead ends aren't counted.
 pub type Advisor {
   pub readonly patience: Size?,
-  measures: List<Measure>,
-  sizes: List<List<Size>>,
-  groups: List<Group> = [],
-  dead_ends: List<Int> = [],
+  contenders: List<Measure>,
+
+  // If there are no walls, there are no fallbacks, and dead ends aren't counted.
+  fallbacks: List<Measure>,
+
+  // At how many dead ends each fallback, and each commitment, has been a fraction.
+  fallback_dead_ends: List<Int>,
+  dead_ends: List<Int>,
 }
 
-// The groups are all the commitments, and then those that are alike in the walls, in the cuts, in
-// their upfront costs, or in both of the last two.
 pub fn Advisor.new(model: Model, walls: [Linear]) -> Advisor {
-  (measures, sizes) = (measures_of(model), sizes_of(model))
-  patience: Size? = if load_of(model) is none { none } else { patience_with_a_load }
-  if walls.is_empty() { return Advisor { patience, measures, sizes } }
-  size = model.size()
-  alike = classes(size, (a, b) => are_twins_in(walls, a, b))
-    + classes(size, (a, b) => model.scenarios.all(known => known.are_twins(a, b)))
-    + classes(size, (a, b) => model.upfront.slopes[a] == model.upfront.slopes[b])
-  twins = classes(size, (a, b) => model.are_twins(a, b))
-
-  var groups: List<Group> = [Group { members: List.filled_by(size, i => i), is_crowd: false }]
-  for members in alike.filter(class => class.size < size) + twins {
-    if members.size > 1 {
-      groups.push_unique(Group { members, is_crowd: members.size >= crowd_size })
-    }
+  fallbacks = groups_of(model, walls)
+  Advisor {
+    patience: if loads_of(model) is none { none } else { patience_with_loads },
+    contenders: measures_of(model),
+    fallback_dead_ends: List.filled(fallbacks.size, 0),
+    dead_ends: List.filled(if walls.is_empty() { 0 } else { model.size() }, 0),
+    fallbacks,
   }
-
-  Advisor { patience, measures, sizes, groups, dead_ends: List.filled(size, 0) }
 }
 
-fn classes(size: Size, are_alike: fn(Size, Size) -> Bool) -> List<List<Size>> {
-  var found = List<List<Size>>()
-  for i in 0..size {
-    if found.find_where(class => are_alike(class[0], i)) is some(at) {
-      found[at].push(i)
-    } else {
-      found.push([i])
-    }
-  }
-
-  found
-}
-
-// Splits on a measure or a size's count, or else on the first group that's worth counting at the
-// relaxation's point. The room is how far its score is below the ceiling, or 0 if there's none.
+// Splits on a measure, unless it's better to decide one commitment. The room is how far the
+// relaxation's score is below the ceiling, or 0 if there's none.
 pub fn Advisor.split(self, relaxation: Relaxation, region: [Choice], room: F64) -> Split? {
   claim if result is some(split) {
     every set: List<Bool> {
@@ -97,57 +75,70 @@ pub fn Advisor.split(self, relaxation: Relaxation, region: [Choice], room: F64) 
 
   point = relaxation.point()
   most_dead_ends = @dead_ends_of_fractions(point).max() else 0
-  if most_dead_ends == 0 and @best_total(relaxation, region, point, room) is some(total) {
-    return split_around(total, plane_in(region, total).at(point))
+  if most_dead_ends == 0 and @best_contender(relaxation, region, point, room) is some(winner) {
+    return split_around(winner.total(region.size), winner.plane_in(region).at(point))
   }
 
-  if @groups.is_empty() { return none }
-  most_urgency = relaxation.urgencies(region).max() else 0.0
-  for group in @groups {
-    total = count_at(group.members, point)
-    if not is_fraction(total) or group.dead_ends < most_dead_ends { continue }
-
-    count = count_of(group.members, region.size)
-    if group.is_crowd or relaxation.urgency_of(plane_in(region, count), region) >= most_urgency {
-      return split_around(count, total)
-    }
-  }
-
-  none
+  fallback = try @first_fallback(relaxation, region, point, most_dead_ends)
+  split_around(fallback.total(region.size), fallback.at(point))
 }
 
-// Returns the measure or the size's count that's sure to raise the score most, unless deciding one
-// commitment would raise it more. A measure only gets credit for half of its rise. If nothing is
-// sure to raise the score, it returns the first coarse measure that's a fraction, or else such a
-// count, unless there are groups to choose from.
-fn Advisor.best_total(
+// Returns the contender that bids most, and the first of those that tie.
+fn Advisor.best_contender(
   self,
   relaxation: Relaxation,
   region: [Choice],
   point: [F64],
   room: F64,
-) -> Linear? {
-  var found: Linear? = none, best_rise = 0.0
-  for measure in @measures {
-    plane = plane_in(region, measure.total)
-    if not is_fraction(plane.at(point), least_sliver * plane.steepness()) { continue }
-    rise = relaxation.sure_rise_of(plane, region) / 2.0
-    if measure.grain is :fine and rise < least_fine_share * room { continue }
-    if rise > best_rise or (measure.grain is :coarse and found is none) {
-      (found, best_rise) = (measure.total, rise)
+) -> read Measure? {
+  var found: Size? = none, best_bid = 0.0
+  for at, contender in @contenders {
+    bid = bid_of(contender, relaxation, region, point) else continue
+    if contender.kind is :fine and bid < least_fine_share * room { continue }
+
+    // These are worth making whole even if that isn't sure to raise the score at all.
+    needs_no_bid =
+      contender.kind is :coarse or (contender.kind is :same_load and @fallbacks.is_empty())
+    if bid > best_bid or (needs_no_bid and found is none) { (found, best_bid) = (at, bid) }
+  }
+
+  winner = try found
+  if relaxation.has_choice_worth(best_bid, region) { return none }
+  @contenders[winner]
+}
+
+// Returns the credit that a contender gets for the rise in the score that splitting on it is sure
+// to bring, unless it's whole already.
+fn bid_of(contender: Measure, relaxation: Relaxation, region: [Choice], point: [F64]) -> F64? {
+  if contender.kind is :same_load {
+    if not is_fraction(contender.at(point)) { return none }
+    return relaxation.sure_rise_of(contender.plane_in(region), region)
+  }
+
+  plane = contender.plane_in(region)
+  if not is_fraction(plane.at(point), least_sliver * plane.steepness()) { return none }
+  credit_for_a_total * relaxation.sure_rise_of(plane, region)
+}
+
+// Returns the first fallback that's worth counting, of those with at least this many dead ends.
+fn Advisor.first_fallback(
+  self,
+  relaxation: Relaxation,
+  region: [Choice],
+  point: [F64],
+  least_dead_ends: Int,
+) -> read Measure? {
+  if @fallbacks.is_empty() { return none }
+  most_urgency = relaxation.urgencies(region).max() else 0.0
+  for at, fallback in @fallbacks {
+    if not is_fraction(fallback.at(point)) or @fallback_dead_ends[at] < least_dead_ends { continue }
+    if fallback.kind is :crowd
+        or relaxation.urgency_of(fallback.plane_in(region), region) >= most_urgency {
+      return fallback
     }
   }
 
-  for members in @sizes {
-    if not is_fraction(count_at(members, point)) { continue }
-    count = count_of(members, region.size)
-    rise = relaxation.sure_rise_of(plane_in(region, count), region)
-    if rise > best_rise or (found is none and @groups.is_empty()) {
-      (found, best_rise) = (count, rise)
-    }
-  }
-
-  if found is none or relaxation.has_choice_worth(best_rise, region) { none } else { found }
+  none
 }
 
 // Splits the sets into those whose total is below a fraction, and those whose total is above it.
@@ -177,8 +168,8 @@ pub fn Advisor.note_dead_end(edit self, point: [F64]) {
     if is_fraction(point[i]) { @dead_ends[i] += 1 }
   }
 
-  for edit group in @groups {
-    if is_fraction(count_at(group.members, point)) { group.dead_ends += 1 }
+  for at, fallback in @fallbacks {
+    if is_fraction(fallback.at(point)) { @fallback_dead_ends[at] += 1 }
   }
 }
 
@@ -188,15 +179,6 @@ pub fn Advisor.forget_dead_ends(edit self) {
 
 fn Advisor.dead_ends_of_fractions(self, point: [F64]) -> List<Int> {
   List.filled_by(@dead_ends.size, i => if is_fraction(point[i]) { @dead_ends[i] } else { 0 })
-}
-
-fn count_at(members: [Size], point: [F64]) -> F64 { math.sum_of(members, i => point[i]) }
-
-// Returns the function that counts these commitments, out of this many.
-fn count_of(members: [Size], size: Size) -> Linear {
-  var count = Linear.flat(size, 0)
-  for i in members { count.slopes[i] = 1 }
-  count
 }
 
 fn is_fraction(number: F64, margin: F64 = least_fraction) -> Bool {
