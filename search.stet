@@ -65,10 +65,29 @@ data Guide {
   // The relaxation's scores are measured from this.
   origin: i128,
 
-  // A plane that matters here, but whose steepest slopes leave the floats too coarse to follow it.
-  // The search then decides those commitments first, and starts a new guide without them.
-  too_steep: Plane? = none,
+  // While there's a doubt, the search ignores the advisor. It decides the commitment that's
+  // steepest in the doubt's plane, and starts a new guide without it.
+  doubt: Doubt? = none,
 }
+
+// Why the floats are too coarse to follow in a region, and the plane that shows it.
+type Doubt =
+  // The point is beyond this wall, but by too little for the relaxation to tell at its steepness.
+  | steep_wall(Plane)
+  // The floats found no point, but this exact sum of their walls doesn't bear that out.
+  | no_point(Plane)
+  // This estimate puts the lowest point at the ceiling, so finer floats might rule the region out.
+  | tie_with_ceiling(Plane)
+
+fn Doubt.urgencies(self) -> List<F64> {
+  match self {
+    :steep_wall(plane) | :no_point(plane) | :tie_with_ceiling(plane) =>
+      plane.slopes.map(slope => slope.abs())
+  }
+}
+
+// What came of looking for a constraint that the relaxation's point breaks.
+type Refinement = added | none_needed | stuck(Doubt)
 
 fn Guide.room_below(self, ceiling: i128?) -> F64 {
   limit = ceiling else return 0.0
@@ -203,7 +222,7 @@ fn Search.explore(
     if @ceiling is not none and @patience is some(left) { @patience = left - 1 }
     point = guide.relaxation.point()
     if totals_left > 0
-        and guide.too_steep is none
+        and guide.doubt is none
         and @advisor.split(guide.relaxation, region, guide.room_below(@ceiling)) is some(split) {
       guide.relaxation.drop_loose_planes()
       walls.push(split.nearer)
@@ -217,8 +236,8 @@ fn Search.explore(
       break
     }
 
-    urgencies = match guide.too_steep {
-      some(plane) => plane.slopes.map(slope => slope.abs())
+    urgencies = match guide.doubt {
+      some(doubt) => doubt.urgencies()
       none => @advisor.urgencies(guide.relaxation, region, point)
     }
 
@@ -310,7 +329,7 @@ fn Search.narrow(
   }
 
   has_drifted = @ceiling is some(ceiling) and (ceiling - guide.origin).abs() > max_drift
-  if has_drifted or guide.too_steep is not none { guide = @new_guide(model, walls, region) }
+  if has_drifted or guide.doubt is not none { guide = @new_guide(model, walls, region) }
 
   for _ in 0..max_refinements {
     answer = guide.relaxation.solve(region)
@@ -320,13 +339,15 @@ fn Search.narrow(
     combined = pruning.combine(region, @constraints, answer.multipliers, ceiling)
     if not pruning.narrow(edit region, combined) { return false }
     if not answer.is_feasible {
-      // The floats found no point, but exact arithmetic doesn't bear that out.
-      guide.too_steep = plane_in(region, combined)
+      guide.doubt = :no_point(plane_in(region, combined))
       break
     }
 
-    if @refine(model, walls, region, edit guide) { continue }
-    if guide.too_steep is none { break }
+    match @refine(model, walls, region, edit guide) {
+      :added => continue
+      :none_needed => break
+      :stuck(doubt) => guide.doubt = doubt
+    }
 
     // The region's best sets may only tie with the ceiling, which takes finer multipliers to show.
     finer = guide.relaxation.corrected_multipliers(plane_in(region, combined))
@@ -336,14 +357,14 @@ fn Search.narrow(
   true
 }
 
-// Gives the relaxation a constraint that its point breaks. Returns false if none is worth adding.
+// Gives the relaxation a constraint that its point breaks, if one is worth adding.
 fn Search.refine(
   edit self,
   model: Model,
   walls: [Linear],
   region: [Choice],
   edit guide: Guide,
-) -> Bool {
+) -> Refinement {
   proved require are_valid(@constraints, model, walls)
   claim are_valid(@constraints, model, walls) and @has_only_added_to(old self)
 
@@ -364,30 +385,29 @@ fn Search.refine(
   // whole unit, as near as the floats can tell, and more than their error.
   error = value_error * plane.steepness()
   margin = max(1.0 - error, error)
-  if @ceiling is some(ceiling) and value <= F64(ceiling - guide.origin) - margin { return false }
+  if @ceiling is some(ceiling) and value <= F64(ceiling - guide.origin) - margin {
+    return :none_needed
+  }
 
   if value - guide.relaxation.score() <= tolerance * plane.steepness() {
-    // The lowest point isn't below the ceiling, so finer floats would have ruled the region out.
-    if @ceiling is not none { guide.too_steep = plane }
-    return false
+    return if @ceiling is none { :none_needed } else { :stuck(:tie_with_ceiling(plane)) }
   }
 
   guide.relaxation.add_estimate(@constraints.size, plane)
   @constraints.push(Constraint { kind: :estimate, linear })
-  true
+  :added
 }
 
 // Gives the relaxation a wall that its point is beyond, unless that's by too little for it to tell.
-fn Search.add_wall(edit self, linear: Linear, region: [Choice], edit guide: Guide) -> Bool {
+fn Search.add_wall(edit self, linear: Linear, region: [Choice], edit guide: Guide) -> Refinement {
   plane = plane_in(region, linear)
   if plane.at(guide.relaxation.point()) <= tolerance * plane.steepness() {
-    guide.too_steep = plane
-    return false
+    return :stuck(:steep_wall(plane))
   }
 
   guide.relaxation.add_wall(@constraints.size, plane)
   @constraints.push(Constraint { kind: :wall, linear })
-  true
+  :added
 }
 
 fn Search.consider(edit self, model: Model, walls: [Linear], set: [Bool]) {
