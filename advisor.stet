@@ -12,7 +12,7 @@
 // has found a set, it first decides whichever fallback or commitment has been a fraction at the
 // most dead ends.
 import ./linear { Choice, Linear }
-import ./measure { Measure, groups_of, loads_of, measures_of }
+import ./measure { Measure, groups_of, measures_of }
 import ./model { Model }
 import ./relaxation { Relaxation, tolerance }
 
@@ -33,16 +33,10 @@ const credit_for_a_total = 0.5
 // below, the search would climb a unit at a time, and look for the sets that cost each amount.
 const least_fine_share = 1.0 / 512.0
 
-// If the cuts agree on the loads, the best set is usually just above the relaxation's least score,
-// so a search that isn't over after this many splits does better to guess. Other problems, such as
-// the depots of bench/main.stet, would lose more time to wrong guesses than they gained.
-const patience_with_loads = 16
-
 // Two walls, one of which every set clears. The first is nearer the relaxation's point.
 pub data Split { nearer: Linear, further: Linear }
 
 pub type Advisor {
-  pub readonly patience: Size?,
   contenders: List<Measure>,
 
   // If there are no walls, there are no fallbacks, and dead ends aren't counted.
@@ -56,7 +50,6 @@ pub type Advisor {
 pub fn Advisor.new(model: Model, walls: [Linear]) -> Advisor {
   fallbacks = groups_of(model, walls)
   Advisor {
-    patience: if loads_of(model) is none { none } else { patience_with_loads },
     contenders: measures_of(model),
     fallback_dead_ends: List.filled(fallbacks.size, 0),
     dead_ends: List.filled(if walls.is_empty() { 0 } else { model.size() }, 0),

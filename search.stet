@@ -15,6 +15,7 @@ import ./linear {
   Choice, Linear, are_twins_in, treat_alike, choice_of, clears, is_inside, is_within, mirrored,
   undecided_count,
 }
+import ./measure { loads_of }
 import ./model { Model, mirror_is_as_good }
 import ./pruning { Constraint }
 import ./relaxation { Plane, Relaxation, tolerance }
@@ -32,6 +33,11 @@ const max_drift = 1 << 20
 // A plane's value at a point may be off by this much of its steepest slope.
 const value_error = 1e-12
 
+// If the cuts agree on the loads, the best set is usually just above the relaxation's least score,
+// so a search that isn't over after this many splits does better to guess. Other problems, such as
+// the depots of bench/main.stet, would lose more time to wrong guesses than they gained.
+const splits_before_guessing = 16
+
 // The first guess at a ceiling is just above the floor, and each is four times as far above it as
 // the last. The ceiling itself comes after this many.
 const guess_count = 7
@@ -44,13 +50,19 @@ pub spec fn is_wanted(model: Model, walls: [Linear], set: [Bool], ceiling: i128?
     and if ceiling is some(limit) { model.least_score(set) < limit } else { true }
 }
 
+// How long a run may go on. Only the splits that it makes under a ceiling count.
+type Patience = unlimited | splits_left(Int) | gave_up
+
+fn Patience.after_a_split(self) -> Patience {
+  :splits_left(count) = self else return self
+  if count > 1 { :splits_left(count - 1) } else { :gave_up }
+}
+
 type Search {
   // Only a set that scores less than this is wanted. It falls as better ones are found.
   ceiling: i128? = none,
   best: Candidate? = none,
-
-  // How many more splits it may make under a ceiling. At 0, it has given up.
-  patience: Size?,
+  patience: Patience,
 
   // What the relaxation has been given on the way to this region. Its ids are positions here.
   constraints: List<Constraint> = [],
@@ -106,12 +118,20 @@ pub fn most_promising(model: Model, walls: [Linear], ceiling: i128?) -> Candidat
     }
   }
 
-  advisor = Advisor.new(model, walls)
-  var search = Search { patience: advisor.patience, sketch: Sketch.new(model), advisor }
-  first = search.run(model, walls, ceiling)
-  if search.patience != 0 { return first }
+  var search = Search {
+    patience: if loads_of(model) is none {
+      :unlimited
+    } else {
+      :splits_left(splits_before_guessing)
+    },
+    sketch: Sketch.new(model),
+    advisor: Advisor.new(model, walls),
+  }
 
-  search.patience = none
+  first = search.run(model, walls, ceiling)
+  if search.patience is not :gave_up { return first }
+
+  search.patience = :unlimited
   to_beat = first?.score else ceiling
   if to_beat is some(score) {
     for guess in search.guesses_below(score, model, walls) {
@@ -125,13 +145,13 @@ pub fn most_promising(model: Model, walls: [Linear], ceiling: i128?) -> Candidat
 // Searches all the sets from the start. It returns the best one that it finds below the ceiling,
 // which is the best that there is unless it gives up.
 fn Search.run(edit self, model: Model, walls: [Linear], ceiling: i128?) -> Candidate? {
-  claim if old @patience is none { @patience is none }
+  claim if old @patience is :unlimited { @patience is :unlimited }
   claim if result is some(found) {
     is_wanted(model, walls, found.set, ceiling) and found.score == model.least_score(found.set)
   }
 
   claim every set: List<Bool> {
-    if is_wanted(model, walls, set, ceiling) and @patience != 0 {
+    if is_wanted(model, walls, set, ceiling) and @patience is not :gave_up {
       result is some(found) and found.score <= model.least_score(set)
     }
   }
@@ -205,21 +225,23 @@ fn Search.explore(
   claim terminates
   claim walls == old walls and @constraints == old @constraints
   claim @follows(old self, model, walls)
-  claim if old @patience is none { @patience is none }
-  claim if old @patience == 0 { @patience == 0 }
+  claim if old @patience is :unlimited { @patience is :unlimited }
+  claim if old @patience is :gave_up { @patience is :gave_up }
   claim every set: List<Bool> {
-    if is_inside(set, old region) and @patience != 0 { not is_wanted(model, walls, set, @ceiling) }
+    if is_inside(set, old region) and @patience is not :gave_up {
+      not is_wanted(model, walls, set, @ceiling)
+    }
   }
 
   inherited = @constraints.size
-  while @patience != 0 and @narrow(model, walls, edit region, edit guide) {
+  while @patience is not :gave_up and @narrow(model, walls, edit region, edit guide) {
     // The constraints stay valid, and no wanted set leaves the region without being considered.
     invariant are_valid(@constraints, model, walls) and @follows(old self, model, walls)
     invariant walls == old walls and (old @constraints).is_prefix_of(@constraints)
-    invariant @patience == 0 or keeps_wanted(model, walls, old region, region, @ceiling)
+    invariant @patience is :gave_up or keeps_wanted(model, walls, old region, region, @ceiling)
     decreases undecided_count(region)
 
-    if @ceiling is not none and @patience is some(left) { @patience = left - 1 }
+    if @ceiling is not none { @patience = @patience.after_a_split() }
     point = guide.relaxation.point()
     if totals_left > 0
         and guide.doubt is none
