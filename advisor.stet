@@ -36,6 +36,10 @@ const least_fine_share = 1.0 / 512.0
 // Two walls, one of which every set clears. The first is nearer the relaxation's point.
 pub data Split { nearer: Linear, further: Linear }
 
+pub spec fn Split.leaves_no_set_out(self) -> Bool {
+  every set: List<Bool> { @nearer.value(set) <= 0 or @further.value(set) <= 0 }
+}
+
 pub type Advisor {
   contenders: List<Measure>,
 
@@ -60,11 +64,7 @@ pub fn Advisor.new(model: Model, walls: [Linear]) -> Advisor {
 // Splits on a measure, unless it's better to decide one commitment. The room is how far the
 // relaxation's score is below the ceiling, or 0 if there's none.
 pub fn Advisor.split(self, relaxation: Relaxation, region: [Choice], room: F64) -> Split? {
-  claim if result is some(split) {
-    every set: List<Bool> {
-      split.nearer.value(set) <= 0 or split.further.value(set) <= 0
-    }
-  }
+  claim if result is some(split) { split.leaves_no_set_out() }
 
   point = relaxation.point()
   most_dead_ends = @dead_ends_of_fractions(point).max() else 0

@@ -10,7 +10,7 @@
 // below a guess is the best of all, and a guess that's too low is soon ruled out.
 part lemmas/search
 
-import ./advisor { Advisor }
+import ./advisor { Advisor, Split }
 import ./linear {
   Choice, Linear, are_twins_in, treat_alike, choice_of, clears, is_inside, is_within, mirrored,
   undecided_count,
@@ -50,13 +50,8 @@ pub spec fn is_wanted(model: Model, walls: [Linear], set: [Bool], ceiling: i128?
     and if ceiling is some(limit) { model.least_score(set) < limit } else { true }
 }
 
-// How long a run may go on. Only the splits that it makes under a ceiling count.
+// How long a run may go on.
 type Patience = unlimited | splits_left(Int) | gave_up
-
-fn Patience.after_a_split(self) -> Patience {
-  :splits_left(count) = self else return self
-  if count > 1 { :splits_left(count - 1) } else { :gave_up }
-}
 
 type Search {
   // Only a set that scores less than this is wanted. It falls as better ones are found.
@@ -68,6 +63,13 @@ type Search {
   constraints: List<Constraint> = [],
   sketch: Sketch,
   advisor: Advisor,
+}
+
+// Only a split under a ceiling uses up patience, since there's nothing to guess from before that.
+fn Search.count_split(edit self) {
+  if @ceiling is not none and @patience is :splits_left(count) {
+    @patience = if count > 1 { :splits_left(count - 1) } else { :gave_up }
+  }
 }
 
 // The floats that lead the search through a region.
@@ -209,24 +211,20 @@ fn estimate_near(model: Model, sketch: Sketch, point: [F64]) -> Linear {
   model.underestimate(highest.cuts, highest.worst_scenario)
 }
 
-// Splits the region on one choice after another. It recurses into one half, and the loop carries on
-// with the other. It may split on a total instead, such as a count, up to totals_left levels deep.
-// Each side of a total is one more wall, for as long as that side is explored.
+// Narrows and splits a region until none of it is left, or the search gives up. It may split on
+// measures up to measures_left levels deep.
 fn Search.explore(
   edit self,
   model: Model,
   edit walls: List<Linear>,
   take region: List<Choice>,
   take guide: Guide,
-  totals_left: Size,
+  measures_left: Size,
 ) {
   proved require are_valid(@constraints, model, walls) and region.size == model.size()
-  decreases undecided_count(region) + totals_left
+  decreases (undecided_count(region) + measures_left, 1)
   claim terminates
-  claim walls == old walls and @constraints == old @constraints
-  claim @follows(old self, model, walls)
-  claim if old @patience is :unlimited { @patience is :unlimited }
-  claim if old @patience is :gave_up { @patience is :gave_up }
+  claim walls == old walls and @has_come_back_to(old self, model, walls)
   claim every set: List<Bool> {
     if is_inside(set, old region) and @patience is not :gave_up {
       not is_wanted(model, walls, set, @ceiling)
@@ -241,20 +239,12 @@ fn Search.explore(
     invariant @patience is :gave_up or keeps_wanted(model, walls, old region, region, @ceiling)
     decreases undecided_count(region)
 
-    if @ceiling is not none { @patience = @patience.after_a_split() }
+    @count_split()
     point = guide.relaxation.point()
-    if totals_left > 0
+    if measures_left > 0
         and guide.doubt is none
         and @advisor.split(guide.relaxation, region, guide.room_below(@ceiling)) is some(split) {
-      guide.relaxation.drop_loose_planes()
-      walls.push(split.nearer)
-
-      // allow(deep-input): each level uses up a total, and there's one for each commitment.
-      @explore(model, edit walls, copy region, copy guide, totals_left - 1)
-      if @ceiling is none { @advisor.note_dead_end(point) }
-      walls[walls.size - 1] = split.further
-      @explore(model, edit walls, region, guide, totals_left - 1)
-      _ = walls.pop()
+      @split_on_measure(model, edit walls, region, guide, point, split, measures_left)
       break
     }
 
@@ -273,23 +263,77 @@ fn Search.explore(
       break
     }
 
-    is_corner = point.all(value => distance_from_whole(value) < corner_margin)
-    if is_corner { @consider(model, walls, point.map(value => value > 0.5)) }
-
-    // The half that's nearer the point goes first, as it's likelier to lower the ceiling. But a
-    // corner has just been tried, and following it would recurse once for each commitment.
-    is_made = (point[branch] > 0.5) != is_corner
-    var half = copy region
-    half[branch] = choice_of(is_made)
-    guide.relaxation.drop_loose_planes()
-
-    // allow(deep-input): each level decides at least one more commitment.
-    @explore(model, edit walls, half, copy guide, totals_left)
-    if @ceiling is none { @advisor.note_dead_end(point) }
-    exclude_half(model, walls, edit region, half, branch, is_made)
+    @split_on_commitment(model, edit walls, edit region, edit guide, point, branch, measures_left)
   }
 
   @constraints.truncate(inherited)
+}
+
+// Explores both sides of a split. Each side is one more wall, for as long as it's explored.
+fn Search.split_on_measure(
+  edit self,
+  model: Model,
+  edit walls: List<Linear>,
+  take region: List<Choice>,
+  take guide: Guide,
+  point: [F64],
+  split: Split,
+  measures_left: Size,
+) {
+  proved require are_valid(@constraints, model, walls) and region.size == model.size()
+  proved require split.leaves_no_set_out() and measures_left > 0
+  decreases (undecided_count(region) + measures_left, 0)
+  claim walls == old walls and @has_come_back_to(old self, model, walls)
+  claim every set: List<Bool> {
+    if is_inside(set, old region) and @patience is not :gave_up {
+      not is_wanted(model, walls, set, @ceiling)
+    }
+  }
+
+  guide.relaxation.drop_loose_planes()
+  walls.push(split.nearer)
+
+  // allow(deep-input): each level uses up a measure, and there's one for each commitment.
+  @explore(model, edit walls, copy region, copy guide, measures_left - 1)
+  if @ceiling is none { @advisor.note_dead_end(point) }
+  walls[walls.size - 1] = split.further
+  @explore(model, edit walls, region, guide, measures_left - 1)
+  _ = walls.pop()
+}
+
+// Explores the half of a region in which the branch is decided one way, and leaves the caller the
+// rest.
+fn Search.split_on_commitment(
+  edit self,
+  model: Model,
+  edit walls: List<Linear>,
+  edit region: [Choice],
+  edit guide: Guide,
+  point: [F64],
+  branch: Size,
+  measures_left: Size,
+) {
+  proved require are_valid(@constraints, model, walls) and region.size == model.size()
+  proved require branch < region.size and region[branch] is :undecided
+  decreases (undecided_count(region) + measures_left, 0)
+  claim walls == old walls and @has_come_back_to(old self, model, walls)
+  claim undecided_count(region) < undecided_count(old region)
+  claim @patience is :gave_up or keeps_wanted(model, walls, old region, region, @ceiling)
+
+  is_corner = point.all(value => distance_from_whole(value) < corner_margin)
+  if is_corner { @consider(model, walls, point.map(value => value > 0.5)) }
+
+  // The half that's nearer the point goes first, as it's likelier to lower the ceiling. But a
+  // corner has just been tried, and following it would recurse once for each commitment.
+  is_made = (point[branch] > 0.5) != is_corner
+  var half = copy region
+  half[branch] = choice_of(is_made)
+  guide.relaxation.drop_loose_planes()
+
+  // allow(deep-input): each level decides at least one more commitment.
+  @explore(model, edit walls, half, copy guide, measures_left)
+  if @ceiling is none { @advisor.note_dead_end(point) }
+  exclude_half(model, walls, edit region, half, branch, is_made)
 }
 
 // Leaves out of a region the half that has been explored, in which the branch is decided one way.

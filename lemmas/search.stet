@@ -28,6 +28,14 @@ spec fn Search.has_only_added_to(self, earlier: Search) -> Bool {
     and earlier.constraints.is_prefix_of(@constraints)
 }
 
+// Whether the search is back at an earlier state's constraints, and has found nothing or something
+// better. It can't have given up if its patience was unlimited, or carried on if it had given up.
+spec fn Search.has_come_back_to(self, earlier: Search, model: Model, walls: [Linear]) -> Bool {
+  @constraints == earlier.constraints
+    and @follows(earlier, model, walls)
+    and (earlier.patience is :splits_left(_) or @patience == earlier.patience)
+}
+
 spec fn keeps_wanted(
   model: Model,
   walls: [Linear],
