@@ -37,6 +37,16 @@ pub fn Linear.flat(size: Size, constant: i128) -> Linear {
   flat
 }
 
+// Returns the function that adds up the amounts of the commitments that a set makes.
+pub fn Linear.total_of(amounts: [Int]) -> Linear {
+  claim result.constant == 0 and result.slopes == amounts
+  claim every set: List<Bool> {
+    result.value(set) == chosen_total(amounts, set, amounts.size)
+  }
+
+  Linear { constant: 0, slopes: amounts.map(amount => i128(amount)) }
+}
+
 pub fn Linear.at(self, set: [Bool]) -> i128 {
   require set.size == @slopes.size
   claim result == @value(set)

@@ -5,6 +5,7 @@ fn linear_of(numbers: [Int; 4]) -> Linear {
 }
 
 expect linear_of([10, 1, -20, 300]).at([true, true, false]) == -9
+expect Linear.total_of([1, -20, 300]).at([true, true, false]) == -19
 expect Linear.flat(2, 7).at([true, false]) == 7
 expect Linear.flat(0, 7).at([]) == 7
 

@@ -63,9 +63,9 @@ fn Measure.count(kind: Kind, members: [Size]) -> Measure {
 
 // Returns the measure as a function of this many commitments.
 pub fn Measure.total(self, size: Size) -> Linear {
-  var total = Linear.flat(size, 0)
-  for term in @terms { total.slopes[term.commitment] = term.amount }
-  total
+  var amounts = List.filled(size, 0)
+  for term in @terms { amounts[term.commitment] = term.amount }
+  Linear.total_of(amounts)
 }
 
 pub fn Measure.at(self, point: [F64]) -> F64 {

@@ -12,7 +12,7 @@ fn model_of(fees: [Int], cuts: [List<Int>]) -> Model {
   model
 }
 
-expect direction_of(Linear { constant: 0, slopes: [0, -180, -315, 45] }) == some([0, 4, 7, -1])
+expect direction_of(Linear.total_of([0, -180, -315, 45])) == some([0, 4, 7, -1])
 expect direction_of(Linear.flat(2, 0)) is none
 
 test "amounts are counted in their steps, even from an offset or with a few odd ones" {
@@ -25,8 +25,7 @@ test "amounts are counted in their steps, even from an offset or with a few odd 
 expect in_steps(List.filled_by(30, i => i128(20 + 7 * i % 31))) is none
 
 fn has_measure(model: Model, amounts: [Int]) -> Bool {
-  measures_of(model)
-    .any(measure => measure.total(model.size()).slopes == amounts.map(each => i128(each)))
+  measures_of(model).any(measure => measure.total(model.size()) == Linear.total_of(amounts))
 }
 
 test "the commitments are counted and weighed" {
@@ -61,7 +60,7 @@ test "cuts that weigh the commitments in two ways leave just counts" {
 test "a measure's plane and value are those of its total" (region: [Choice; 4]) {
   terms: List<Term> = [Term { commitment: 0, amount: -3 }, Term { commitment: 2, amount: 8 }]
   measure = Measure { kind: :medium, terms }
-  expect measure.total(4) == Linear { constant: 0, slopes: [-3, 0, 8, 0] }
+  expect measure.total(4) == Linear.total_of([-3, 0, 8, 0])
   expect measure.plane_in(region) == sketch.plane_in(region, measure.total(4))
   expect measure.at([1.0, 0.5, 0.25, 1.0]) == -1.0
 }

@@ -4,7 +4,6 @@
 // scale. That keeps an average exact.
 part lemmas/model
 
-import ./cut { Cut, widen }
 import ./evidence { Evidence, Extent, Outcome, Reason }
 import ./linear { Choice, Linear, is_inside, mirrored }
 
@@ -90,7 +89,7 @@ pub fn Model.new(problem: Problem) -> Model fails InvalidProblem {
   }
 
   Model {
-    upfront: widen(Cut { constant: 0, slopes: problem.upfront_costs }),
+    upfront: Linear.total_of(problem.upfront_costs),
     weights,
     scale,
     scenarios: List.filled(count, Evidence.new(problem.upfront_costs.size)),

@@ -1,4 +1,5 @@
 import random
+import ./cut { Cut }
 import ./helpers { Shape, World }
 
 const both = [true, true]

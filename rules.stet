@@ -1,6 +1,5 @@
 // The rules that a caller sets on the commitments. Each is kept as one or two walls, which are
 // linear functions that are positive only for the sets that break it.
-import ./cut { Cut, widen }
 import ./linear { Linear, chosen_total, clears, is_within }
 
 // The totals that a rule allows. Each limit is inclusive.
@@ -72,7 +71,7 @@ internal fn Rule.walls(self, upfront: Linear) -> List<Linear> fails InvalidRule 
   match self {
     :total(amounts, limits) => {
       if amounts.size != size { fail :wrong_number_of_amounts }
-      limits.walls(widen(Cut { constant: 0, slopes: amounts }))
+      limits.walls(Linear.total_of(amounts))
     }
     :budget(most) => Limits.at_most(most).walls(upfront)
     :count(commitments, limits) => limits.walls(count_of(commitments, size))
@@ -95,14 +94,14 @@ fn count_of(commitments: [Int], size: Size) -> Linear fails InvalidRule {
       and every set: List<Bool> { result.value(set) == made_count(commitments, set) }
   }
 
-  var count = Linear.flat(size, 0)
+  var amounts = List.filled(size, 0)
   for commitment in commitments {
     if not (0 <= commitment < size) { fail :no_such_commitment(commitment) }
-    if count.slopes[commitment] != 0 { fail :repeated_commitment(commitment) }
-    count.slopes[commitment] = 1
+    if amounts[commitment] != 0 { fail :repeated_commitment(commitment) }
+    amounts[commitment] = 1
   }
 
-  count
+  Linear.total_of(amounts)
 }
 
 fn Limits.walls(self, total: Linear) -> List<Linear> fails InvalidRule {

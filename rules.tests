@@ -1,7 +1,7 @@
 import random
 import ./helpers { Shape, World, all_sets, is_obeyed }
 
-const fees = Linear { constant: 0, slopes: [100, 150, 260] }
+const fees = Linear.total_of([100, 150, 260])
 
 fn allowed_count(rule: Rule) -> Int {
   walls = rule.walls(fees)
@@ -43,7 +43,7 @@ test "a rule can only name a commitment that exists" {
 
 test "a set is within a rule's walls exactly if it obeys the rule" (shape: Shape) {
   world = World.new(shape)
-  upfront = widen(Cut { constant: 0, slopes: world.problem.upfront_costs })
+  upfront = Linear.total_of(world.problem.upfront_costs)
   var rng = random.new(shape.seed)
   for _ in 0..10 {
     rule = world.random_rule(edit rng, shape)
@@ -56,8 +56,8 @@ test "a set is within a rule's walls exactly if it obeys the rule" (shape: Shape
 
 test "a repriced rule's walls go by the new upfront costs, whatever the old were" (shape: Shape) {
   world = World.new(shape)
-  earlier = Linear { constant: 0, slopes: List.filled(shape.size, i128(1000)) }
-  upfront = widen(Cut { constant: 0, slopes: world.problem.upfront_costs })
+  earlier = Linear.total_of(List.filled(shape.size, 1000))
+  upfront = Linear.total_of(world.problem.upfront_costs)
   var rng = random.new(shape.seed)
   for _ in 0..10 {
     rule = world.random_rule(edit rng, shape)
