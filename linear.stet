@@ -95,16 +95,11 @@ pub fn Linear.tighten(edit self) {
   claim @slopes == old @slopes
   claim every set: List<Bool> { (@value(set) <= 0) == ((old self).value(set) <= 0) }
 
-  var step = 0
-  for slope in @slopes { step = step.gcd(Int.of(slope.abs()) else return) }
+  highest = @round_down(0, List.filled(@slopes.size, Choice.undecided))
 
-  if step == 0 { return }
-  @constant += (-@constant).floor_mod(step)
-
-  // The step divides every slope, so a set's total can't fall between the two constants.
-  prove every set: List<Bool> { (@value(set) <= 0) == ((old self).value(set) <= 0) } by {
-    total_is_a_multiple(@slopes, set, step, @slopes.size)
-  }
+  // It would be sound to tighten a wall that has the lowest Int as an amount, but it would change
+  // which of several tied sets is proposed.
+  if highest != 0 and @slopes.all(slope => slope.abs() <= Int.max_value()) { @constant -= highest }
 }
 
 // Rounds a limit down to a whole number of steps from the region's least value. No set in the
@@ -113,13 +108,13 @@ pub fn Linear.round_down(self, limit: i128, region: [Choice]) -> i128 {
   require region.size == @slopes.size
   claim result <= limit
   claim every set: List<Bool> {
-    if is_inside(set, region) and @value(set) <= limit { @value(set) <= result }
+    if agrees_with(set, region) and @value(set) <= limit { @value(set) <= result }
   }
 
   step = @step_in(region)
   if step <= 1 { return limit }
   prove every set: List<Bool> {
-    if is_inside(set, region) { (@value(set) - @least_value(region)) % step == 0 }
+    if agrees_with(set, region) { (@value(set) - @least_value(region)) % step == 0 }
   } by {
     excess_is_a_multiple(@slopes, region, set, step, region.size)
   }
@@ -223,6 +218,13 @@ pub spec fn treat_alike(walls: [Linear], a: Int, b: Int) -> Bool {
 pub spec fn is_inside(set: [Bool], region: [Choice]) -> Bool {
   set.size == region.size
     and every i in 0..set.size { region[i] is :undecided or set[i] == (region[i] is :yes) }
+}
+
+// Whether a set of any size makes each of a region's decided choices.
+spec fn agrees_with(set: [Bool], region: [Choice]) -> Bool {
+  every i, choice in region {
+    choice is :undecided or (i < set.size and set[i]) == (choice is :yes)
+  }
 }
 
 pub spec fn undecided_count(region: [Choice]) -> Int {

@@ -49,3 +49,10 @@ test "tightening rounds the constant up to a multiple of the slopes' common divi
   wall.tighten()
   expect wall == linear_of([rounded, 20, 0, -30])
 }
+
+test "a wall with the lowest Int as an amount isn't tightened" {
+  slopes: List<i128> = [i128(Int.min_value()) * each(1, -1), 4]
+  var wall = Linear { constant: -3, slopes }
+  wall.tighten()
+  expect wall.constant == -3
+}

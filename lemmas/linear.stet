@@ -80,13 +80,6 @@ spec fn divides(divisor: Int, number: Int) -> Bool {
   number == 0 or (divisor > 0 and number % divisor == 0)
 }
 
-proof fn total_is_a_multiple(slopes: [i128], set: [Bool], step: Int, count: Int) {
-  require step > 0, every slope in slopes { divides(step, slope) }
-  claim chosen_total(slopes, set, count) % step == 0
-
-  if count > 0 { total_is_a_multiple(slopes, set, step, count - 1) }
-}
-
 proof fn excess_is_a_multiple(
   slopes: [i128],
   region: [Choice],
@@ -94,7 +87,7 @@ proof fn excess_is_a_multiple(
   step: Int,
   count: Int,
 ) {
-  require step > 0, slopes.size == region.size, is_inside(set, region), 0 <= count <= slopes.size
+  require step > 0, slopes.size == region.size, agrees_with(set, region), 0 <= count <= slopes.size
   require every i, slope in slopes {
     if region[i] is :undecided { divides(step, slope) }
   }
