@@ -54,6 +54,10 @@ fn Lot.only_set(self) -> List<Bool>? {
 
 pub type Frontier {
   lots: Heap<Lot>,
+
+  // The sets that have failed or been fully evaluated. The model knows them too, but it keeps its
+  // failures by scenario. Asking it whether a set had failed before, or how many have, would make
+  // each report of a failure take a pass over all the scenarios.
   settled: Set<List<Bool>> = Set(),
   steps_left: Int = 0,
   hits: Int = 0,

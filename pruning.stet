@@ -6,7 +6,7 @@ import ./linear { Choice, Linear, is_inside, undecided_count }
 import ./relaxation { Multiplier }
 
 // An estimate is at most every set's estimated score. A wall is positive only for sets that fail,
-// or that break a rule.
+// that break a rule, or that are on the other side of a split from the side that's being explored.
 pub type Kind = estimate | wall
 pub data Constraint { kind: Kind, linear: Linear }
 

@@ -19,7 +19,7 @@ import ./measure { loads_of }
 import ./model { Model, mirror_is_as_good }
 import ./pruning { Constraint }
 import ./relaxation { Plane, Relaxation, tolerance }
-import ./sketch { Sketch, most_violated, plane_in }
+import ./sketch { Sketch, most_violated_wall, plane_in }
 
 // A region is split after this many constraints have been added for it, even if more would help.
 const max_refinements = 50
@@ -435,11 +435,11 @@ fn Search.refine(
   claim are_valid(@constraints, model, walls) and @has_only_added_to(old self)
 
   point = guide.relaxation.point()
-  if most_violated(walls, region, point) is some(at) {
+  if most_violated_wall(walls, region, point) is some(at) {
     return @add_wall(walls[at], region, edit guide)
   }
 
-  if @sketch.most_violated_wall(point) is some(id) {
+  if @sketch.most_violated_failure_cut(point) is some(id) {
     return @add_wall(model.scenarios[id.scenario].failure_cuts[id.position], region, edit guide)
   }
 

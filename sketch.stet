@@ -1,11 +1,12 @@
-// A copy of a model's cuts in floats, for finding those that matter at a fractional point.
+// Finds the cuts and the walls that matter at a fractional point. A Sketch is a copy of a model's
+// cuts in floats.
 import ./linear { Choice, Linear }
 import ./model { CutId, Model }
 import ./relaxation { Plane, tolerance }
 
-data Wall { id: CutId, plane: Plane, steepness: F64 }
+data FailureCut { id: CutId, plane: Plane, steepness: F64 }
 
-pub type Sketch { scenarios: List<List<Plane>>, walls: List<Wall> }
+pub type Sketch { scenarios: List<List<Plane>>, failure_cuts: List<FailureCut> }
 
 // The position of each scenario's highest cut, and the scenario in which that's highest.
 pub data Highest { cuts: List<Size>, worst_scenario: Size }
@@ -30,16 +31,20 @@ pub fn plane_in(region: [Choice], linear: Linear, origin: i128 = 0) -> Plane {
 }
 
 pub fn Sketch.new(model: Model) -> Sketch {
-  var walls = List<Wall>()
+  var failure_cuts = List<FailureCut>()
   for scenario, evidence in model.scenarios {
     for position, cut in evidence.failure_cuts {
       plane = plane_of(cut)
-      walls.push(Wall { id: CutId { scenario, position }, steepness: plane.steepness(), plane })
+      failure_cuts.push(FailureCut {
+        id: CutId { scenario, position },
+        steepness: plane.steepness(),
+        plane,
+      })
     }
   }
 
   scenarios = model.scenarios.map(evidence => evidence.cuts.map(cut => plane_of(cut)))
-  Sketch { scenarios, walls }
+  Sketch { scenarios, failure_cuts }
 }
 
 pub fn Sketch.highest_cuts(self, point: [F64]) -> Highest {
@@ -55,14 +60,14 @@ pub fn Sketch.highest_cuts(self, point: [F64]) -> Highest {
 }
 
 // Returns the failure cut that a point is furthest beyond, if it's beyond any.
-pub fn Sketch.most_violated_wall(self, point: [F64]) -> CutId? {
-  wall = try @walls.max_by(each => each.violation(point))
-  if wall.violation(point) > 0.0 { wall.id } else { none }
+pub fn Sketch.most_violated_failure_cut(self, point: [F64]) -> CutId? {
+  cut = try @failure_cuts.max_by(each => each.violation(point))
+  if cut.violation(point) > 0.0 { cut.id } else { none }
 }
 
-// How far a point is beyond this wall, or 0 if that may be only rounding. A whole coordinate has no
-// rounding error, however steep the wall is there.
-fn Wall.violation(self, point: [F64]) -> F64 {
+// How far a point is beyond this cut, or 0 if that may be only rounding. A whole coordinate has no
+// rounding error, however steep the cut is there.
+fn FailureCut.violation(self, point: [F64]) -> F64 {
   value = @plane.at(point)
   if value <= 0.0 { return 0.0 }
   for i, slope in @plane.slopes {
@@ -73,8 +78,12 @@ fn Wall.violation(self, point: [F64]) -> F64 {
 }
 
 // Returns the position of the wall that a point in a region is furthest beyond, if it's beyond any.
-// Whole coordinates are added up exactly, so that a huge slope doesn't hide the small ones.
-pub fn most_violated(walls: [Linear], region: [Choice], point: [F64]) -> Size? {
+//
+// This is apart from most_violated_failure_cut. Each scenario may have many of those cuts, and they
+// don't change during a search, so they're turned into floats once. The walls come and go with each
+// split, and a rule's amounts may be huge. So here whole coordinates are added up exactly, so that
+// a huge slope doesn't hide the small ones, and only the undecided slopes count as steepness.
+pub fn most_violated_wall(walls: [Linear], region: [Choice], point: [F64]) -> Size? {
   claim if result is some(at) { at < walls.size }
 
   if walls.is_empty() { return none }
