@@ -11,9 +11,6 @@ import ./rules { NamedRule, are_kept_in, obeys, obeys_at }
 pub data Report { commitments: List<Bool>, scenario: Int, outcome: Outcome }
 pub type Call = report(Report) | add_rule(Text, Rule) | change_price(Int, Int) | solve(Int, Size?)
 
-// What a caller can tell a planner without a solver.
-pub type Entry = report(Report) | rule(Text, Rule) | price(Int, Int)
-
 // A generic function is only proved for the closures that are passed to it. This port stands for
 // any solver, since it may give any answer or fail, and needn't do the same twice.
 pub port Solver {
@@ -47,6 +44,7 @@ fn make_call(edit planner: Planner, call: Call) {
   claim loses_nothing(planner, old planner)
   claim call is :change_price(_, _) or carries_on(planner, old planner)
   claim call is :add_rule(_, _) or planner.rules.size == old planner.rules.size
+  claim call is :solve(_, _) or adds_only(planner, old planner, [call])
 
   match call {
     :report(report) => planner.report(
@@ -99,76 +97,60 @@ proof fn carrying_on_adds_up(first: Planner, second: Planner, third: Planner) {
   claim carries_on(third, first)
 }
 
-// Enters any reports, rules and prices, and carries on past those that are refused.
-fn enter_all(edit planner: Planner, entries: [Entry]) {
+// Enters any reports, rules and prices, and carries on past those that are refused. It's apart from
+// call_all since it claims that nothing else is learned, which isn't so once a solver has answered.
+fn enter_all(edit planner: Planner, calls: [Call]) {
+  proved require needs_no_solver(calls)
   claim planner.model.remembers(old planner.model)
-  claim gives_a_price(entries) or planner.model.upfront == old planner.model.upfront
-  claim every set: List<Bool> {
-    every costs: List<Int> {
-      if (old planner.model).admits(set, costs) and are_true_of(entries, set, costs) {
-        planner.model.admits(set, costs)
-      }
-    }
-  }
+  claim changes_a_price(calls) or planner.model.upfront == old planner.model.upfront
+  claim adds_only(planner, old planner, calls)
 
-  claim every set: List<Bool> {
-    every upfront: Linear {
-      if set.size == planner.model.size()
-          and obeys_at(set, old planner.rules, upfront)
-          and are_obeyed_by(entries, set, upfront) {
-        obeys_at(set, planner.rules, upfront)
-      }
-    }
-  }
-
-  for entry in entries {
+  for call in calls {
     invariant planner.model.remembers(old planner.model)
-    invariant gives_a_price(entries) or planner.model.upfront == old planner.model.upfront
-    invariant every set: List<Bool> {
-      every costs: List<Int> {
-        if (old planner.model).admits(set, costs) and are_true_of(entries, set, costs) {
-          planner.model.admits(set, costs)
-        }
-      }
-    }
+    invariant changes_a_price(calls) or planner.model.upfront == old planner.model.upfront
+    invariant adds_only(planner, old planner, calls)
 
-    invariant every set: List<Bool> {
-      every upfront: Linear {
-        if set.size == planner.model.size()
-            and obeys_at(set, old planner.rules, upfront)
-            and are_obeyed_by(entries, set, upfront) {
-          obeys_at(set, planner.rules, upfront)
-        }
-      }
-    }
-
-    match entry {
-      :report(report) => planner.report(
-        report.commitments, report.scenario, report.outcome,
-      ) catch _ {}
-      :rule(name, rule) => planner.add_rule(name, rule) catch _ {}
-      :price(commitment, price) => planner.change_price(commitment, price) catch _ {}
-    }
+    make_call(edit planner, call)
   }
 }
 
-spec fn gives_a_price(entries: [Entry]) -> Bool {
-  any entry in entries { entry is :price(_, _) }
+spec fn needs_no_solver(calls: [Call]) -> Bool {
+  every call in calls { call is not :solve(_, _) }
+}
+
+// Whether a planner has ruled out no costs and no set, except by these calls' reports and rules.
+spec fn adds_only(now: Planner, earlier: Planner, calls: [Call]) -> Bool {
+  (every set: List<Bool> {
+    every costs: List<Int> {
+      if earlier.model.admits(set, costs) and are_true_of(calls, set, costs) {
+        now.model.admits(set, costs)
+      }
+    }
+  })
+    and every set: List<Bool> {
+      every upfront: Linear {
+        if set.size == now.model.size()
+            and obeys_at(set, earlier.rules, upfront)
+            and are_obeyed_by(calls, set, upfront) {
+          obeys_at(set, now.rules, upfront)
+        }
+      }
+    }
 }
 
 // Whether no report is wrong about a set that works in every scenario, at these follow-up costs.
-spec fn are_true_of(entries: [Entry], set: [Bool], costs: [Int]) -> Bool {
-  every entry in entries {
-    if entry is :report(report) and 0 <= report.scenario < costs.size {
+spec fn are_true_of(calls: [Call], set: [Bool], costs: [Int]) -> Bool {
+  every call in calls {
+    if call is :report(report) and 0 <= report.scenario < costs.size {
       report.outcome.admits(report.commitments, set, costs[report.scenario])
     }
   }
 }
 
 // Whether a set obeys each valid rule, going by the rule's own words.
-spec fn are_obeyed_by(entries: [Entry], set: [Bool], upfront: Linear) -> Bool {
-  every entry in entries {
-    if entry is :rule(_, rule) and rule.is_valid(set.size) { rule.allows(set, upfront) }
+spec fn are_obeyed_by(calls: [Call], set: [Bool], upfront: Linear) -> Bool {
+  every call in calls {
+    if call is :add_rule(_, rule) and rule.is_valid(set.size) { rule.allows(set, upfront) }
   }
 }
 
@@ -426,20 +408,20 @@ proof fn rounding_keeps_order(low: Int, high: Int, scale: Int) {
 // worse.
 pub fn no_better_set_is_missed(
   problem: Problem,
-  entries: [Entry],
+  calls: [Call],
   rival: List<Bool>,
   costs: List<Int>,
 ) -> (Planner, Progress) {
   proved require rival.size == problem.upfront_costs.size and costs.size == problem.scenario_count
-  proved require are_true_of(entries, rival, costs)
+  proved require needs_no_solver(calls) and are_true_of(calls, rival, costs)
   claim if succeeds { result.0.model.is_for_repriced(problem) }
-  claim if succeeds and not gives_a_price(entries) { result.0.model.is_for(problem) }
-  claim if succeeds and are_obeyed_by(entries, rival, result.0.model.upfront) {
+  claim if succeeds and not changes_a_price(calls) { result.0.model.is_for(problem) }
+  claim if succeeds and are_obeyed_by(calls, rival, result.0.model.upfront) {
     result.1.best is not none or result.1.proposal is not none
   }
 
   claim if succeeds
-      and are_obeyed_by(entries, rival, result.0.model.upfront)
+      and are_obeyed_by(calls, rival, result.0.model.upfront)
       and result.1.best is some(best) {
     known = result.0.model
     rival_score = known.exact_score(rival, costs)
@@ -450,10 +432,10 @@ pub fn no_better_set_is_missed(
 
   var planner = Planner.new(problem)
   prove planner.model.admits(rival, costs)
-  enter_all(edit planner, entries)
+  enter_all(edit planner, calls)
   proof best_case_is_a_lower_bound(planner.model, rival, costs)
   progress = planner.propose()
-  prove if are_obeyed_by(entries, rival, planner.model.upfront) { obeys(rival, planner.rules) }
+  prove if are_obeyed_by(calls, rival, planner.model.upfront) { obeys(rival, planner.rules) }
   proof if obeys(rival, planner.rules) {
     gap_covers_rival(planner.model, planner.rules, progress, rival, costs)
   }
@@ -523,16 +505,16 @@ proof fn recorded_cuts_respect_costs(model: Model) {
 // about it, solve recommends a set that's within max_gap of it.
 pub fn solve_misses_no_better_set(
   problem: Problem,
-  entries: [Entry],
+  calls: [Call],
   max_gap: Size,
   rival: List<Bool>,
   costs: List<Int>,
 ) -> (Planner, Progress) {
   proved require rival.size == problem.upfront_costs.size and costs.size == problem.scenario_count
-  proved require are_true_of(entries, rival, costs)
+  proved require needs_no_solver(calls) and are_true_of(calls, rival, costs)
   claim if succeeds { result.0.model.is_for_repriced(problem) }
-  claim if succeeds and not gives_a_price(entries) { result.0.model.is_for(problem) }
-  claim if succeeds and are_obeyed_by(entries, rival, result.0.model.upfront) {
+  claim if succeeds and not changes_a_price(calls) { result.0.model.is_for(problem) }
+  claim if succeeds and are_obeyed_by(calls, rival, result.0.model.upfront) {
     known = result.0.model
     (any recourse.ask(_, set, scenario) returned outcome {
       scenario < costs.size and not outcome.admits(set, rival, costs[scenario])
@@ -544,13 +526,14 @@ pub fn solve_misses_no_better_set(
 
   var planner = Planner.new(problem)
   prove planner.model.admits(rival, costs)
-  enter_all(edit planner, entries)
+  enter_all(edit planner, calls)
   prove planner.model.admits(rival, costs)
   progress = planner.solve((set, scenario) => Solver.answer(set, scenario), max_gap)
 
   // Calling propose brings in its claims, which then hold of what solve returned.
   again = planner.propose()
   prove again == progress
+  prove if are_obeyed_by(calls, rival, planner.model.upfront) { obeys(rival, planner.rules) }
   proof if planner.model.admits(rival, costs) and obeys(rival, planner.rules) {
     gap_covers_rival(planner.model, planner.rules, again, rival, costs)
   }
