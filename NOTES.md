@@ -36,5 +36,6 @@ None.
 - "A needs A" names a commitment twice, so it's refused.
 - Any text is a rule's name, even an empty one, and names are compared exactly.
 - A price cut is judged against the last lower bound that `propose` would have given, whether or not
-  I asked for it. That bound is rounded down, so a fall within the same whole unit is accepted. Since
-  it goes by estimates, a price may be refused although no set really costs less than the bound.
+  I asked for it. That bound is rounded down, so a fall within the same whole unit is accepted. The
+  check goes by estimates, so it may refuse a price although no set really costs less than the
+  bound.

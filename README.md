@@ -1,16 +1,30 @@
 # recourse
 
-Commit now, adjust later. This Stet package chooses which capacities to reserve before you know
-which of several scenarios will happen.
+This Stet package helps you to commit now and adjust later. It chooses which capacities to reserve,
+such as trucks, depots or power plants, before you know which of several scenarios will happen. It
+finds the choice that costs least on average, or in the worst case.
 
-It proposes a set of yes-or-no commitments. Your own solver returns each scenario's follow-up cost
-with a *cut*, which is a linear lower estimate of that cost for every other set too. The package
-searches the cuts for its next proposal, so a lower bound rises and the best cost falls until they
+You supply a *solver*, which is a function that says what a set of yes-or-no commitments would cost
+to follow up in one scenario. With that cost it returns a *cut*, which is a linear lower estimate of
+the cost for every other set too. The package proposes a set, learns from your solver's answers, and
+searches the cuts for its next proposal. A lower bound rises and the best cost falls until they
 meet. The method is known as Benders decomposition.
 
-## Using it
+It's proved that if your solver's answers are true, a planner's first full search recommends the
+cheapest set that works and obeys your rules. How long that takes is only tested. "What's proved"
+and "Speed" have the details.
 
-Add it to your project with `stet add DIR planning/recourse`, where DIR is this folder.
+## A first plan
+
+In an empty folder, create a program and add this package to it. Replace DIR with the path of the
+folder that holds this README.
+
+```sh
+stet new . tool empty
+stet add DIR planning/recourse
+```
+
+Replace src/main.stet with this program.
 
 ```stet
 import planning/recourse { Cut, Outcome, Planner, Problem }
@@ -38,9 +52,26 @@ fn main() {
 }
 ```
 
-That prints `[true, true, false] costs 355: [0, 0, 315] later, gap 0`. demo/main.stet is a fuller
-example, with weights, scenarios that can fail, and the bounds closing in. Build and run it with
-`stet build demo/main.stet -o tmp/demo && tmp/demo`.
+Then run it.
+
+```sh
+stet run
+```
+
+It prints this line.
+
+```text
+[true, true, false] costs 355: [0, 0, 315] later, gap 0
+```
+
+So it's best to book the first two trucks, for 250. They leave 315 to pay on the day if the demand
+is 90 tons, and nothing otherwise, which makes 355 on average. The gap of 0 says that no other
+booking is cheaper.
+
+demo/main.stet is a fuller example, with weights, scenarios that can fail, and the bounds closing
+in. To see it, run `stet run demo/main.stet` in this package's folder.
+
+## The calls
 
 | Call | What it does |
 |-|-|
@@ -57,12 +88,13 @@ example, with weights, scenarios that can fail, and the bounds closing in. Build
 
 `best` has the `commitments`, their `upfront_cost`, their follow-up `scenario_costs`, their overall
 `cost`, the `lower_bound` and the `gap`. An average `cost` and `lower_bound` are rounded down and
-the gap is rounded up, so a gap of 0 means exactly optimal.
+the gap is rounded up, so a gap of 0 means exactly optimal. There's no `best`, and so no lower bound
+or gap, until some set that obeys the rules has been solved in every scenario.
 
 ## Rules
 
 Rules limit the sets that are proposed, put to your solver and recommended. The lower bound and the
-gap concern only those sets too. With the trucks above:
+gap concern only those sets too. To try some, give the first program this `main`.
 
 ```stet
 fn main() {
@@ -185,69 +217,79 @@ about sets that are never reported can't be caught, and may hide the best one.
 ## Speed
 
 The search for a proposal is exact, so it can take time exponential in the number of commitments,
-and `max_proposals` doesn't limit a single search. These are the times to reach a gap of 0 in
-bench/main.stet, which sites depots, on one core.
+and `max_proposals` doesn't limit a single search. The times here are for one core, and for a
+program from `stet build`, since `stet run` doesn't optimize.
 
-| Commitments | Scenarios | Average | Worst case | Memory |
-|-:|-:|-:|-:|-:|
-| 30 | 50 | 0.04 s | 0.05 s | under 20 MB |
-| 50 | 50 | 0.7 s | 0.4 s | under 20 MB |
-| 100 | 20 | 8 s | 26 s | under 20 MB |
-| 30 | 1,000 | 3 s | 0.2 s | under 20 MB |
-| 30 | 10,000 | 72 s | 2 s | 170 MB |
+### What's quick
 
-You can use a huge number for a penalty, a forbidden commitment or an unlimited capacity. Memory can
-grow with the square of the commitments: covering one demand from 1,000 of them takes 22 MB, and
-from 10,000 it takes up to 1.9 GB.
+Problems like the trucks', in which each commitment has a size and a fee, mostly take under a tenth
+of a second. That holds with or without a budget and new prices, for each of these kinds.
 
-These kinds of problem are quick, with or without a budget and new prices.
+- There are 100 trucks, which have one size, a few sizes or one fee, or are priced by the ton. They
+  needn't be able to meet a demand exactly.
+- Those trucks, or mixed ones, have weights in parts per billion and fees in cents.
+- The trucks come from a price list of up to 20 models and 20 of each, perhaps with discounts or a
+  few rules.
+- There are up to 300 trucks of four sizes, and each has its own fee.
+- There are 100 trucks and three dozen of the usual rules. `why_no_set` is as quick there.
 
-| Problem | Time |
-|-|-:|
-| 100 trucks of one size, a few sizes or one fee | under 0.1 s |
-| 100 trucks that are priced by the ton, whether or not they can meet a demand exactly | under 0.1 s |
-| Either of those, or mixed trucks, with weights in parts per billion and fees in cents | under 0.1 s |
-| A price list of up to 20 models and 20 of each, with or without discounts or a few rules | mostly under 0.1 s |
-| Up to 300 trucks of four sizes, each with its own fee | mostly under 0.1 s |
-| 100 trucks and three dozen of the usual rules, for `solve` or `why_no_set` | mostly under 0.1 s |
-| 14 trucks whose failures have no cuts, in 15,000 questions | under 0.1 s |
-| 12 trucks with weak cuts, in 12,000 questions | 1 s |
+If the cuts all differ, as they do for the depots in bench/main.stet, 50 commitments and 50
+scenarios take under a second. With 30 commitments, 1,000 scenarios take a few seconds, and 10,000
+can take over a minute.
 
-Of 18,000 random fleets from price lists or of four sizes, the usual one took 0.01 s, and one took
-over a second. test/price_lists.sh prints the times of such fleets.
+A solver with little to say is fine for a small problem. Fourteen trucks whose failures have no cuts
+take under a tenth of a second, and twelve with weak cuts take a second, although each needs over
+10,000 questions.
 
-**These kinds can still take minutes, or far longer.**
+### What can be slow
 
-- About 100 commitments or more whose cuts all differ, as the depots' do.
-- Many commitments whose fees go by their size, if the scenarios disagree about the sizes, or if
-  there are two unrelated series of sizes, such as multiples of 25 tons and multiples of 9. It's the
-  same if the sizes are large and have no common step, such as weights to the gram.
-- Rarely, a fleet that's priced only roughly by the ton, such as a price list whose rates are all
-  within a few percent, mostly under rules or with huge scores. In random trials of up to 400
-  trucks, fewer than one in 1,000 took over two seconds.
-- Trucks that are priced by the ton, if fitting a budget comes down to a billionth of a fee.
-- Thousands of mixed trucks, above all under a budget.
-- A solver with little to say, from about 15 commitments with weak cuts, or 25 with failures that
-  have no cuts. Each one more can double the questions, and every cut is checked against every cost,
-  so 14 trucks with weak cuts take 10 to 20 s. Beyond about 20 commitments, a few thousand questions
-  can be too many if a rule asks for at least so many commitments.
-- Rules that pose a puzzle, such as many `:exactly` rules on lists that overlap, a conflict that
+These kinds of problem can take minutes, or far longer.
+
+- There are about 100 commitments or more, and their cuts all differ.
+- Many commitments have fees that go by their size, and the scenarios disagree about the sizes. It's
+  the same if there are two unrelated series of sizes, such as multiples of 25 tons and multiples of
+  9, or if the sizes are large and have no common step, such as weights to the gram.
+- A fleet is priced only roughly by the ton, as in a price list whose rates are all within a few
+  percent. This is rarely slow, and then mostly under rules or with huge costs and weights.
+- Trucks are priced by the ton, and fitting a budget comes down to a billionth of a fee.
+- There are thousands of mixed trucks, above all under a budget.
+- The solver has little to say, and there are about 15 commitments or more with weak cuts, or 25
+  with failures that have no cuts. Each one more can double the questions, and every cut is checked
+  against every cost. Beyond about 20 commitments, a few thousand questions can be too many if a
+  rule asks for at least so many commitments.
+- The rules pose a puzzle, such as many `:exactly` rules on lists that overlap, a conflict that
   comes down to odd and even, or amounts that are all huge and nearly equal. One `:count` rule is
   far quicker than a rule against each pair.
-- Many small plans that have nothing to do with each other. Give each its own planner.
+- One planner holds many small plans that have nothing to do with each other. Give each its own.
 
-`why_no_set` makes a search for each rule, and takes 0.5 s with 1,000 banned sets, and 18 s with
-5,000.
+`why_no_set` makes a search for each rule, so it's slow with thousands of them, as when you've
+banned 5,000 sets. Checking a price cut against a lower bound takes two searches.
 
-`change_price` works on a copy of what the planner knows, so it can briefly triple the memory.
-Checking a price cut against a lower bound also takes two searches. With 200,000 reports, a rise
-took 0.1 s and a price cut about 1 s.
+### Huge numbers
+
+You can use a huge number for a penalty, a forbidden commitment or an unlimited capacity, and the
+search stays quick. **But don't give one to `Cut.failure_from_floats`,** whose rounding goes by the
+cut's largest number. With a constant of 10 and slopes of -1e13 and -4, its cut is positive for no
+set, so the report is rejected. Give that capacity as no more than the demand, or build the `Cut`
+from whole numbers.
+
+### Memory
+
+The depots take under 20 MB with up to 1,000 scenarios, and 170 MB with 10,000. Three things can
+take much more.
+
+- `Planner.new` takes memory for each scenario, about 290 MB for a million with three commitments.
+  An absurd count, such as 1e12, runs out of memory, and isn't refused as an `InvalidProblem`.
+- Memory can grow with the square of the commitments. Covering one demand from 10,000 of them takes
+  up to 1.9 GB.
+- `change_price` works on a copy of what the planner knows, so it can briefly triple the memory.
 
 ## What's proved
 
-The claims are in recourse.stet, proved.stet and cut.stet. These hold after any calls of `report`,
-`add_rule`, `change_price` and `solve`, in any order, for what `propose` or `solve` returns. Costs
-and budgets are at today's prices, which are the last ones that were accepted.
+Stet proves the claims in recourse.stet, proved.stet and cut.stet for every input. The first of them
+are about what `propose` or `solve` returns, and hold after any calls of `report`, `add_rule`,
+`change_price` and `solve`, in any order. Costs and budgets are at today's prices, which are the
+last ones that were accepted.
 
 - A set that breaks a rule is never proposed or recommended. So the recommended upfront cost is
   never over a budget.
@@ -286,7 +328,7 @@ These hold for `solve`, whatever your solver answers, and even if it fails.
   recommends a set that's within `max_gap` of the best. That's proved for a planner's first `solve`,
   after any rules, prices and true reports.
 
-Also:
+These hold for the other calls.
 
 - `add_rule` refuses a rule for just the reasons under "Rules", and then nothing changes. Otherwise
   the rule is kept for good, along with every answer and cut, and means exactly what the table says.
@@ -307,21 +349,24 @@ Also:
 
 - They don't say how long a call takes. "Speed" lists the kinds of problem that can take minutes.
 - They don't rule out a panic. Sums are 128 bits wide, and are checked for overflow at run time. So
-  are indexes, and the depth of the search.
+  are indexes, and the depth of the search. A planner can also run out of memory.
 - Floats and heuristics guide the search. Poor guidance can make it slow, but can't make it wrong.
 
-### Only tested
+### What's only tested
 
-- That a cut from `Cut.from_floats` stays valid as a whole, with thousands of numbers or huge ones.
-- `Cut.failure_from_floats`, in units from 1e-12 to 1e12, against the sets that really fail.
-- That a `Rejected` names the right report and gives a true reason, and which `InvalidProblem`,
-  `InvalidRule` or `InvalidPrice` you get, with what numbers.
-- That calls don't panic, even with costs and weights at the ends of their ranges.
-- That some easy problems stay quick with 100,000 scenarios, or with a few numbers of up to 2^60
-  among small ones (scale.tests), or with 100 commitments and three dozen rules (usual_rules.tests).
-- That the other kinds which "Speed" calls quick are so, with random fleets and new prices
-  (fleets.tests). Price lists and fleets of four sizes are timed in a built program
-  (test/price_lists.sh).
+- A cut from `Cut.from_floats` stays valid as a whole, with thousands of numbers or huge ones.
+- A cut from `Cut.failure_from_floats` rules out just the sets that really fail, in units from 1e-12
+  to 1e12.
+- A `Rejected` names the right report and gives a true reason. An `InvalidProblem`, `InvalidRule` or
+  `InvalidPrice` is the right one, and has the right numbers.
+- Calls don't panic, even with costs and weights at the ends of their ranges.
+- Some easy problems stay quick with 100,000 scenarios, or with a few numbers of up to 2^60 among
+  small ones (scale.tests).
+- The fleets that "Speed" calls quick are solved in good time (fleets.tests and usual_rules.tests).
+  Only price lists and fleets of four sizes are timed in a built program (test/price_lists.sh).
 
 The tests also compare whole runs with trying every set, and with a plain planner that works
 straight from the prices, the rules and the reports, some of which are wrong (plain.tests).
+
+To check all this, run `stet prove --thorough` and then `stet test --thorough --scripts` in this
+package's folder. NOTES.md lists the rules that any change has to keep.

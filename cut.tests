@@ -74,6 +74,12 @@ test "a failure's cut still rules out the sets that fail by less than a unit" {
   expect ruled_out_by(Cut.from_floats(0.5, [-0.3, -0.4])).is_empty()
 }
 
+test "a huge slope leaves a failure's cut positive for no set, unless it's cut down to the demand" {
+  expect ruled_out_by(Cut.failure_from_floats(10.0, [-1e13, -4.0])).is_empty()
+  failing: List<List<Bool>> = [[false, false], [false, true]]
+  expect ruled_out_by(Cut.failure_from_floats(10.0, [-10.0, -4.0])) == failing
+}
+
 test "a failure's cut spares a set that's within the tolerance" {
   expect ruled_out_by(Cut.failure_from_floats(1.0, [-0.999999_5])) == [[false]]
   expect ruled_out_by(Cut.failure_from_floats(1.0, [-0.999998])) == [[false], [true]]
