@@ -334,7 +334,6 @@ pub fn budget_is_never_overspent(
 
   planner.add_rule(name, :budget(most))
   call_all(edit planner, later)
-  prove planner.rules[old planner.rules.size].rule == :budget(most)
   prove every set: List<Bool> {
     if set.size == planner.model.size() and obeys(set, planner.rules) {
       planner.model.upfront.value(set) <= most

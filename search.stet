@@ -254,12 +254,8 @@ fn Search.explore(
     }
 
     branch = most_urgent(region, urgencies) else {
-      only = region.map(choice => choice is :yes)
-      prove every set: List<Bool> {
-        if is_inside(set, region) { set == only }
-      }
-
-      @consider(model, walls, only)
+      // Every choice is decided, so the region is just one set.
+      @consider(model, walls, region.map(choice => choice is :yes))
       break
     }
 

@@ -84,6 +84,7 @@ pub proof fn floors_outlast_a_rise(model: Model, kept: [NamedRule], commitment: 
     if is_floor(cost, model, kept) { is_floor_at(cost, model, kept, upfront) }
   }
 
+  // A rise makes no set cheaper.
   prove every set: List<Bool> { model.upfront.value(set) <= upfront.value(set) }
 }
 

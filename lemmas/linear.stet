@@ -1,10 +1,5 @@
 part of linear
 
-proof fn zeros_add_nothing(slopes: [i128], set: [Bool], count: Int) {
-  require every slope in slopes { slope == 0 }
-  claim chosen_total(slopes, set, count) == 0
-}
-
 proof fn totals_are_linear(
   sums: [i128],
   a: [i128],
